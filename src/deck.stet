@@ -1,0 +1,72 @@
+// The teacher's file: each sentence to translate, and the patterns that say which translations are
+// right.
+import unicode
+
+pub data Card {
+  // Saved attempts name their card by this, so no two cards have the same one.
+  prompt: Text,
+  patterns: List<Text>,
+}
+
+pub type Deck { pub readonly cards: List<Card> }
+
+// A mistake in the file. Lines are counted from 1.
+pub data Mistake { line: Int, message: Text }
+
+// A card's lines, each with its number.
+data Entry { prompt: Line, patterns: List<Line> }
+data Line { number: Int, text: Text }
+
+pub fn parse(text: Str) -> Deck {
+  var cards = List<Card>(), first_lines = Map<Text, Int>()
+  for entry in entries(text) {
+    line = entry.prompt.number
+    if first_lines.get(entry.prompt.text) is some(first) {
+      fail Mistake { line, message: "this sentence is already on line {first}" }
+    }
+
+    first_lines[entry.prompt.text] = line
+    cards.push(read_card(entry))
+  }
+
+  if cards.is_empty() {
+    fail Mistake { line: 1, message: "there's no sentence to translate" }
+  }
+
+  Deck { cards }
+}
+
+fn entries(text: Str) -> List<Entry> {
+  var found = List<Entry>()
+  for index, whole_line in text.trim_prefix("\u{feff}").lines() {
+    (number, line) = (index + 1, unicode.trim(whole_line))
+    if line.is_empty() or line.starts_with("#") { continue }
+
+    if line.strip_prefix("?") is some(prompt) {
+      found.push(Entry { prompt: Line { number, text: unicode.trim(prompt) }, patterns: [] })
+    } else if line.strip_prefix("=") is some(pattern) {
+      if found.is_empty() {
+        fail Mistake { line: number, message: "a ? line has to come first" }
+      }
+
+      found[found.size - 1].patterns.push(Line { number, text: unicode.trim(pattern) })
+    } else {
+      fail Mistake { line: number, message: "a line has to begin with ?, = or #" }
+    }
+  }
+
+  found
+}
+
+fn read_card(entry: Entry) -> Card {
+  line = entry.prompt.number
+  if entry.prompt.text.is_empty() {
+    fail Mistake { line, message: "there's nothing after the ?" }
+  }
+
+  if entry.patterns.is_empty() {
+    fail Mistake { line, message: "this sentence has no = line" }
+  }
+
+  Card { prompt: entry.prompt.text, patterns: entry.patterns.map(pattern => pattern.text) }
+}

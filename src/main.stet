@@ -1,0 +1,47 @@
+// translations FOLDER
+//
+// Drills the sentences of the course in FOLDER, on a full screen.
+import cli
+import io
+import screen_io { ScreenIo }
+import system
+import terminal
+import extra/term_ui as ui
+import ./course { Course }
+import ./deck { Deck }
+import ./view
+
+// A translation drill. FOLDER holds the teacher's sentences.txt.
+data Options { folder: cli.File }
+
+Options is cli.Cli { folder as "FOLDER" }
+
+// How long the program has to finish after a signal such as SIGTERM.
+const time_to_stop = 5s
+
+// Takes over the terminal, runs the view until it ends, and then puts the terminal back.
+fn run_on_screen(deck: Deck) -> ui.Ending {
+  (ending, received) = terminal.full_screen(time_to_stop, screen => with ScreenIo = screen.io() {
+    ui.run_without_undo(view: (edit provider) => with ui.View = edit provider { view.show(deck) })
+  })
+
+  // If a signal stopped the program, it exits by that signal once main has returned.
+  if received is some(signal) { Signals.exit_with_signal(signal) }
+  ending
+}
+
+fn main() -> u8 {
+  options = cli.read<Options>("translations") catch e { return cli.report(e) }
+  deck = Course { folder: options.folder.path() }.read_deck() catch problem {
+    return io.report(1, "translations: {system.unquoted_line(problem.message)}")
+  }
+
+  ending = run_on_screen(deck) catch e {
+    return io.report(1, "translations: can't use the terminal: {e}")
+  }
+
+  match ending {
+    :quit => 0
+    :interrupted => 130  // as a shell reports Ctrl-C
+  }
+}

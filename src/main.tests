@@ -1,0 +1,62 @@
+// These tests run the real main on a simulated machine, and type into its terminal.
+import extra/tui
+import server/scenarios {
+  CommandResult, HostProcess, becomes_true, run_command, start_command, write_file,
+}
+
+const sentences = """
+  ? The cat is black.
+  = El gato es negro.
+
+  ? I'm here.
+  = Estoy aquí.
+
+  """
+
+fn with_course(scene: fn()) {
+  scenarios.run(main, autostart: false, files: [("spanish/sentences.txt", sentences)], scene)
+}
+
+fn screen(program: HostProcess) -> Text {
+  var pane = tui.Pane.new(80, 24, 0)
+  _ = pane.push(program.terminal_output().bytes)
+  pane.frame(0).text()
+}
+
+// Types the keys, and waits for the screen to show the text.
+fn press(program: HostProcess, keys: Str, expected: Str) {
+  program.type_text(keys)
+  _ = becomes_true(5s, () => screen(program).contains(expected))
+  expect screen(program).contains(expected)
+}
+
+fn start(arguments: Str = "spanish") -> HostProcess {
+  program = start_command(arguments, has_terminal: true)
+  press(program, "", "2 sentences")
+  program
+}
+
+test "q quits, and Ctrl-C isn't a success" with scenarios {
+  with_course(() => {
+    (keys, exit_code) = each(("q", 0), ("\x03", 130))
+    program = start()
+    program.type_text(keys)
+    expect program.wait_for_exit(1s) == exit_code
+  })
+}
+
+test "it says why it can't start" with scenarios {
+  with_course(() => {
+    expect run_command("spanish").stderr.contains("can't use the terminal")
+    expect run_command("french") == CommandResult {
+      exit_code: 1,
+      stderr: "translations: french/sentences.txt: no such file or folder\n",
+    }
+
+    write_file("spanish/sentences.txt", "? Hello\nHola\n")
+    expect run_command("spanish") == CommandResult {
+      exit_code: 1,
+      stderr: "translations: sentences.txt, line 2: a line has to begin with ?, = or #\n",
+    }
+  })
+}
