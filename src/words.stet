@@ -1,0 +1,100 @@
+// Splits text into words, and says how two words differ.
+import unicode
+
+pub type Word {
+  // The word as it was written, and the punctuation on each side of it.
+  pub readonly text: Text,
+  pub readonly opening: Text,
+  pub readonly closing: Text,
+
+  // What's compared. The letters are in lower case, and each accent follows its letter.
+  pub readonly letters: List<Char>,
+  pub readonly unaccented: List<Char>,
+}
+
+pub type Likeness = same | accents_differ | different
+
+pub fn likeness(a: Word, b: Word) -> Likeness {
+  if a.letters == b.letters { return :same }
+  if a.unaccented == b.unaccented { :accents_differ } else { :different }
+}
+
+// A rough count of the letters that tell two words apart, which is 0 only if they're the same.
+pub fn letters_apart(a: Word, b: Word) -> Int {
+  if a.letters == b.letters { return 0 }
+  only_in_a = a.letters.count(letter => not b.letters.has(letter))
+  only_in_b = b.letters.count(letter => not a.letters.has(letter))
+  1 + only_in_a + only_in_b + (a.letters.size - b.letters.size).abs()
+}
+
+pub fn split(text: Str) -> List<Word> {
+  chars = text.char_list()
+  var words = List<Word>(), between = "", at = 0
+  while at < chars.size {
+    if not is_in_word(chars, at) {
+      between.push_char(chars[at])
+      at += 1
+      continue
+    }
+
+    var written = ""
+    while at < chars.size and is_in_word(chars, at) {
+      written.push_char(chars[at])
+      at += 1
+    }
+
+    // Punctuation after the last space opens this word, and the rest closes the one before.
+    (closing, opening) = between.cut_last(' ')
+    if words.is_empty() {
+      words.push(new_word(between.trim_start(), written))
+    } else {
+      words[words.size - 1].closing = closing.trim_end()
+      words.push(new_word(opening else "", written))
+    }
+
+    between.clear()
+  }
+
+  if not words.is_empty() { words[words.size - 1].closing = between.trim_end() }
+  words
+}
+
+fn new_word(opening: Str, text: Str) -> Word {
+  folded = unicode.fold_simple(unicode.nfd(text)).char_list()
+  letters = folded.filter(c => not unicode.is_default_ignorable(c)).map(plain_form)
+  Word { text, opening, closing: "", letters, unaccented: letters.filter(c => not is_accent(c)) }
+}
+
+fn is_in_word(chars: [Char], at: Size) -> Bool {
+  char = chars[at]
+  if is_letter_or_sign(char) { return true }
+
+  (before, after) = (chars.get(at - 1) else ' ', chars.get(at + 1) else ' ')
+  is_inside = is_letter_or_sign(before) and is_letter_or_sign(after)
+  match plain_form(char) {
+    '\'' => is_letter_or_sign(before) or is_letter_or_sign(after)    // l'eau, po' and 's
+    '-' => is_inside or after.is_digit()                             // vas-tu and -5
+    '.' | ',' | ':' | '/' => before.is_digit() and after.is_digit()  // 3,5 and 10:30
+    '·' => is_inside                                                 // col·legi
+    else => is_inside and unicode.is_default_ignorable(char)         // A soft hyphen, or a joiner.
+  }
+}
+
+fn is_letter_or_sign(char: Char) -> Bool {
+  // Unicode calls these punctuation, but each stands for a word.
+  if char is '%' | '&' | '#' | '@' { return true }
+  if char.is_space() or unicode.is_default_ignorable(char) { return false }
+  category = unicode.category(char)
+  category is not :control and not category.label.starts_with("P")
+}
+
+// Word processors and phones replace the apostrophe and the hyphen that are on a keyboard.
+table plain_form(char: Char) -> Char {
+  '’' or '‘' or 'ʼ'        => '\''
+  '\u{2010}' or '\u{2011}' => '-'
+  else                     => char
+}
+
+// These are the accents of the Latin, Greek and Cyrillic alphabets. The marks of other scripts are
+// often vowels, so they count as letters.
+fn is_accent(char: Char) -> Bool { char is '\u{300}'..='\u{36f}' }

@@ -1,0 +1,38 @@
+fn texts(text: Str) -> List<Text> { split(text).map(word => word.text) }
+
+expect texts("  ¿Dónde está,amigo\u{a0}mío? ") == ["Dónde", "está", "amigo", "mío"]
+expect texts("Vas-tu à l'école - ou pas ?") == ["Vas-tu", "à", "l'école", "ou", "pas"]
+expect texts("un po' di col·legi") == ["un", "po'", "di", "col·legi"]
+expect texts("-3,5 % a las 10:30.") == ["-3,5", "%", "a", "las", "10:30"]
+expect texts("¡ … !\u{200b}").is_empty()
+
+test "punctuation stays with the word that it's written against" {
+  words = split("¿Sí, «Ana»  ou « Eva » ?")
+  expect words.map(word => "{word.opening}{word.text}{word.closing}")
+    == ["¿Sí,", "«Ana»", "ou «", "Eva » ?"]
+}
+
+fn compare(a: Str, b: Str) -> Likeness { likeness(split(a)[0], split(b)[0]) }
+
+expect compare("¿ESTÁ?", "está") == :same
+expect compare("esta\u{301}", "está") == :same
+expect compare("l’eau", "l'eau") == :same
+expect compare("ΟΔΌΣ", "οδός") == :same
+expect compare("Haus\u{ad}tür", "Haustür") == :same
+expect compare("esta", "está") == :accents_differ
+expect compare("élève", "èléve") == :accents_differ
+expect compare("ano", "año") == :accents_differ
+expect compare("Masse", "Maße") == :different
+expect compare("leau", "l'eau") == :different
+expect compare("かき", "かぎ") == :different
+
+test "a typing slip is nearer than another word" {
+  [slip, meant, other] = split("cocje coche carro") else panic("there are three words")
+  expect 0 < letters_apart(slip, meant) < letters_apart(slip, other)
+}
+
+test "words that are written out again are the same words" (text: Text) {
+  words = split(text)
+  again = split(words.map(word => "{word.opening}{word.text}{word.closing}").join(" "))
+  expect again.map(word => word.letters) == words.map(word => word.letters)
+}
