@@ -1,11 +1,13 @@
 // The teacher's file: each sentence to translate, and the patterns that say which translations are
 // right.
 import unicode
+import ./pattern { Pattern }
+import ./syntax
 
 pub data Card {
   // Saved attempts name their card by this, so no two cards have the same one.
   prompt: Text,
-  patterns: List<Text>,
+  pattern: Pattern,
 }
 
 pub type Deck { pub readonly cards: List<Card> }
@@ -68,5 +70,9 @@ fn read_card(entry: Entry) -> Card {
     fail Mistake { line, message: "this sentence has no = line" }
   }
 
-  Card { prompt: entry.prompt.text, patterns: entry.patterns.map(pattern => pattern.text) }
+  Card { prompt: entry.prompt.text, pattern: pattern.any_of(entry.patterns.map(read_pattern)) }
+}
+
+fn read_pattern(line: Line) -> Pattern {
+  syntax.parse(line.text) catch error { fail Mistake { line: line.number, message: error.message } }
 }

@@ -1,0 +1,32 @@
+import ./helpers { bare_text, readings }
+
+fn sentences(text: Str) -> List<Text> { readings(parse(text)).map(reading => bare_text(reading)) }
+
+expect sentences("Hola,  amigo.") == ["Hola amigo"]
+expect sentences("un ( coche | carro | auto )") == ["un coche", "un carro", "un auto"]
+expect sentences("¿[Tú|Vos] vas?") == ["Tú vas", "Vos vas", "vas"]
+expect sentences("(a [b]|c (d|e f)) g") == ["a b g", "a g", "c d g", "c e f g"]
+expect sentences("cansad(o|a)[s].") == ["cansados", "cansado", "cansadas", "cansada"]
+expect sentences("agua[, por favor]!") == ["agua por favor", "agua"]
+expect sentences("(la |l')amie") == ["la amie", "l'amie"]
+expect sentences("Tu viens [demain] ?") == ["Tu viens demain", "Tu viens"]
+expect sentences(`a \(b\) c\|d`) == ["a b c|d"]
+
+fn error_in(text: Str) -> Text {
+  _ = parse(text) catch error { return error.message }
+  "none"
+}
+
+expect error_in("(a|b") == "a ( has no )"
+expect error_in("[a (b|c])") == "a ( has no )"
+expect error_in("[a") == "a [ has no ]"
+expect error_in("a|b") == "this | is in no group"
+expect error_in("a)") == "this ) is in no group"
+expect error_in("(yo) voy") == "( ) needs a |, and optional words go in [ ]"
+expect error_in(`a\`) == `there's nothing after the \`
+
+test "escaped text permits its own words, and nothing else" (text: Text) {
+  expect sentences(escape(text)) == [words.split(text).map(word => word.text).join(" ")]
+}
+
+test "any text is read or refused" (text: Text) { _ = error_in(text) }
