@@ -1,4 +1,6 @@
 import ./pattern { Pattern, Token }
+import ./repair { Step }
+import ./words
 
 // Lists every way through a pattern.
 pub fn readings(tree: Pattern) -> List<List<Token>> {
@@ -15,4 +17,20 @@ pub fn readings(tree: Pattern) -> List<List<Token>> {
 // Returns a reading's words, without their punctuation.
 pub fn bare_text(reading: [Token]) -> Text {
   reading.filter_map(token => if token is :word(word) { some(word.text) } else { none }).join(" ")
+}
+
+// Writes steps as "kept +added -removed typed>model", and a mended accent as "typed~model".
+pub fn steps_text(steps: [Step]) -> Text {
+  steps
+    .filter_map(step => match step {
+      :pair(typed, model) => some(match words.likeness(typed, model) {
+        :same => model.text
+        :accents_differ => "{typed.text}~{model.text}"
+        :different => "{typed.text}>{model.text}"
+      })
+      :add(:word(model)) => some("+{model.text}")
+      :add(_) => none
+      :remove(typed) => some("-{typed.text}")
+    })
+    .join(" ")
 }

@@ -1,0 +1,27 @@
+import ./helpers { steps_text }
+import ./syntax
+
+fn repairs(text: Str, answer: Str) -> Text {
+  steps_text(cheapest_repair(syntax.parse(text), words.split(answer)))
+}
+
+const car = "[Yo] tengo un (carro|coche|automóvil) [muy] rápido."
+
+expect repairs(car, "tengo un coche muy rápido") == "tengo un coche muy rápido"
+expect repairs(car, "yo tengo coche rápido") == "Yo tengo +un coche rápido"
+expect repairs(car, "ya yo tengo un un carro rápido hoy") == "-ya Yo tengo un -un carro rápido -hoy"
+expect repairs(car, "tengo un automovil rapido") == "tengo un automovil~automóvil rapido~rápido"
+expect repairs(car, "") == "+tengo +un +carro +rápido"
+
+// A tie goes to the nearest spelling, and then to the teacher's first option.
+expect repairs(car, "tengo un cocje rápido") == "tengo un cocje>coche rápido"
+expect repairs(car, "tengo un rápido") == "tengo un +carro rápido"
+expect repairs("(sólo|solo) yo", "solo yo") == "solo yo"
+
+// Any number of accents are fewer word changes than one.
+expect repairs("(él sí té más|el si te no)", "el si te mas") == "el~él si~sí te~té mas~más"
+
+test "a pattern of 3^100 sentences is searched without listing them" {
+  steps = cheapest_repair(syntax.parse("(a|b|c) ".repeat(100)), words.split("c b a x ".repeat(25)))
+  expect repair.word_changes(steps) == 25 and repair.accent_mistakes(steps) == 0
+}
