@@ -7,6 +7,56 @@ pub type Step =
   | add(Token)
   | remove(Word)
 
+// The answer that the steps start from.
+pub spec fn source(steps: [Step]) -> [Word] { steps.flat_map(step => step_source(step)) }
+
+// The reading that they lead to.
+pub spec fn target(steps: [Step]) -> [Token] { steps.flat_map(step => step_target(step)) }
+
+pub spec fn step_source(step: Step) -> [Word] {
+  match step {
+    :pair(typed, _) | :remove(typed) => [typed]
+    :add(_) => []
+  }
+}
+
+pub spec fn step_target(step: Step) -> [Token] {
+  match step {
+    :pair(_, model) => [Token.word(model)]
+    :add(token) => [token]
+    :remove(_) => []
+  }
+}
+
+// A Cost whose numbers have no limit, for claims.
+pub spec data Total { changes: Int, letters: Int }
+
+pub spec fn total(steps: [Step]) -> Total {
+  Total {
+    changes: steps.sum(step => step_total(step).changes),
+    letters: steps.sum(step => step_total(step).letters),
+  }
+}
+
+pub spec fn step_total(step: Step) -> Total {
+  match step {
+    :pair(typed, model) => Total {
+      changes: if typed.letters == model.letters or typed.unaccented == model.unaccented {
+        0
+      } else {
+        1
+      },
+      letters: words.letters_apart(typed, model),
+    }
+    :add(:word(word)) | :remove(word) => Total { changes: 1, letters: word.letters.size }
+    :add(_) => Total { changes: 0, letters: 0 }
+  }
+}
+
+pub spec fn is_no_worse(a: Total, b: Total) -> Bool {
+  a.changes < b.changes or (a.changes == b.changes and a.letters <= b.letters)
+}
+
 // Costs are compared by their word changes first. The letters that differ only break a tie, so that
 // "cocje" is corrected to "coche" and not to "carro".
 pub data Cost { changes: Size, letters: Size }
@@ -32,8 +82,9 @@ pub fn add_cost(token: Token) -> Cost {
 
 pub fn remove_cost(word: Word) -> Cost { Cost { changes: 1, letters: word.letters.size } }
 
-// The reading that the steps lead to.
 pub fn reading(steps: [Step]) -> List<Token> {
+  claim result == target(steps)
+
   steps.filter_map(step => match step {
     :pair(_, model) => some(Token.word(model))
     :add(token) => some(token)
@@ -42,6 +93,8 @@ pub fn reading(steps: [Step]) -> List<Token> {
 }
 
 pub fn word_changes(steps: [Step]) -> Size {
+  claim result == total(steps).changes
+
   steps.count(step => match step {
     :pair(typed, model) => words.likeness(typed, model) is :different
     :add(token) => token is :word(_)

@@ -20,7 +20,10 @@ pub fn likeness(a: Word, b: Word) -> Likeness {
 }
 
 // A rough count of the letters that tell two words apart, which is 0 only if they're the same.
-pub fn letters_apart(a: Word, b: Word) -> Int {
+pub fn letters_apart(a: Word, b: Word) -> Size {
+  claim never panics
+  claim (result == 0) == (a.letters == b.letters)
+
   if a.letters == b.letters { return 0 }
   only_in_a = a.letters.count(letter => not b.letters.has(letter))
   only_in_b = b.letters.count(letter => not a.letters.has(letter))
