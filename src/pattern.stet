@@ -3,7 +3,10 @@
 import ./words { Word }
 
 // Only words are marked. A blank is an option that has nothing in it.
-pub type Token = word(Word) | punctuation(Text) | blank
+pub type Token = word(Word) | punctuation(Text) | blank | pick(Pick)
+
+// Each option of a linked choice begins with a pick, which says that the reading took that option.
+pub data Pick { link: Text, option: Size }
 
 pub type Pattern = token(Token) | then(Pattern, Pattern) | either(Pattern, Pattern)
 
@@ -42,11 +45,37 @@ pub proof fn readings_join(a: Pattern, b: Pattern, first: [Token], last: [Token]
   prove (first + last)[..first.size] == first and (first + last)[first.size..] == last
 }
 
-// Both of these build balanced trees, since the search's time grows with a pattern's depth.
+pub fn picks(tree: Pattern) -> List<Pick> {
+  match tree {
+    :token(:pick(pick)) => [pick]
+    :token(_) => []
+    :then(a, b) | :either(a, b) => picks(a) + picks(b)
+  }
+}
+
+// This and `any_of` build balanced trees, since the search's time grows with a pattern's depth.
 pub fn sequence(take parts: List<Pattern>) -> Pattern {
   if parts.size <= 1 { return parts.pop() else :token(:blank) }
-  rest = parts.split_off(parts.size / 2)
+  rest = parts.split_off(best_cut(parts))
   :then(sequence(parts), sequence(rest))
+}
+
+// Any cut gives the same readings. But a link that crosses it makes `links.resolve` repeat all of
+// the parts, so this takes the most central of the cuts that the fewest links cross.
+fn best_cut(parts: [Pattern]) -> Size {
+  var spans = Map<Text, (Size, Size)>()
+  for at, each_part in parts {
+    for pick in picks(each_part) { spans.get_or_insert(pick.link, (at, at)).1 = at }
+  }
+
+  var crossings = List.filled(parts.size, 0)
+  for _, (first, last) in spans {
+    for cut in first + 1..=last { crossings[cut] += 1 }
+  }
+
+  cuts = List.filled_by(parts.size - 1, at => at + 1)
+  cuts.min_by(cut => (crossings[cut], (2 * cut - parts.size).abs()))
+    else panic("there's only one part")
 }
 
 pub fn any_of(take options: List<Pattern>) -> Pattern {

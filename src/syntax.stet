@@ -2,35 +2,39 @@
 //
 //     (coche|carro)    one of these
 //     [yo]             this, or nothing
+//     {g: el|la}       the option in the same position as in every other choice that's named g
 //
 // Groups may nest, and may be part of a word, as in `cansad(o|a)`.
 import scan
-import ./pattern { Pattern }
+import unicode
+import ./pattern { Pattern, Pick }
 import ./words
 
 pub data Error { message: Text }
 
-const special = ascii_set(`()[]|\`)
+const special = ascii_set(`()[]{}|\`)
 
 // A pattern as it's written, before its letters have been put together into words.
 type Part = text(Text) | space | choice(Choice)
-data Choice { options: List<List<Part>> }
+data Choice { link: Text? = none, options: List<List<Part>> }
 
 pub fn parse(text: Str) -> Pattern {
   var input = scan.new(text)
   parts = read_parts(edit input)
   if input.peek() is some(extra) { fail Error { message: "this {extra} is in no group" } }
+  check_links(parts)
   to_pattern(parts)
 }
 
 // Reads up to the end of an option, or of the input.
 fn read_parts(edit input: scan.Scanner) -> List<Part> {
   var parts = List<Part>()
-  while input.peek() is some(char) and char is not '|' | ')' | ']' {
+  while input.peek() is some(char) and char is not '|' | ')' | ']' | '}' {
     _ = input.next()
     parts.push(match char {
       '(' => :choice(read_alternatives(edit input))
       '[' => :choice(Choice { options: read_options(edit input, "[", "]") + [[]] })
+      '{' => :choice(read_linked(edit input))
       '\\' => :text(read_escaped(edit input))
 
       // French leaves a space before these marks, and it belongs with them.
@@ -54,6 +58,19 @@ fn read_alternatives(edit input: scan.Scanner) -> Choice {
   Choice { options }
 }
 
+fn read_linked(edit input: scan.Scanner) -> Choice {
+  link =
+    Text(input.eat_chars_while(char => unicode.is_letter(char) or char is '0'..='9' | '_' | '-'))
+  if link.is_empty() or not input.eat(":") {
+    fail Error { message: `a { needs a name and a colon, as in {g: el|la}` }
+  }
+
+  _ = input.eat_chars_while(char => char.is_space())
+  options = read_options(edit input, `{`, `}`)
+  if options.size == 1 { fail Error { message: "the link {link} needs a |" } }
+  Choice { link, options }
+}
+
 fn read_options(edit input: scan.Scanner, open: Str, close: Str) -> List<List<Part>> {
   var options: List<List<Part>> = [read_parts(edit input)]
   while input.eat("|") { options.push(read_parts(edit input)) }
@@ -64,6 +81,30 @@ fn read_options(edit input: scan.Scanner, open: Str, close: Str) -> List<List<Pa
 fn read_escaped(edit input: scan.Scanner) -> Text {
   char = input.next() else fail Error { message: `there's nothing after the \` }
   "{char}"
+}
+
+// A link that's used once binds nothing, so it's probably misspelled, and would let in answers that
+// don't agree.
+fn check_links(parts: [Part]) {
+  var option_counts = Map<Text, List<Size>>()
+  count_options(parts, edit option_counts)
+  for link, counts in option_counts {
+    if counts.size == 1 { fail Error { message: "the link {link} is used only once" } }
+    if counts.first_where(count => count != counts[0]) is some(other) {
+      fail Error { message: "the link {link} has {counts[0]} options, and later {other}" }
+    }
+  }
+}
+
+fn count_options(parts: [Part], edit option_counts: Map<Text, List<Size>>) {
+  for each_part in parts {
+    :choice(choice) = each_part else continue
+    if choice.link is some(link) {
+      option_counts.get_or_insert(link, []).push(choice.options.size)
+    }
+
+    for option in choice.options { count_options(option, edit option_counts) }
+  }
 }
 
 // Returns a pattern that permits just this text.
@@ -91,8 +132,11 @@ fn run_to_pattern(run: [Part]) -> Pattern {
       :text(piece) => text.add(piece)
       :space => panic("a run has no spaces")
       :choice(choice) => {
-        options = choice.options.map(option => to_pattern(run[..at] + option + run[at + 1..]))
-        return pattern.any_of(options)
+        return pattern.any_of(List.filled_by(choice.options.size, option => {
+          body = to_pattern(run[..at] + choice.options[option] + run[at + 1..])
+          link = choice.link else return body
+          :then(:token(:pick(Pick { link, option })), body)
+        }))
       }
     }
   }

@@ -24,6 +24,11 @@ expect error_in("a|b") == "this | is in no group"
 expect error_in("a)") == "this ) is in no group"
 expect error_in("(yo) voy") == "( ) needs a |, and optional words go in [ ]"
 expect error_in(`a\`) == `there's nothing after the \`
+expect error_in(`{el|la}`) == `a { needs a name and a colon, as in {g: el|la}`
+expect error_in(`{g: el|la`) == `a { has no }`
+expect error_in(`{g: el} {g: gato}`) == "the link g needs a |"
+expect error_in(`{g: el|la} {G: gato|gata}`) == "the link g is used only once"
+expect error_in(`{g: el|la} [{g: gato|gata|gatos}]`) == "the link g has 2 options, and later 3"
 
 test "escaped text permits its own words, and nothing else" (text: Text) {
   expect sentences(escape(text)) == [words.split(text).map(word => word.text).join(" ")]
