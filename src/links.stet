@@ -4,44 +4,107 @@
 // `{g: el|la} {g: gato|gata}` becomes `(el gato|la gata)`. Only the stretch between a link's uses
 // is repeated, so links that overlap multiply the pattern's size, and links that don't only add to
 // it.
-import ./pattern { Pattern, Pick, Token }
+part proofs/links
+
+import ./pattern { Pattern, Pick, Token, all_picks, is_reading, links_agree, permits }
 
 // Returns a pattern whose readings are those of `tree` in which every link agrees, or none if it
 // has no such reading.
 pub fn resolve(tree: Pattern) -> Pattern? {
+  claim every tokens: [Token] { has_reading(result, tokens) == permits(tree, tokens) }
+
   match tree {
     :token(_) => some(tree)
     :either(a, b) => one_of(resolve(a), resolve(b))
     :then(a, b) => {
-      (earlier, later) = (pattern.picks(a), pattern.picks(b))
-      contested = earlier.first_where(pick => later.any(other => are_rivals(pick, other)))
-        else return both(resolve(a), resolve(b))
+      contested = contested_pick(a, b) else return resolve_apart(a, b)
 
       // A reading that agrees does without this pick's rivals, or else without the pick.
-      rivals = (earlier + later).filter(other => are_rivals(contested, other))
+      rivals = pattern.picks(tree).filter(other => are_rivals(contested, other))
+      prove every tokens: [Token] {
+        if permits(tree, tokens) { avoids(tokens, rivals) or avoids(tokens, [contested]) }
+      } by {
+        one_side_is_avoided(tokens, contested, rivals)
+      }
+
       one_of(resolve_without(tree, rivals), resolve_without(tree, [contested]))
     }
   }
 }
 
+pub spec fn has_reading(tree: Pattern?, tokens: [Token]) -> Bool {
+  tree is some(found) and is_reading(found, tokens)
+}
+
 fn are_rivals(a: Pick, b: Pick) -> Bool { a.link == b.link and a.option != b.option }
 
-fn resolve_without(tree: Pattern, banned: [Pick]) -> Pattern? { resolve(try without(tree, banned)) }
+// Returns the first pick in `a` that has a rival in `b`.
+fn contested_pick(a: Pattern, b: Pattern) -> Pick? {
+  claim if result is none { are_independent(a, b) }
+
+  later = pattern.picks(b)
+  pattern.picks(a).first_where(pick => later.any(other => are_rivals(pick, other)))
+}
+
+fn resolve_apart(a: Pattern, b: Pattern) -> Pattern? {
+  proved require are_independent(a, b)
+  claim every tokens: [Token] { has_reading(result, tokens) == permits(:then(a, b), tokens) }
+
+  (first, second) = (resolve(a), resolve(b))
+  prove every tokens: [Token] {
+    follow_on(first, second, tokens) == permits(:then(a, b), tokens)
+  } by {
+    independent_parts_agree(a, b, first, second, tokens)
+  }
+
+  both(first, second)
+}
+
+fn resolve_without(tree: Pattern, banned: [Pick]) -> Pattern? {
+  claim every tokens: [Token] {
+    has_reading(result, tokens) == (permits(tree, tokens) and avoids(tokens, banned))
+  }
+
+  resolve(try without(tree, banned))
+}
 
 // Leaves out the readings that have any of these picks.
 fn without(tree: Pattern, banned: [Pick]) -> Pattern? {
+  claim every tokens: [Token] {
+    has_reading(result, tokens) == (is_reading(tree, tokens) and avoids(tokens, banned))
+  }
+
   match tree {
     :token(:pick(pick)) if banned.has(pick) => none
     :token(_) => some(tree)
     :either(a, b) => one_of(without(a, banned), without(b, banned))
-    :then(a, b) => both(without(a, banned), without(b, banned))
+    :then(a, b) => {
+      (first, second) = (without(a, banned), without(b, banned))
+      prove every tokens: [Token] {
+        follow_on(first, second, tokens) == (is_reading(tree, tokens) and avoids(tokens, banned))
+      } by {
+        parts_avoid(a, b, first, second, banned, tokens)
+      }
+
+      both(first, second)
+    }
   }
 }
 
 fn one_of(take a: Pattern?, take b: Pattern?) -> Pattern? {
+  claim every tokens: [Token] {
+    has_reading(result, tokens) == (has_reading(old a, tokens) or has_reading(old b, tokens))
+  }
+
   first = a else return b
   second = b else return first
   Pattern.either(first, second)
 }
 
-fn both(take a: Pattern?, take b: Pattern?) -> Pattern? { Pattern.then(try a, try b) }
+fn both(take a: Pattern?, take b: Pattern?) -> Pattern? {
+  claim every tokens: [Token] {
+    has_reading(result, tokens) == follow_on(old a, old b, tokens)
+  }
+
+  Pattern.then(try a, try b)
+}

@@ -20,6 +20,21 @@ pub spec fn is_reading(tree: Pattern, tokens: [Token]) -> Bool {
   }
 }
 
+// No two choices with the same link took different options.
+pub spec fn links_agree(tokens: [Token]) -> Bool {
+  every a in tokens {
+    every b in tokens {
+      if a is :pick(one) and b is :pick(other) and one.link == other.link {
+        one.option == other.option
+      }
+    }
+  }
+}
+
+pub spec fn permits(tree: Pattern, tokens: [Token]) -> Bool {
+  is_reading(tree, tokens) and links_agree(tokens)
+}
+
 // Where a reading of `a` and then `b` passes from the one to the other.
 pub spec fn cut_between(a: Pattern, b: Pattern, tokens: [Token]) -> Int {
   claim 0 <= result <= tokens.size
@@ -45,7 +60,17 @@ pub proof fn readings_join(a: Pattern, b: Pattern, first: [Token], last: [Token]
   prove (first + last)[..first.size] == first and (first + last)[first.size..] == last
 }
 
+pub spec fn all_picks(tree: Pattern) -> [Pick] {
+  match tree {
+    :token(:pick(pick)) => [pick]
+    :token(_) => []
+    :then(a, b) | :either(a, b) => all_picks(a) + all_picks(b)
+  }
+}
+
 pub fn picks(tree: Pattern) -> List<Pick> {
+  claim result == all_picks(tree)
+
   match tree {
     :token(:pick(pick)) => [pick]
     :token(_) => []
