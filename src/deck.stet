@@ -1,13 +1,14 @@
 // The teacher's file: each sentence to translate, and the patterns that say which translations are
 // right.
 import unicode
+import ./marking { Key }
 import ./pattern { Pattern }
 import ./syntax
 
 pub data Card {
   // Saved attempts name their card by this, so no two cards have the same one.
   prompt: Text,
-  pattern: Pattern,
+  key: Key,
 }
 
 pub type Deck { pub readonly cards: List<Card> }
@@ -70,9 +71,20 @@ fn read_card(entry: Entry) -> Card {
     fail Mistake { line, message: "this sentence has no = line" }
   }
 
-  Card { prompt: entry.prompt.text, pattern: pattern.any_of(entry.patterns.map(read_pattern)) }
+  written = pattern.any_of(entry.patterns.map(read_pattern))
+
+  // The first option of every choice is a sentence whose links agree.
+  Card { prompt: entry.prompt.text, key: Key.new(written) else panic("a pattern permits nothing") }
 }
 
 fn read_pattern(line: Line) -> Pattern {
-  syntax.parse(line.text) catch error { fail Mistake { line: line.number, message: error.message } }
+  tree = syntax.parse(line.text) catch error {
+    fail Mistake { line: line.number, message: error.message }
+  }
+
+  if Key.new(tree) is some(key) and key.correct([]).mark.verdict() is :right {
+    fail Mistake { line: line.number, message: "this allows an answer with no words" }
+  }
+
+  tree
 }

@@ -4,7 +4,7 @@ test "cards are read in order, around comments and blank lines" {
   cards =
     parse("\u{feff}# Greetings\r\n? Hello \r\n= Hola\r\n\r\n  =Buenas\r\n?Bye\r\n= Adiós").cards
   expect cards.map(card => card.prompt) == ["Hello", "Bye"]
-  expect cards.map(card => readings(card.pattern).map(reading => bare_text(reading)))
+  expect cards.map(card => readings(card.key.written).map(reading => bare_text(reading)))
     == [["Hola", "Buenas"], ["Adiós"]]
 }
 
@@ -21,3 +21,4 @@ expect mistake_in("?\n= Hola") == "1: there's nothing after the ?"
 expect mistake_in("? Hello\n? Bye\n= Adiós") == "1: this sentence has no = line"
 expect mistake_in("? Hi\n= Hola\n? Hi\n= Buenas") == "3: this sentence is already on line 1"
 expect mistake_in("? Hi\n= Hola\n= (Buenas") == "3: a ( has no )"
+expect mistake_in("? Hi\n= [Hola] [amigo]!") == "2: this allows an answer with no words"

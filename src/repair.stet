@@ -57,6 +57,23 @@ pub spec fn is_no_worse(a: Total, b: Total) -> Bool {
   a.changes < b.changes or (a.changes == b.changes and a.letters <= b.letters)
 }
 
+pub proof fn step_last(steps: [Step]) {
+  require steps.size > 0
+
+  spec earlier = steps[..steps.size - 1]
+  spec last = steps[steps.size - 1]
+  claim source(steps) == source(earlier) + step_source(last)
+  claim target(steps) == target(earlier) + step_target(last)
+  claim total(steps).changes == total(earlier).changes + step_total(last).changes
+  claim total(steps).letters == total(earlier).letters + step_total(last).letters
+}
+
+pub spec fn mends_accents(step: Step) -> Bool {
+  step is :pair(typed, model)
+    and typed.letters != model.letters
+    and typed.unaccented == model.unaccented
+}
+
 // Costs are compared by their word changes first. The letters that differ only break a tie, so that
 // "cocje" is corrected to "coche" and not to "carro".
 pub data Cost { changes: Size, letters: Size }
@@ -103,6 +120,8 @@ pub fn word_changes(steps: [Step]) -> Size {
 }
 
 pub fn accent_mistakes(steps: [Step]) -> Size {
+  claim result == steps.count(step => mends_accents(step))
+
   steps.count(
     step => step is :pair(typed, model) and words.likeness(typed, model) is :accents_differ
   )

@@ -124,7 +124,7 @@ proof fn distance_is_least(answer: [Word], steps: [Step]) {
 
   if steps.size > 0 {
     (earlier, last) = (steps[..steps.size - 1], steps[steps.size - 1])
-    step_last(steps)
+    repair.step_last(steps)
     prove source(earlier) == answer[..source(earlier).size]
     distance_is_least(answer, earlier)
     if last is :remove(_) {
@@ -140,7 +140,7 @@ proof fn removing_all(typed: [Word]) {
   decreases typed.size
 
   if typed.size > 0 {
-    step_last(all_removed(typed))
+    repair.step_last(all_removed(typed))
     removing_all(typed[..typed.size - 1])
     prove all_removed(typed)[..typed.size - 1] == all_removed(typed[..typed.size - 1])
   }
@@ -151,7 +151,7 @@ proof fn one_more_removed(answer: [Word], at: Int) {
   claim total(all_removed(answer[..at + 1]))
     == plus(total(all_removed(answer[..at])), step_total(:remove(answer[at])))
 
-  step_last(all_removed(answer[..at + 1]))
+  repair.step_last(all_removed(answer[..at + 1]))
   prove all_removed(answer[..at + 1])[..at] == all_removed(answer[..at])
 }
 
@@ -175,14 +175,4 @@ proof fn step_first(step: Step, rest: [Step]) {
   claim source([step] + rest) == repair.step_source(step) + source(rest)
   claim target([step] + rest) == repair.step_target(step) + target(rest)
   claim total([step] + rest) == plus(step_total(step), total(rest))
-}
-
-proof fn step_last(steps: [Step]) {
-  require steps.size > 0
-
-  spec earlier = steps[..steps.size - 1]
-  spec last = steps[steps.size - 1]
-  claim source(steps) == source(earlier) + repair.step_source(last)
-  claim target(steps) == target(earlier) + repair.step_target(last)
-  claim total(steps) == plus(total(earlier), step_total(last))
 }

@@ -1,0 +1,104 @@
+// Marks an answer against a teacher's pattern. The claims here are the program's main promises.
+part proofs/marking
+
+import ./links
+import ./nearest
+import ./pattern { Pattern, Token, is_reading, permits }
+import ./repair { Step, source, target, total }
+import ./words { Word }
+
+// An answer key. `written` is the teacher's pattern, and `resolved` is the one that's searched.
+pub type Key { pub readonly written: Pattern, resolved: Pattern }
+  claim every tokens: [Token] { is_reading(@resolved, tokens) == permits(@written, tokens) }
+
+pub data Mark { word_changes: Size, accent_mistakes: Size }
+pub data Correction { steps: List<Step>, mark: Mark }
+pub type Verdict = right | accents_only | wrong
+
+// Returns none if the pattern permits nothing.
+pub fn Key.new(written: Pattern) -> Key? {
+  claim if result is some(key) { key.written == written }
+  claim if result is none {
+    every tokens: [Token] { not permits(written, tokens) }
+  }
+
+  Key { written, resolved: try links.resolve(written) }
+}
+
+pub fn Mark.verdict(self) -> Verdict {
+  if @word_changes > 0 { return :wrong }
+  if @accent_mistakes > 0 { :accents_only } else { :right }
+}
+
+pub fn Key.correct(self, answer: [Word]) -> Correction {
+  // The steps turn this answer into a sentence that the pattern permits, whose links agree.
+  claim source(result.steps) == answer and permits(@written, target(result.steps))
+
+  // The mark counts their word changes, and no permitted sentence can be reached with fewer.
+  claim result.mark.word_changes == total(result.steps).changes
+  claim every other: [Step] {
+    if source(other) == answer and permits(@written, target(other)) {
+      result.mark.word_changes <= total(other).changes
+    }
+  }
+
+  // Every permitted sentence is right, and nothing else is.
+  claim every tokens: [Token] {
+    if permits(@written, tokens) and is_spelled_as(sentence(tokens), answer) {
+      result.mark.verdict() is :right
+    }
+  }
+
+  claim if result.mark.verdict() is :right { is_spelled_as(sentence(target(result.steps)), answer) }
+
+  // Accents alone never make an answer wrong.
+  claim every tokens: [Token] {
+    if permits(@written, tokens) and differs_only_in_accents(sentence(tokens), answer) {
+      result.mark.word_changes == 0
+    }
+  }
+
+  steps = nearest.cheapest_repair(@resolved, answer)
+  mark = Mark {
+    word_changes: repair.word_changes(steps),
+    accent_mistakes: repair.accent_mistakes(steps),
+  }
+
+  proof target_fits(steps)
+  prove every other: [Step] {
+    is_reading(@resolved, target(other)) == permits(@written, target(other))
+  } by {
+    target_fits(other)
+  }
+
+  proof what_the_counts_mean(steps)
+  prove every tokens: [Token] {
+    if permits(@written, tokens) and is_spelled_as(sentence(tokens), answer) {
+      total(steps).changes == 0 and total(steps).letters == 0
+    }
+  } by {
+    word_for_word_is_free(tokens, answer)
+  }
+
+  prove every tokens: [Token] {
+    if permits(@written, tokens) and differs_only_in_accents(sentence(tokens), answer) {
+      total(steps).changes == 0
+    }
+  } by {
+    word_for_word_is_free(tokens, answer)
+  }
+
+  Correction { steps, mark }
+}
+
+pub spec fn sentence(tokens: [Token]) -> [Word] {
+  tokens.flat_map(token => if token is :word(word) { [word] } else { [] })
+}
+
+pub spec fn is_spelled_as(a: [Word], b: [Word]) -> Bool {
+  a.size == b.size and every at in 0..a.size { a[at].letters == b[at].letters }
+}
+
+pub spec fn differs_only_in_accents(a: [Word], b: [Word]) -> Bool {
+  a.size == b.size and every at in 0..a.size { a[at].unaccented == b[at].unaccented }
+}

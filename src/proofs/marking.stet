@@ -1,0 +1,73 @@
+// Why a repair that costs nothing is the same thing as a permitted answer.
+part of marking
+
+// Pairs the reading's words with the answer's, in order.
+spec fn word_for_word(tokens: [Token], answer: [Word]) -> [Step] {
+  claim result.size == tokens.size
+
+  if tokens.size == 0 { return [] }
+  (earlier, last) = (tokens[..tokens.size - 1], tokens[tokens.size - 1])
+  if last is :word(model) and answer.size > 0 {
+    word_for_word(earlier, answer[..answer.size - 1]) + [Step.pair(answer[answer.size - 1], model)]
+  } else {
+    word_for_word(earlier, answer) + [Step.add(last)]
+  }
+}
+
+proof fn word_for_word_is_free(tokens: [Token], answer: [Word]) {
+  require sentence(tokens).size == answer.size
+
+  spec steps = word_for_word(tokens, answer)
+  claim source(steps) == answer and target(steps) == tokens
+  claim if differs_only_in_accents(sentence(tokens), answer) { total(steps).changes == 0 }
+  claim if is_spelled_as(sentence(tokens), answer) {
+    total(steps).changes == 0 and total(steps).letters == 0
+  }
+
+  decreases tokens.size
+
+  if tokens.size > 0 {
+    (earlier, last) = (tokens[..tokens.size - 1], tokens[tokens.size - 1])
+    prove tokens == earlier + [last]
+    sentence_grows(earlier, last)
+    repair.step_last(steps)
+    rest = if last is :word(_) { answer[..answer.size - 1] } else { answer }
+    word_for_word_is_free(earlier, rest)
+    prove steps[..steps.size - 1] == word_for_word(earlier, rest)
+  }
+}
+
+proof fn what_the_counts_mean(steps: [Step]) {
+  spec accents = steps.count(step => repair.mends_accents(step))
+  claim total(steps).changes >= 0 and total(steps).letters >= 0
+  claim if total(steps).letters == 0 { accents == 0 }
+  claim if total(steps).changes == 0 and accents == 0 {
+    is_spelled_as(sentence(target(steps)), source(steps))
+  }
+
+  decreases steps.size
+
+  if steps.size > 0 {
+    (earlier, last) = (steps[..steps.size - 1], steps[steps.size - 1])
+    prove steps == earlier + [last]
+    repair.step_last(steps)
+    what_the_counts_mean(earlier)
+    if last is not :remove(_) { sentence_grows(target(earlier), repair.step_target(last)[0]) }
+  }
+}
+
+// The key's claim is about lists that fit in a machine, and a reading is no longer than its steps.
+proof fn target_fits(steps: [Step]) {
+  claim target(steps).size <= steps.size
+  decreases steps.size
+
+  if steps.size > 0 {
+    repair.step_last(steps)
+    target_fits(steps[..steps.size - 1])
+  }
+}
+
+proof fn sentence_grows(tokens: [Token], last: Token) {
+  claim sentence(tokens + [last])
+    == sentence(tokens) + if last is :word(word) { [word] } else { [] }
+}
