@@ -1,0 +1,50 @@
+import ./marking { Correction, Key }
+import ./syntax
+
+fn corrected(text: Str, answer: Str) -> Correction {
+  key = Key.new(syntax.parse(text)) else panic("it permits nothing")
+  key.correct(words.split(answer))
+}
+
+// Puts each run that has a style in asterisks.
+fn starred(runs: [Run]) -> Text {
+  runs.map(run => if run.style == Style {} { run.text } else { "*{run.text}*" }).join("")
+}
+
+fn shown(text: Str, answer: Str) -> Text { starred(sentence_runs(corrected(text, answer).steps)) }
+
+expect shown("¿[Tú] vas [hoy]?", "vas") == "¿Vas?"
+expect shown("¿[Tú] vas [hoy]?", "tu voy hoy") == "¿*Tú* *vas* hoy?"
+expect shown("Tu viens [demain] ?", "tu viens") == "Tu viens ?"
+expect shown("Il dit « oui » – [et] rit.", "il dit oui rit") == "Il dit « oui » – rit."
+expect shown("[el] lunes", "Lunes") == "lunes"
+expect shown("[Bu] ılık.", "ılık") == "ılık."
+
+test "word changes and accent mistakes are listed apart" {
+  Correction { steps, mark } = corrected("La niña no está en casa.", "El nina esta en casa, creo.")
+  expect starred(answer_runs(steps)) == "*El* *nina* *esta* en casa, *creo*."
+  expect starred(sentence_runs(steps)) == "*La* *niña* *no* *está* en casa."
+  expect word_repairs(steps) == ["change “El” to “La”", "add “no”", "remove “creo”"]
+  expect accent_repairs(steps) == ["nina → niña", "esta → está"]
+  expect summary(mark) == "3 word changes, 2 accent mistakes"
+}
+
+table Piece | text: Str {
+  word      | "él"
+  dotless   | "ı"
+  digit     | "3"
+  space     | " "
+  opening   | "¿"
+  question  | "?"
+  comma     | ","
+  hyphen    | "-"
+  quote     | "'"
+  optional  | "[a]"
+  choice    | "(b|c d)"
+}
+
+test "a learner who copies the correction is right" (pieces: List<Piece>, answer: Text) {
+  text = pieces.first_items(8).map(piece => piece.text).join("")
+  copied = sentence_runs(corrected(text, answer).steps).map(run => run.text).join("")
+  expect corrected(text, copied).mark.verdict() == :right
+}
