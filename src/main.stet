@@ -7,22 +7,27 @@ import screen_io { ScreenIo }
 import system
 import terminal
 import extra/term_ui as ui
+import ./app { App }
 import ./course { Course }
-import ./deck { Deck }
 import ./view
 
 // A translation drill. FOLDER holds the teacher's sentences.txt.
-data Options { folder: cli.File }
+data Options {
+  folder: cli.File,
+  name: Text = "",  // the learner's name, which the teacher sees
+}
 
-Options is cli.Cli { folder as "FOLDER" }
+Options is cli.Cli { folder as "FOLDER", name as "--name NAME" }
 
 // How long the program has to finish after a signal such as SIGTERM.
 const time_to_stop = 5s
 
 // Takes over the terminal, runs the view until it ends, and then puts the terminal back.
-fn run_on_screen(deck: Deck) -> ui.Ending {
+fn run_on_screen(edit app: App) -> ui.Ending {
   (ending, received) = terminal.full_screen(time_to_stop, screen => with ScreenIo = screen.io() {
-    ui.run_without_undo(view: (edit provider) => with ui.View = edit provider { view.show(deck) })
+    ui.run_without_undo(view: (edit provider) => with ui.View = edit provider {
+      view.show(edit app)
+    })
   })
 
   // If a signal stopped the program, it exits by that signal once main has returned.
@@ -32,11 +37,13 @@ fn run_on_screen(deck: Deck) -> ui.Ending {
 
 fn main() -> u8 {
   options = cli.read<Options>("translations") catch e { return cli.report(e) }
-  deck = Course { folder: options.folder.path() }.read_deck() catch problem {
+  course = Course { folder: options.folder.path() }
+  deck = course.read_deck() catch problem {
     return io.report(1, "translations: {system.unquoted_line(problem.message)}")
   }
 
-  ending = run_on_screen(deck) catch e {
+  var app = App { course, learner: options.name, deck }
+  ending = run_on_screen(edit app) catch e {
     return io.report(1, "translations: can't use the terminal: {e}")
   }
 

@@ -102,3 +102,13 @@ pub spec fn is_spelled_as(a: [Word], b: [Word]) -> Bool {
 pub spec fn differs_only_in_accents(a: [Word], b: [Word]) -> Bool {
   a.size == b.size and every at in 0..a.size { a[at].unaccented == b[at].unaccented }
 }
+
+pub data Tally { right: Size, accents_only: Size, wrong: Size }
+
+pub fn tally(marks: [Mark]) -> Tally {
+  Tally {
+    right: marks.count(mark => mark.verdict() is :right),
+    accents_only: marks.count(mark => mark.verdict() is :accents_only),
+    wrong: marks.count(mark => mark.verdict() is :wrong),
+  }
+}

@@ -1,12 +1,37 @@
-// What the screen shows, and what each key does.
+// The menu, and what's around every screen.
 import extra/term_ui as ui
-import ./deck { Deck }
+import extra/tui { Style }
+import ./app { App }
+import ./screens/drilling
+import ./screens/parts { muted }
 
-pub fn show(deck: Deck) {
+pub fn show(edit app: App) {
+  match app.screen {
+    :home => show_menu(edit app)
+    :drill(_) => drilling.show(edit app)
+  }
+
+  ui.key_help()
+}
+
+fn show_menu(edit app: App) {
   ui.panel("Many Right Translations", height: :fill, padding: (2, 1), () => {
-    ui.label("{deck.cards.size.with_noun("sentence", "sentences")} to translate")
+    ui.label("{app.deck.cards.size.with_noun("sentence", "sentences")} to translate")
+    ui.label("")
+    if menu_item('d', "Drill", "in the teacher's order") { app.start_drill(:as_written) }
+    if menu_item('m', "Mixed drill", "in a new order each time") { app.start_drill(:shuffled) }
   })
 
   if ui.is_pressed(:char('q'), help: "quit") { ui.quit() }
-  ui.key_help()
+}
+
+// Returns true when its key is pressed.
+fn menu_item(key: Char, title: Str, detail: Str) -> Bool {
+  ui.row(() => {
+    ui.label("{key}", style: Style { color: :cyan, bold: true }, width: :fixed(3))
+    ui.label(title, width: :fixed(14))
+    ui.label(detail, style: muted)
+  })
+
+  ui.is_pressed(:char(key))
 }

@@ -1,0 +1,72 @@
+// One learner's way through the cards. It goes in rounds: first every card, and then, as often as
+// they like, those that they missed.
+import unicode
+import ./deck { Card }
+import ./marking { Correction }
+import ./sessions { Attempt, Session }
+import ./words
+
+pub type Stage = asking | showing(Correction) | round_over
+
+pub type Drill {
+  pub readonly session: Session,
+  pub readonly stage: Stage = :asking,
+  pub draft: Text = "",
+
+  // This round's cards, as positions in the deck, and how many of them are behind the learner.
+  pub readonly round: List<Size>,
+  pub readonly done: Size = 0,
+}
+
+pub fn Drill.new(take session: Session, take round: List<Size>) -> Drill {
+  require not round.is_empty()
+
+  Drill { session, round }
+}
+
+// The position in the deck of the card that's being asked or shown.
+pub fn Drill.card(self) -> Size { @round[@done] }
+
+// Marks the draft. Returns false if it has no words, so that a stray Enter doesn't cost a card.
+pub fn Drill.submit(edit self, card: Card) -> Bool {
+  answer = Text(unicode.trim(@draft))
+  if words.split(answer).is_empty() { return false }
+  @record(card, answer)
+  true
+}
+
+pub fn Drill.give_up(edit self, card: Card) { @record(card, "") }
+
+fn Drill.record(edit self, card: Card, answer: Str) {
+  require @stage is :asking
+
+  correction = card.key.correct(words.split(answer))
+  @session.attempts.push(Attempt { prompt: card.prompt, answer, mark: correction.mark })
+  @stage = :showing(correction)
+  @draft.clear()
+}
+
+pub fn Drill.go_on(edit self) {
+  require @stage is :showing(_)
+
+  @done += 1
+  @stage = if @done < @round.size { :asking } else { :round_over }
+}
+
+// The attempts of the round that has just ended.
+pub fn Drill.round_attempts(self) -> [Attempt] {
+  require @stage is :round_over
+
+  @session.attempts.last_items(@round.size)
+}
+
+pub fn Drill.missed(self) -> List<Size> {
+  var missed = List<Size>()
+  for at, attempt in @round_attempts() {
+    if attempt.mark.verdict() is not :right { missed.push(@round[at]) }
+  }
+
+  missed
+}
+
+pub fn Drill.repeat_missed(edit self) { self = Drill.new(@session, @missed()) }

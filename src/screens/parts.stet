@@ -1,0 +1,55 @@
+// What several screens show.
+import extra/term_ui as ui
+import extra/tui { Run, Style }
+import ../feedback
+import ../marking { Correction, Mark, Tally }
+
+pub const muted = Style { dim: true }
+pub const bold = Style { bold: true }
+
+// One line of a form: a caption, and whatever `content` draws beside it.
+pub fn field(caption: Str, content: fn()) {
+  ui.row(() => {
+    ui.label(caption, style: muted, width: :fixed(11))
+    ui.column(width: :fill, content)
+  })
+}
+
+pub fn sign(mark: Mark) -> Run {
+  verdict = mark.verdict()
+  Run { text: "{feedback.verdict_sign(verdict)} ", style: feedback.verdict_style(verdict) }
+}
+
+pub fn tally_runs(tally: Tally) -> List<Run> {
+  [
+    Run { text: "{tally.right} right", style: feedback.verdict_style(:right) },
+    Run { text: "  " },
+    Run { text: "{tally.accents_only} accents only", style: feedback.verdict_style(:accents_only) },
+    Run { text: "  " },
+    Run { text: "{tally.wrong} wrong", style: feedback.verdict_style(:wrong) },
+  ]
+}
+
+pub fn correction_fields(correction: Correction) {
+  Correction { steps, mark } = correction
+  answer = feedback.answer_runs(steps)
+  if answer.is_empty() {
+    return field("One way", () => ui.styled_text(feedback.sentence_runs(steps)))
+  }
+
+  field("Answer", () => ui.styled_text(answer))
+  if mark.verdict() is not :right {
+    field("Nearest", () => ui.styled_text(feedback.sentence_runs(steps)))
+  }
+
+  ui.label("")
+  summary = Run { text: feedback.summary(mark), style: feedback.verdict_style(mark.verdict()) }
+  field("", () => ui.styled_text([sign(mark), summary]))
+  if mark.word_changes > 0 {
+    field("Words", () => ui.text(feedback.word_repairs(steps).join(", ")))
+  }
+
+  if mark.accent_mistakes > 0 {
+    field("Accents", () => ui.text(feedback.accent_repairs(steps).join(", ")))
+  }
+}

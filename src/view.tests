@@ -1,0 +1,69 @@
+// A Session runs the view with no terminal.
+import system { FakeDisk }
+import ./course { Course }
+
+const sentences = `
+  ? The car is red.
+  = {g: El|La} {g: (coche|carro)|máquina} es roj{g: o|a}.
+
+  ? I'm here.
+  = [Yo] estoy aquí.
+  `
+
+fn new_disk() -> FakeDisk {
+  var disk = FakeDisk.new()
+  disk.files["spanish/sentences.txt"] = copy sentences.bytes
+  disk
+}
+
+with Fs, Disk, FileInfo, FileControl = new_disk()
+
+type Screen { app: App, session: ui.Session }
+
+fn open() -> Screen {
+  course = Course { folder: "spanish" }
+  app = App { course, learner: "Ana", deck: course.read_deck() }
+  Screen { app, session: ui.Session.new((80, 24)) }
+}
+
+// Returns the text on the screen after these keys, without borders and with single spaces.
+fn Screen.press(edit self, keys: Str) -> Text {
+  @session.send_keys(keys, uses_alt: false)
+  frame = @session.render((edit provider) => with ui.View = edit provider { show(edit @app) })
+  frame.text().replace("│", " ").words().list().join(" ")
+}
+
+test "an answer is marked, and corrected toward the nearest sentence" {
+  var screen = open()
+  expect screen.press("d").contains("Translate The car is red.")
+  expect screen.press("el maquina es roja\r").contains(
+    "Answer el maquina es roja Nearest La máquina es roja. ✗ 1 word change, 1 accent mistake "
+      + "Words change “el” to “La” Accents maquina → máquina"
+  )
+
+  expect screen.press("\r").contains("Sentence 2 of 2")
+  expect screen.press("estoy aquí\r").contains("Answer estoy aquí ✓ Right")
+  expect screen.press("\r").contains("1 right 0 accents only 1 wrong ✗ The car is red. ✓ I'm here.")
+}
+
+test "an answer with no words isn't marked, and Tab shows a way" {
+  var screen = open()
+  expect not screen.press("d\r ?\r").contains("✗")
+  expect screen.press("\t").contains("One way El coche es rojo.")
+}
+
+test "the missed sentences come again, until none is left" {
+  var screen = open()
+  expect screen.press("del carro es rojo\r\restoy aqui\r\r").contains("1 right 1 accents only")
+  expect screen.press("a").contains("Sentence 1 of 1")
+  summary = screen.press("yo estoy aquí\r\r")
+  expect summary.contains("1 right 0 accents only 0 wrong ✓ I'm here.")
+  expect not summary.contains("again")
+  expect screen.press("\x1b").contains("2 sentences to translate")
+}
+
+test "a mixed drill asks each sentence once" {
+  var screen = open()
+  summary = screen.press("m\t\r\t\r")
+  expect summary.count("The car is red.") == 1 and summary.count("I'm here.") == 1
+}
