@@ -1,6 +1,12 @@
 // A course is a folder. This module is the only one that knows which files are in it.
+//
+// Each session has a file of its own, which only its learner's program writes. So a class can share
+// the folder, and a teacher can gather sessions by copying them in.
 import io
+import json
+import time
 import ./deck { Deck }
+import ./sessions { Session }
 
 const deck_name = "sentences.txt"
 
@@ -12,11 +18,27 @@ pub data Problem { message: Text }
 pub fn Course.read_deck(self) -> Deck {
   deck.parse(io.read_text("{@folder}/{deck_name}")) catch e {
     fail match e {
-      io.Error(error) => Problem { message: "{error.unquoted()}" }
+      io.Error(error) => file_problem(error)
       deck.Mistake(mistake) => deck_problem(mistake)
     }
   }
 }
+
+// The random part keeps apart two sessions that began in the same second.
+pub fn new_session_name(started: Moment) -> Text {
+  "{time.format_ms(started).first_bytes(19).replace(":", "")}Z-{Random.below(1 << 48).hex(12)}.json"
+}
+
+pub fn Course.save_session(self, name: Str, session: Session) {
+  {
+    io.make_folders("{@folder}/sessions")
+    io.save("{@folder}/sessions/{name}", "{json.pretty(json.encode(session))}\n")
+  } catch error {
+    fail file_problem(error)
+  }
+}
+
+fn file_problem(error: io.Error) -> Problem { Problem { message: "{error.unquoted()}" } }
 
 fn deck_problem(mistake: deck.Mistake) -> Problem {
   Problem { message: "{deck_name}, line {mistake.line}: {mistake.message}" }

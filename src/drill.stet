@@ -9,6 +9,7 @@ import ./words
 pub type Stage = asking | showing(Correction) | round_over
 
 pub type Drill {
+  pub readonly file_name: Text,
   pub readonly session: Session,
   pub readonly stage: Stage = :asking,
   pub draft: Text = "",
@@ -18,21 +19,19 @@ pub type Drill {
   pub readonly done: Size = 0,
 }
 
-pub fn Drill.new(take session: Session, take round: List<Size>) -> Drill {
+pub fn Drill.new(file_name: Str, take session: Session, take round: List<Size>) -> Drill {
   require not round.is_empty()
 
-  Drill { session, round }
+  Drill { file_name, session, round }
 }
 
 // The position in the deck of the card that's being asked or shown.
 pub fn Drill.card(self) -> Size { @round[@done] }
 
-// Marks the draft. Returns false if it has no words, so that a stray Enter doesn't cost a card.
-pub fn Drill.submit(edit self, card: Card) -> Bool {
+// Marks the draft, unless it has no words, so that a stray Enter doesn't cost a card.
+pub fn Drill.submit(edit self, card: Card) {
   answer = Text(unicode.trim(@draft))
-  if words.split(answer).is_empty() { return false }
-  @record(card, answer)
-  true
+  if not words.split(answer).is_empty() { @record(card, answer) }
 }
 
 pub fn Drill.give_up(edit self, card: Card) { @record(card, "") }
@@ -69,4 +68,4 @@ pub fn Drill.missed(self) -> List<Size> {
   missed
 }
 
-pub fn Drill.repeat_missed(edit self) { self = Drill.new(@session, @missed()) }
+pub fn Drill.repeat_missed(edit self) { self = Drill.new(@file_name, @session, @missed()) }

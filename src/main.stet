@@ -3,6 +3,7 @@
 // Drills the sentences of the course in FOLDER, on a full screen.
 import cli
 import io
+import json
 import screen_io { ScreenIo }
 import system
 import terminal
@@ -11,7 +12,7 @@ import ./app { App }
 import ./course { Course }
 import ./view
 
-// A translation drill. FOLDER holds the teacher's sentences.txt.
+// A translation drill. FOLDER holds the teacher's sentences.txt, and the sessions are saved there.
 data Options {
   folder: cli.File,
   name: Text = "",  // the learner's name, which the teacher sees
@@ -45,6 +46,15 @@ fn main() -> u8 {
   var app = App { course, learner: options.name, deck }
   ending = run_on_screen(edit app) catch e {
     return io.report(1, "translations: can't use the terminal: {e}")
+  }
+
+  app.save_sessions()
+  if app.save_problem is some(problem) {
+    for _, session in app.unsaved { Console.print(json.encode(session)) }
+    return io.report(
+      1,
+      "translations: not saved, so printed above: {system.unquoted_line(problem)}",
+    )
   }
 
   match ending {

@@ -60,3 +60,14 @@ test "it says why it can't start" with scenarios {
     }
   })
 }
+
+test "a session that can't be saved is printed at the end" with scenarios {
+  with_course(() => {
+    write_file("spanish/sessions", "This file is in the folder's way.")
+    program = start()
+    press(program, "dun gato negro\r", "Not saved yet")
+    program.type_text("\x03")
+    expect program.wait_for_exit(1s) == 1
+    expect program.stdout().contains(`"answer":"un gato negro"`)
+  })
+}

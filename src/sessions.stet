@@ -1,7 +1,10 @@
 // What a learner did in one sitting.
+import json { Json }
 import ./marking { Mark }
 
 // `mark` is the one that the learner was shown at the time. An answer is empty if they gave up.
 pub data Attempt { prompt: Text, answer: Text, mark: Mark }
 
 pub data Session { learner: Text, started: Moment, attempts: List<Attempt> = [] }
+
+pub Session is Json { is_saved = true }

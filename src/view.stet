@@ -11,6 +11,7 @@ pub fn show(edit app: App) {
     :drill(_) => drilling.show(edit app)
   }
 
+  if app.save_problem is some(problem) { parts.warning("Not saved yet: {problem}") }
   ui.key_help()
 }
 

@@ -67,3 +67,23 @@ test "a mixed drill asks each sentence once" {
   summary = screen.press("m\t\r\t\r")
   expect summary.count("The car is red.") == 1 and summary.count("I'm here.") == 1
 }
+
+fn session_files() -> List<Text> { Fs.files.keys().filter(name => name.contains("/sessions/")) }
+
+test "a session that can't be saved is saved with a later answer, even in another drill" {
+  var screen = open()
+  room = Fs.free_bytes
+  Fs.free_bytes = 0
+  expect screen.press("del coche\r").contains("Not saved yet")
+  expect screen.press("\x1b").contains("Not saved yet")
+
+  Fs.free_bytes = room
+  expect not screen.press("dla máquina\r").contains("Not saved yet")
+  expect session_files().size == 2
+}
+
+test "a drill with no answers leaves no file" {
+  var screen = open()
+  _ = screen.press("d\x1b")
+  expect session_files().is_empty()
+}

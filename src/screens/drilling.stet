@@ -9,12 +9,14 @@ import ./parts { bold, field }
 
 pub fn show(edit app: App) {
   :drill(drill) = edit app.screen else panic("there's no drill")
+  attempts_before = drill.session.attempts.size
   if drill.stage is :round_over {
     show_round(edit drill)
   } else {
     show_card(edit drill, app.deck.cards[drill.card()])
   }
 
+  if drill.session.attempts.size > attempts_before { app.save_drill() }
   if ui.is_pressed(:escape, help: "menu") { app.screen = :home }
 }
 
@@ -44,7 +46,7 @@ fn ask(edit drill: Drill, card: Card) {
   })
 
   if is_submitted {
-    _ = drill.submit(card)
+    drill.submit(card)
   } else if ui.is_pressed(:tab, help: "show me") {
     drill.give_up(card)
   }

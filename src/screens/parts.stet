@@ -15,6 +15,8 @@ pub fn field(caption: Str, content: fn()) {
   })
 }
 
+pub fn warning(text: Str) { ui.text(text, style: Style { color: :red, bold: true }) }
+
 pub fn sign(mark: Mark) -> Run {
   verdict = mark.verdict()
   Run { text: "{feedback.verdict_sign(verdict)} ", style: feedback.verdict_style(verdict) }
