@@ -3,4 +3,6 @@ stet 55 sha384:26ddffcae810c9e652173bd82c143449b901fbec22662ef3d37be99e9c436ea6b
 // All that this program may access. If its code needs more, stet check says what to add.
 limits src/main.stet
   may edit $1
-  only src/course, test/run may use files
+  may read /etc/localtime, /usr/share/zoneinfo
+  only src/course, test/run may use files except files.read
+  only src/course, src/main, test/run may use files.read

@@ -1,17 +1,26 @@
 // The state of the interface, and what the user can do to it.
 import random
+import zone { Zone }
 import ./course { Course }
 import ./deck { Deck }
 import ./drill { Drill }
+import ./gradebook { GradedSession }
 import ./sessions { Session }
 
-pub type Screen = home | drill(Drill)
+pub type Screen = home | drill(Drill) | history(History)
+
+// `opened` is the attempt that's selected, once the selected session has been opened.
+pub data History { sessions: List<GradedSession>, selected: Size = 0, opened: Size? = none }
 
 pub data App {
   course: Course,
   learner: Text,
+  time_zone: Zone,
   deck: Deck,
   screen: Screen = :home,
+
+  // What went wrong in the last action.
+  warning: Text? = none,
 
   // The sessions whose files are out of date, by name, and why the last save failed.
   unsaved: Map<Text, Session> = Map(),
@@ -20,7 +29,10 @@ pub data App {
 
 pub type Order = as_written | shuffled
 
+// Each screen starts from the files as they are now, since a teacher may be editing them. If they
+// can't be read, this fails and the screen stays as it was.
 pub fn App.start_drill(edit self, order: Order) {
+  @deck = @course.read_deck()
   var round: List<Size> = List.filled_by(@deck.cards.size, card => card)
   if order is :shuffled {
     var rng = random.new(u64(Random.below(1 << 62)))
@@ -49,4 +61,27 @@ pub fn App.save_sessions(edit self) {
 
     _ = @unsaved.swap_remove(name)
   }
+}
+
+pub fn App.open_history(edit self) {
+  deck = @course.read_deck()
+  @screen = :history(History { sessions: @graded_sessions(deck) })
+  @deck = deck
+}
+
+fn App.graded_sessions(edit self, deck: Deck) -> List<GradedSession> {
+  @save_sessions()
+  saved = @course.read_sessions()
+  if saved.problems.first() is some(first) {
+    @warning =
+      "Left out {saved.problems.size.with_noun("file", "files")} that can't be read. {first}"
+  }
+
+  gradebook.grade(deck, saved.sessions)
+}
+
+// Runs an action, and has the screen say so if it fails.
+pub fn App.perform(edit self, action: fn(edit App) fails course.Problem) {
+  @warning = none
+  action(edit self) catch problem { @warning = problem.message }
 }

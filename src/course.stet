@@ -38,6 +38,33 @@ pub fn Course.save_session(self, name: Str, session: Session) {
   }
 }
 
+// A file that can't be read is named in `problems`, and doesn't hide the others.
+pub data SavedSessions { sessions: List<Session> = [], problems: List<Text> = [] }
+
+pub fn Course.read_sessions(self) -> SavedSessions {
+  names = io.list_names("{@folder}/sessions") catch error {
+    if error.reason is :missing { return SavedSessions {} }
+    fail file_problem(error)
+  }
+
+  var found = SavedSessions {}
+  for name in names {
+    if name.starts_with(".") or not name.ends_with(".json") { continue }
+    session = json.decode_saved<Session>(io.read("{@folder}/sessions/{name}")) catch e {
+      found.problems.push(match e {
+        io.Error(error) => file_problem(error).message
+        json.Error(error) => "sessions/{name}: {error}"
+      })
+
+      continue
+    }
+
+    found.sessions.push(session)
+  }
+
+  found
+}
+
 fn file_problem(error: io.Error) -> Problem { Problem { message: "{error.unquoted()}" } }
 
 fn deck_problem(mistake: deck.Mistake) -> Problem {

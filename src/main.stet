@@ -7,6 +7,7 @@ import json
 import screen_io { ScreenIo }
 import system
 import terminal
+import zone { Zone }
 import extra/term_ui as ui
 import ./app { App }
 import ./course { Course }
@@ -43,7 +44,9 @@ fn main() -> u8 {
     return io.report(1, "translations: {system.unquoted_line(problem.message)}")
   }
 
-  var app = App { course, learner: options.name, deck }
+  // Times are shown with their zone's name, so nobody is misled if it's UTC.
+  time_zone = zone.local(system.time_zone()) catch _ { Zone.new_utc() }
+  var app = App { course, learner: options.name, time_zone, deck }
   ending = run_on_screen(edit app) catch e {
     return io.report(1, "translations: can't use the terminal: {e}")
   }

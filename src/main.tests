@@ -71,3 +71,16 @@ test "a session that can't be saved is printed at the end" with scenarios {
     expect program.stdout().contains(`"answer":"un gato negro"`)
   })
 }
+
+test "an answer whose mark was shown outlasts a kill or a signal" with scenarios {
+  with_course(() => {
+    program = start("spanish --name Ana")
+    press(program, "del gato es negro\r", "✓ Right")
+    program.signal(each(:kill, :term, :hup))
+    expect program.wait_for_exit(10s) is not none
+
+    next = start()
+    press(next, "s", "Ana")
+    press(next, "\r", "✓ el gato es negro")
+  })
+}

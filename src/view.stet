@@ -3,14 +3,17 @@ import extra/term_ui as ui
 import extra/tui { Style }
 import ./app { App }
 import ./screens/drilling
+import ./screens/history
 import ./screens/parts { muted }
 
 pub fn show(edit app: App) {
   match app.screen {
     :home => show_menu(edit app)
     :drill(_) => drilling.show(edit app)
+    :history(_) => history.show(edit app)
   }
 
+  if app.warning is some(warning) { parts.warning(warning) }
   if app.save_problem is some(problem) { parts.warning("Not saved yet: {problem}") }
   ui.key_help()
 }
@@ -19,8 +22,17 @@ fn show_menu(edit app: App) {
   ui.panel("Many Right Translations", height: :fill, padding: (2, 1), () => {
     ui.label("{app.deck.cards.size.with_noun("sentence", "sentences")} to translate")
     ui.label("")
-    if menu_item('d', "Drill", "in the teacher's order") { app.start_drill(:as_written) }
-    if menu_item('m', "Mixed drill", "in a new order each time") { app.start_drill(:shuffled) }
+    if menu_item('d', "Drill", "in the teacher's order") {
+      app.perform(state => state.start_drill(:as_written))
+    }
+
+    if menu_item('m', "Mixed drill", "in a new order each time") {
+      app.perform(state => state.start_drill(:shuffled))
+    }
+
+    if menu_item('s', "Sessions", "earlier answers, with today's marks") {
+      app.perform(state => state.open_history())
+    }
   })
 
   if ui.is_pressed(:char('q'), help: "quit") { ui.quit() }

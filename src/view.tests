@@ -1,5 +1,6 @@
 // A Session runs the view with no terminal.
 import system { FakeDisk }
+import zone { Zone }
 import ./course { Course }
 
 const sentences = `
@@ -22,7 +23,7 @@ type Screen { app: App, session: ui.Session }
 
 fn open() -> Screen {
   course = Course { folder: "spanish" }
-  app = App { course, learner: "Ana", deck: course.read_deck() }
+  app = App { course, learner: "Ana", time_zone: Zone.new_utc(), deck: course.read_deck() }
   Screen { app, session: ui.Session.new((80, 24)) }
 }
 
@@ -86,4 +87,44 @@ test "a drill with no answers leaves no file" {
   var screen = open()
   _ = screen.press("d\x1b")
   expect session_files().is_empty()
+}
+
+fn write_file(name: Str, text: Str) { Fs.files["spanish/{name}"] = copy text.bytes }
+
+test "earlier attempts are marked by the file as the teacher has edited it" {
+  var screen = open()
+  expect screen.press("s").contains("No session has been saved yet.")
+  _ = screen.press("\x1bdel auto es rojo\r\restoy aqui\r\x1b")
+  expect screen.press("s").contains("UTC Ana 0 1 1 0")
+
+  write_file("sentences.txt", sentences.replace("coche|", "coche|auto|"))
+  expect screen.press("\x1bs").contains("UTC Ana 1 1 0 1")
+  opened = screen.press("\r")
+  expect opened.contains("✓ el auto es rojo re-marked ~ estoy aqui")
+  expect opened.contains("✓ Right At first 1 word change")
+  expect screen.press("\x1b[B").contains("Accents aqui → aquí")
+}
+
+test "an attempt keeps its mark when its sentence leaves the course" {
+  var screen = open()
+  _ = screen.press("del carro es rojo\r\x1b")
+  write_file("sentences.txt", "? Hello\n= Hola")
+  expect screen.press("s").contains("Ana 1 0 0 0")
+  expect screen.press("\r").contains("so its mark stands. At first Right")
+}
+
+test "a damaged session is named, and doesn't hide the others" {
+  var screen = open()
+  _ = screen.press("del carro es rojo\r\x1b")
+  write_file("sessions/torn.json", `{"learner":`)
+  listed = screen.press("s")
+  expect listed.contains("Ana 1 0 0 0")
+  expect listed.contains("Left out 1 file that can't be read. sessions/torn.json")
+}
+
+test "a mistake that's made in the file meanwhile is shown on the menu" {
+  var screen = open()
+  write_file("sentences.txt", "? Hello\n= (Hola")
+  shown = screen.press(each("d", "m", "s"))
+  expect shown.contains("Mixed drill") and shown.contains("sentences.txt, line 2: a ( has no )")
 }
