@@ -5,12 +5,15 @@ import ./course { Course }
 import ./deck { Deck }
 import ./drill { Drill }
 import ./gradebook { GradedSession }
+import ./review { AnswerId, Unrecognized }
 import ./sessions { Session }
 
-pub type Screen = home | drill(Drill) | history(History)
+pub type Screen = home | drill(Drill) | history(History) | review(Review)
 
 // `opened` is the attempt that's selected, once the selected session has been opened.
 pub data History { sessions: List<GradedSession>, selected: Size = 0, opened: Size? = none }
+
+pub data Review { items: List<Unrecognized>, selected: Size }
 
 pub data App {
   course: Course,
@@ -67,6 +70,20 @@ pub fn App.open_history(edit self) {
   deck = @course.read_deck()
   @screen = :history(History { sessions: @graded_sessions(deck) })
   @deck = deck
+}
+
+// If the review is open already, the selection stays in its row, where the next answer now is.
+pub fn App.open_review(edit self) {
+  deck = @course.read_deck()
+  items = review.gather(@graded_sessions(deck), @course.read_declined())
+  selected = if @screen is :review(open) { open.selected } else { 0 }
+  @screen = :review(Review { items, selected })
+  @deck = deck
+}
+
+pub fn App.set_declined(edit self, id: AnswerId, is_declined: Bool) {
+  @course.set_declined(id, is_declined)
+  @open_review()
 }
 
 fn App.graded_sessions(edit self, deck: Deck) -> List<GradedSession> {

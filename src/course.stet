@@ -6,9 +6,11 @@ import io
 import json
 import time
 import ./deck { Deck }
+import ./review { AnswerId, Declined }
 import ./sessions { Session }
 
 const deck_name = "sentences.txt"
+const declined_name = "declined.json"
 
 pub data Course { folder: Path }
 
@@ -63,6 +65,31 @@ pub fn Course.read_sessions(self) -> SavedSessions {
   }
 
   found
+}
+
+pub fn Course.read_declined(self) -> Declined {
+  saved = io.read("{@folder}/{declined_name}") catch error {
+    if error.reason is :missing { return Declined {} }
+    fail file_problem(error)
+  }
+
+  decode_declined(saved)
+}
+
+pub fn Course.set_declined(self, id: AnswerId, is_declined: Bool) {
+  io.update("{@folder}/{declined_name}", saved => {
+    var declined = if saved is some(bytes) { decode_declined(bytes) } else { Declined {} }
+    declined.set(id, is_declined)
+    "{json.pretty(json.encode(declined))}\n".into_bytes()
+  }) catch io.Error(error) {
+    fail file_problem(error)
+  }
+}
+
+fn decode_declined(saved: [u8]) -> Declined {
+  json.decode_saved<Declined>(saved) catch error {
+    fail Problem { message: "{declined_name}: {error}" }
+  }
 }
 
 fn file_problem(error: io.Error) -> Problem { Problem { message: "{error.unquoted()}" } }

@@ -5,12 +5,14 @@ import ./app { App }
 import ./screens/drilling
 import ./screens/history
 import ./screens/parts { muted }
+import ./screens/reviewing
 
 pub fn show(edit app: App) {
   match app.screen {
     :home => show_menu(edit app)
     :drill(_) => drilling.show(edit app)
     :history(_) => history.show(edit app)
+    :review(_) => reviewing.show(edit app)
   }
 
   if app.warning is some(warning) { parts.warning(warning) }
@@ -32,6 +34,10 @@ fn show_menu(edit app: App) {
 
     if menu_item('s', "Sessions", "earlier answers, with today's marks") {
       app.perform(state => state.open_history())
+    }
+
+    if menu_item('r', "Review", "unrecognized answers, for the teacher") {
+      app.perform(state => state.open_review())
     }
   })
 

@@ -1,5 +1,6 @@
 // A Session runs the view with no terminal.
 import system { FakeDisk }
+import unicode
 import zone { Zone }
 import ./course { Course }
 
@@ -125,6 +126,49 @@ test "a damaged session is named, and doesn't hide the others" {
 test "a mistake that's made in the file meanwhile is shown on the menu" {
   var screen = open()
   write_file("sentences.txt", "? Hello\n= (Hola")
-  shown = screen.press(each("d", "m", "s"))
+  shown = screen.press(each("d", "m", "s", "r"))
   expect shown.contains("Mixed drill") and shown.contains("sentences.txt, line 2: a ( has no )")
+}
+
+// Answers both sentences in a session of its own. An empty answer gives up.
+fn Screen.drill_as(edit self, learner: Str, answers: [Str; 2]) {
+  @app.learner = learner
+  keys = answers.map(answer => if answer.is_empty() { "\t\r" } else { "{answer}\r\r" }).join("")
+  expect @press("d{keys}").contains("Round over")
+  _ = @press("\x1b")
+}
+
+fn after_a_class() -> Screen {
+  var screen = open()
+  screen.drill_as("Ana", ["el auto es rojo", "estoy aqui"])
+  screen.drill_as("Ben", ["¡El auto es ROJO!", "soy aquí"])
+  screen.drill_as("Cy", ["el coche es rojo", ""])
+  screen
+}
+
+test "the teacher sees each unrecognized answer once, with the commonest first" {
+  expect open().press("r").contains("There's nothing to review.")
+  var screen = after_a_class()
+  shown = unicode.lower(screen.press("r"))
+  expect shown.contains("3 waiting") and shown.contains("change “auto” to “carro”")
+  expect shown.contains("the car is red. 1 soy aquí i'm here. 1 estoy aqui i'm here.")
+  expect shown.contains("from ana, ben") or shown.contains("from ben, ana")
+}
+
+test "a declined answer goes to the end, stays there, and can be taken back" {
+  var screen = after_a_class()
+  expect screen.press("r\x1b[Bx").contains("1 estoy aqui I'm here. 1 soy aquí I'm here. declined")
+
+  var later = open()
+  later.drill_as("Di", ["", "Soy aquí."])
+  expect later.press("r").contains("2 waiting")
+  expect later.press("\x1b[Fx").contains("3 waiting")
+}
+
+test "a damaged list of declined answers isn't overwritten" {
+  var screen = after_a_class()
+  _ = screen.press("r")
+  write_file("declined.json", "[")
+  expect screen.press("x").contains("declined.json: ")
+  expect Fs.files["spanish/declined.json"] == "[".bytes
 }

@@ -62,6 +62,17 @@ pub fn split(text: Str) -> List<Word> {
   words
 }
 
+// Two texts have the same spelling if they're the same words in the same order.
+pub fn spelling(text: Str) -> Text {
+  var spelled = ""
+  for word in split(text) {
+    if not spelled.is_empty() { spelled.push(' ') }
+    for letter in word.letters { spelled.push_char(letter) }
+  }
+
+  spelled
+}
+
 fn new_word(opening: Str, text: Str) -> Word {
   folded = unicode.fold_simple(unicode.nfd(text)).char_list()
   letters = folded.filter(c => not unicode.is_default_ignorable(c)).map(plain_form)
