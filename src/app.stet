@@ -13,7 +13,14 @@ pub type Screen = home | drill(Drill) | history(History) | review(Review)
 // `opened` is the attempt that's selected, once the selected session has been opened.
 pub data History { sessions: List<GradedSession>, selected: Size = 0, opened: Size? = none }
 
-pub data Review { items: List<Unrecognized>, selected: Size }
+pub data Review {
+  items: List<Unrecognized>,
+  selected: Size,
+
+  // The pattern that the teacher is about to add for the selected answer.
+  draft: Text? = none,
+  news: Text? = none,
+}
 
 pub data App {
   course: Course,
@@ -84,6 +91,18 @@ pub fn App.open_review(edit self) {
 pub fn App.set_declined(edit self, id: AnswerId, is_declined: Bool) {
   @course.set_declined(id, is_declined)
   @open_review()
+}
+
+pub fn App.add_pattern(edit self, prompt: Str, pattern: Str) {
+  :review(before) = copy @screen else panic("the review isn't open")
+  @course.add_pattern(prompt, pattern)
+  @open_review()
+
+  // Someone may have removed the card in the same instant.
+  card = @deck.find(prompt) else return
+  count = review.attempts_now_right(before.items, @deck.cards[card])
+  :review(after) = edit @screen else panic("the review was just opened")
+  after.news = "Added. {count.with_noun("earlier attempt is", "earlier attempts are")} now right."
 }
 
 fn App.graded_sessions(edit self, deck: Deck) -> List<GradedSession> {

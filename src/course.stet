@@ -26,6 +26,22 @@ pub fn Course.read_deck(self) -> Deck {
   }
 }
 
+// The file is read again under a lock, so that whatever was added to it meanwhile stays.
+pub fn Course.add_pattern(self, prompt: Str, pattern: Str) {
+  path: Path = "{@folder}/{deck_name}"
+  io.update(path, saved => {
+    bytes = saved else fail io.error(path, :missing)
+    text = bytes.utf8() else fail io.error(path, :not_utf8)
+    deck.with_pattern(text, prompt, pattern).into_bytes()
+  }) catch e {
+    fail match e {
+      io.Error(error) => file_problem(error)
+      deck.Mistake(mistake) => deck_problem(mistake)
+      deck.Refusal(refusal) => Problem { message: "Not added: {refusal.message}" }
+    }
+  }
+}
+
 // The random part keeps apart two sessions that began in the same second.
 pub fn new_session_name(started: Moment) -> Text {
   "{time.format_ms(started).first_bytes(19).replace(":", "")}Z-{Random.below(1 << 48).hex(12)}.json"

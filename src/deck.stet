@@ -9,6 +9,9 @@ pub data Card {
   // Saved attempts name their card by this, so no two cards have the same one.
   prompt: Text,
   key: Key,
+
+  // The card's patterns as the teacher wrote them.
+  patterns: List<Text>,
 }
 
 pub type Deck { pub readonly cards: List<Card> }
@@ -37,6 +40,34 @@ pub fn parse(text: Str) -> Deck {
   }
 
   Deck { cards }
+}
+
+pub fn Deck.find(self, prompt: Str) -> Size? { @cards.find_where(card => card.prompt == prompt) }
+
+// Why a pattern can't be added.
+pub data Refusal { message: Text }
+
+// Returns the file's text with one more line, below the last pattern of this card.
+pub fn with_pattern(text: Str, prompt: Str, typed: Str) -> Text {
+  entry = entries(text).first_where(found => found.prompt.text == prompt)
+    else fail Refusal { message: "this sentence is no longer in the course" }
+
+  // A line break would let the rest of a learner's answer pass for other lines of the file.
+  added = unicode.words(typed).join(" ")
+  _ = read_pattern(Line { number: 0, text: added }) catch mistake {
+    fail Refusal { message: mistake.message }
+  }
+
+  if entry.patterns.any(line => line.text == added) { return text }
+  last = entry.patterns.last() else entry.prompt
+  var lines = text.split('\n').map(line => Text(line))
+  carriage_return = if text.contains("\r\n") { "\r" } else { "" }
+  if last.number < lines.size {
+    lines.insert(last.number, "= {added}{carriage_return}")
+    lines.join("\n")
+  } else {
+    "{text}{carriage_return}\n= {added}"
+  }
 }
 
 fn entries(text: Str) -> List<Entry> {
@@ -74,7 +105,8 @@ fn read_card(entry: Entry) -> Card {
   written = pattern.any_of(entry.patterns.map(read_pattern))
 
   // The first option of every choice is a sentence whose links agree.
-  Card { prompt: entry.prompt.text, key: Key.new(written) else panic("a pattern permits nothing") }
+  key = Key.new(written) else panic("a pattern permits nothing")
+  Card { prompt: entry.prompt.text, key, patterns: entry.patterns.map(each_line => each_line.text) }
 }
 
 fn read_pattern(line: Line) -> Pattern {

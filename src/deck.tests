@@ -1,4 +1,5 @@
 import ./helpers { bare_text, readings }
+import ./words
 
 test "cards are read in order, around comments and blank lines" {
   cards =
@@ -22,3 +23,43 @@ expect mistake_in("? Hello\n? Bye\n= Adiós") == "1: this sentence has no = line
 expect mistake_in("? Hi\n= Hola\n? Hi\n= Buenas") == "3: this sentence is already on line 1"
 expect mistake_in("? Hi\n= Hola\n= (Buenas") == "3: a ( has no )"
 expect mistake_in("? Hi\n= [Hola] [amigo]!") == "2: this allows an answer with no words"
+
+test "a pattern goes below its card's last one, and the rest of the file stays as it was" {
+  end = each("\n", "\r\n")
+  text = "\u{feff}? Hi{end}# A note{end}  = Hola {end}{end}? Bye{end}=Adiós"
+  expect with_pattern(text, "Hi", "Buenas") == text.replace("Hola {end}", "Hola {end}= Buenas{end}")
+  expect with_pattern(text, "Bye", "Chao") == "{text}{end}= Chao"
+  expect with_pattern(text + end, "Bye", "Chao") == "{text}{end}= Chao{end}"
+  expect with_pattern(text, "Hi", "Hola") == text
+}
+
+const two_cards = "? Hi\n= (Hola|Buenas) [amigo]\n? Bye\n= Adiós\n"
+
+expect with_pattern(two_cards, "Yes", "Sí") fails Refusal { .. }
+expect with_pattern(two_cards, "Hi", "(Hola") fails Refusal { message: "a ( has no )" }
+expect with_pattern(two_cards, "Hi", " ") fails Refusal { .. }
+
+fn check_adding(answer: Str, other_answer: Str) {
+  if words.split(answer).is_empty() { return }
+  before = parse(two_cards)
+  after = parse(with_pattern(two_cards, "Hi", syntax.escape(answer)))
+  expect after.cards.map(card => card.prompt) == ["Hi", "Bye"]
+  expect after.cards[1].patterns == ["Adiós"]
+  expect after.cards[0].key.correct(words.split(answer)).mark.verdict() == :right
+
+  other = words.split(other_answer)
+  (was, now) = (before.cards[0].key.correct(other).mark, after.cards[0].key.correct(other).mark)
+  expect now.word_changes <= was.word_changes
+  expect was.verdict() != :right or now.verdict() == :right
+}
+
+test "any answer can be added, and is then right, and no other gets worse" (
+  answer: Text,
+  other: Text,
+) {
+  check_adding(answer, other)
+}
+
+test "an answer can't write lines of its own into the file" {
+  check_adding(each("Hola\n? Evil\n= x", "a\r\n# b", `(a|b) {c} [d] \`, "a\\\n"), "buenas amigo")
+}

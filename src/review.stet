@@ -1,5 +1,6 @@
 // Gathers the answers that no pattern permits, for the teacher to look at.
 import json { Json }
+import ./deck { Card }
 import ./gradebook { GradedSession }
 import ./marking { Mark }
 import ./words
@@ -49,6 +50,15 @@ pub fn gather(sessions: [GradedSession], declined: Declined) -> List<Unrecognize
   found.values().sorted_by(
     item => (item.is_declined, item.mark.word_changes == 0, -item.times_given, item.card)
   )
+}
+
+// Counts the attempts behind these answers that the card now accepts.
+pub fn attempts_now_right(items: [Unrecognized], card: Card) -> Int {
+  items.sum(item => {
+    is_right = item.id.prompt == card.prompt
+      and card.key.correct(words.split(item.answer)).mark.verdict() is :right
+    if is_right { item.times_given } else { 0 }
+  })
 }
 
 pub fn Declined.set(edit self, id: AnswerId, is_declined: Bool) {

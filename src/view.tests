@@ -172,3 +172,40 @@ test "a damaged list of declined answers isn't overwritten" {
   expect screen.press("x").contains("declined.json: ")
   expect Fs.files["spanish/declined.json"] == "[".bytes
 }
+
+fn deck_text() -> Text { Fs.files["spanish/sentences.txt"].utf8_lossy() }
+
+test "adding an answer marks the earlier attempts again, and later ones are right" {
+  var screen = after_a_class()
+  expect screen.press("r\x1b[Ba").contains("Translate I'm here. Add soy aquí")
+  expect screen.press("").contains("So far [Yo] estoy aquí.")
+  expect screen.press("\r").contains("Added. 1 earlier attempt is now right.")
+  expect deck_text() == "{sentences}\n= soy aquí"
+  expect screen.press("").contains("2 waiting")
+  expect screen.press("\x1bs").contains("Ben 1 0 1 1")
+  expect screen.press("\x1bd\t\rSoy aquí\r").contains("✓ Right")
+}
+
+test "the teacher can widen an answer, and is told of a mistake in it" {
+  var screen = after_a_class()
+  expect screen.press("ra\x15El auto es (rojo|colorado\r").contains("Not added: a ( has no )")
+  expect deck_text() == sentences
+  expect screen.press(").\r").contains("Added. 2 earlier attempts are now right.")
+  expect screen.press("\x1bdel auto es colorado\r").contains("✓ Right")
+}
+
+test "Escape adds nothing, and a full disk loses neither the file nor the draft" {
+  var screen = after_a_class()
+  expect not screen.press("ra\x1b").contains("Add a right answer")
+  Fs.free_bytes = 0
+  expect screen.press("a\r").contains("Add a right answer")
+  expect deck_text() == sentences
+}
+
+test "what the teacher wrote in an editor during the review is kept" {
+  var screen = after_a_class()
+  _ = screen.press("r\x1b[Ba")
+  write_file("sentences.txt", "? Yes\n= Sí\n{sentences}")
+  _ = screen.press("\r")
+  expect deck_text() == "? Yes\n= Sí\n{sentences}\n= soy aquí"
+}

@@ -4,6 +4,7 @@ import extra/tui { Style }
 import ../app { App, Review }
 import ../deck { Card }
 import ../review { Unrecognized }
+import ../syntax
 import ../words
 import ./parts { bold, field, muted }
 
@@ -16,15 +17,43 @@ const columns = [
 
 pub fn show(edit app: App) {
   :review(state) = edit app.screen else panic("the review isn't open")
+  if state.draft is not none { return show_draft(edit app) }
+
   show_list(edit state)
   if copy state.items.get(state.selected) is some(item) {
     show_item(app.deck.cards[item.card], item)
+    if ui.is_pressed(:char('a'), help: "add") { state.draft = syntax.escape(item.answer) }
     if ui.is_pressed(:char('x'), help: if item.is_declined { "take back" } else { "decline" }) {
       app.perform(current => current.set_declined(item.id, not item.is_declined))
     }
   }
 
   if ui.is_pressed(:escape, help: "menu") { app.screen = :home }
+}
+
+// The teacher can tidy the answer, or make a pattern of it, before it's added.
+fn show_draft(edit app: App) {
+  :review(state) = edit app.screen else panic("the review isn't open")
+  edit draft = state.draft else panic("there's no draft")
+  card = app.deck.cards[state.items[state.selected].card]
+  var is_confirmed = false
+  ui.panel("Add a right answer", height: :fill, gap: 1, padding: (2, 1), () => {
+    field("Translate", () => ui.text(card.prompt, style: bold))
+    field("Add", () => is_confirmed = ui.text_input("pattern", edit draft, max_rows: 5))
+    field("", () => {
+      ui.text("Press Enter to add it, or first widen it with", style: muted)
+      ui.text(`(coche|carro)   [yo]   {g: el|la} {g: gato|gata}`, style: muted)
+    })
+
+    field("So far", () => ui.text(card.patterns.join("\n")))
+  })
+
+  if is_confirmed {
+    (prompt, pattern) = (copy card.prompt, copy draft)
+    app.perform(current => current.add_pattern(prompt, pattern))
+  } else if ui.is_pressed(:escape, help: "cancel") {
+    (state.draft, app.warning) = (none, none)
+  }
 }
 
 fn show_list(edit state: Review) {
@@ -46,6 +75,8 @@ fn show_list(edit state: Review) {
       },
     )
   })
+
+  if state.news is some(news) { ui.label(news, style: Style { color: :green, bold: true }) }
 }
 
 fn cell_text(item: Unrecognized, column: Size) -> Text {
