@@ -63,3 +63,23 @@ test "any answer can be added, and is then right, and no other gets worse" (
 test "an answer can't write lines of its own into the file" {
   check_adding(each("Hola\n? Evil\n= x", "a\r\n# b", `(a|b) {c} [d] \`, "a\\\n"), "buenas amigo")
 }
+
+const example: [u8] = embed "../examples/spanish/sentences.txt"
+
+test "the example course accepts what it should, and not what it shouldn't" {
+  course = parse(example.utf8_lossy())
+  (prompt, answer, word_changes) = each(
+    ("I'm hungry.", "estoy hambrienta", 0),
+    ("The cat is black.", "el gato es negra", 1),
+    ("I bought a new computer.", "me compré una nueva computadora", 0),
+    ("I bought a new computer.", "compré una ordenador nuevo", 1),
+    ("Where do you live?", "dónde vivís vos", 0),
+    ("Where do you live?", "dónde vives usted", 1),
+    ("We're going to the cinema tomorrow.", "vamos a ir al cine mañana", 0),
+    ("We're going to the cinema tomorrow.", "mañana vamos al cine mañana", 1),
+  )
+
+  card = course.cards[course.find(prompt) else panic("there's no such card")]
+  expect card.key.correct(words.split(answer)).mark
+    == marking.Mark { word_changes, accent_mistakes: 0 }
+}
