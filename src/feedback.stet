@@ -42,7 +42,7 @@ pub fn answer_runs(steps: [Step]) -> List<Run> {
       :add(_) => continue
     }
 
-    if not runs.is_empty() { runs.push(Run { text: " " }) }
+    if not runs.is_empty() { add_space(edit runs, word) }
     runs += word_runs(word, word.text, style)
   }
 
@@ -67,12 +67,16 @@ pub fn sentence_runs(steps: [Step]) -> List<Run> {
       :add(:blank | :pick(_)) | :remove(_) => continue
     }
 
-    if needs_space { runs.push(Run { text: " " }) }
+    if needs_space { add_space(edit runs, word) }
     runs += word_runs(word, if needs_capital { capitalized(word.text) } else { word.text }, style)
     (needs_space, needs_capital) = (true, false)
   }
 
   runs
+}
+
+fn add_space(edit runs: List<Run>, next: Word) {
+  if not next.text.chars.any(words.stands_alone) { runs.push(Run { text: " " }) }
 }
 
 fn word_runs(word: Word, text: Str, style: Style) -> List<Run> {
@@ -90,7 +94,8 @@ fn pair_style(typed: Word, model: Word, changed: Style) -> Style {
 fn is_opening(punctuation: Str) -> Bool { punctuation.chars.all(char => char is '¿' | '¡' | '(') }
 
 fn is_closing(punctuation: Str) -> Bool {
-  punctuation.chars.first() is some(' ' | '.' | ',' | ';' | ':' | '!' | '?' | '…' | ')')
+  punctuation.chars.first()
+    is some(' ' | '.' | ',' | ';' | ':' | '!' | '?' | '…' | ')' | '。' | '、' | '，' | '？' | '！')
 }
 
 fn ends_as_sentence(steps: [Step]) -> Bool {

@@ -17,6 +17,7 @@ expect shown("¿[Tú] vas [hoy]?", "vas") == "¿Vas?"
 expect shown("¿[Tú] vas [hoy]?", "tu voy hoy") == "¿*Tú* *vas* hoy?"
 expect shown("Tu viens [demain] ?", "tu viens") == "Tu viens ?"
 expect shown("Il dit « oui » – [et] rit.", "il dit oui rit") == "Il dit « oui » – rit."
+expect shown("[私は]猫が好き[です]。", "犬が好き") == "*猫*が好き。"
 expect shown("[el] lunes", "Lunes") == "lunes"
 expect shown("[Bu] ılık.", "ılık") == "ılık."
 
@@ -31,6 +32,7 @@ test "word changes and accent mistakes are listed apart" {
 
 table Piece | text: Str {
   word      | "él"
+  han       | "猫"
   dotless   | "ı"
   digit     | "3"
   space     | " "

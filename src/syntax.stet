@@ -31,6 +31,9 @@ fn read_parts(edit input: scan.Scanner) -> List<Part> {
   var parts = List<Part>()
   while input.peek() is some(char) and char is not '|' | ')' | ']' | '}' {
     _ = input.next()
+
+    // A word ends here anyway. Saying so keeps the groups on each side from being multiplied out.
+    if words.stands_alone(char) { parts.push(:space) }
     parts.push(match char {
       '(' => :choice(read_alternatives(edit input))
       '[' => :choice(Choice { options: read_options(edit input, "[", "]") + [[]] })

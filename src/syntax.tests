@@ -11,6 +11,12 @@ expect sentences("agua[, por favor]!") == ["agua por favor", "agua"]
 expect sentences("(la |l')amie") == ["la amie", "l'amie"]
 expect sentences("Tu viens [demain] ?") == ["Tu viens demain", "Tu viens"]
 expect sentences(`a \(b\) c\|d`) == ["a b c|d"]
+expect sentences("我[很](高兴|开心)。") == ["我 很 高 兴", "我 很 开 心", "我 高 兴", "我 开 心"]
+expect sentences("a-猫 '猫'") == [words.split("a-猫 '猫'").map(word => word.text).join(" ")]
+
+test "a long sentence with no spaces is read without listing its spellings" {
+  _ = parse("(私|僕)は[毎日]".repeat(30))
+}
 
 fn error_in(text: Str) -> Text {
   _ = parse(text) catch error { return error.message }

@@ -31,7 +31,7 @@ pub fn letters_apart(a: Word, b: Word) -> Size {
 }
 
 pub fn split(text: Str) -> List<Word> {
-  chars = text.char_list()
+  chars = unicode.nfc(text).char_list()
   var words = List<Word>(), between = "", at = 0
   while at < chars.size {
     if not is_in_word(chars, at) {
@@ -41,7 +41,7 @@ pub fn split(text: Str) -> List<Word> {
     }
 
     var written = ""
-    while at < chars.size and is_in_word(chars, at) {
+    while written.is_empty() or continues_word(chars, at) {
       written.push_char(chars[at])
       at += 1
     }
@@ -79,20 +79,32 @@ fn new_word(opening: Str, text: Str) -> Word {
   Word { text, opening, closing: "", letters, unaccented: letters.filter(c => not is_accent(c)) }
 }
 
+// Chinese and Japanese are written without spaces, so each of their characters counts as a word.
+pub fn stands_alone(char: Char) -> Bool {
+  char >= '\u{3000}' and (char == 'ー' or unicode.script(char) is :han | :hiragana | :katakana)
+}
+
+fn continues_word(chars: [Char], at: Size) -> Bool {
+  char = chars.get(at) else return false
+  is_in_word(chars, at) and not stands_alone(char) and not stands_alone(chars[at - 1])
+}
+
 fn is_in_word(chars: [Char], at: Size) -> Bool {
   char = chars[at]
   if is_letter_or_sign(char) { return true }
 
   (before, after) = (chars.get(at - 1) else ' ', chars.get(at + 1) else ' ')
-  is_inside = is_letter_or_sign(before) and is_letter_or_sign(after)
+  is_inside = can_join(before) and can_join(after)
   match plain_form(char) {
-    '\'' => is_letter_or_sign(before) or is_letter_or_sign(after)    // l'eau, po' and 's
+    '\'' => can_join(before) or can_join(after)                      // l'eau, po' and 's
     '-' => is_inside or after.is_digit()                             // vas-tu and -5
     '.' | ',' | ':' | '/' => before.is_digit() and after.is_digit()  // 3,5 and 10:30
     '·' => is_inside                                                 // col·legi
     else => is_inside and unicode.is_default_ignorable(char)         // A soft hyphen, or a joiner.
   }
 }
+
+fn can_join(char: Char) -> Bool { is_letter_or_sign(char) and not stands_alone(char) }
 
 fn is_letter_or_sign(char: Char) -> Bool {
   // Unicode calls these punctuation, but each stands for a word.

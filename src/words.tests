@@ -4,6 +4,8 @@ expect texts("  ¿Dónde está,amigo\u{a0}mío? ") == ["Dónde", "está", "amigo
 expect texts("Vas-tu à l'école - ou pas ?") == ["Vas-tu", "à", "l'école", "ou", "pas"]
 expect texts("un po' di col·legi") == ["un", "po'", "di", "col·legi"]
 expect texts("-3,5 % a las 10:30.") == ["-3,5", "%", "a", "las", "10:30"]
+expect texts("私はTVとコーヒーが。") == ["私", "は", "TV", "と", "コ", "ー", "ヒ", "ー", "が"]
+expect texts("か\u{3099}き") == ["が", "き"]
 expect texts("¡ … !\u{200b}").is_empty()
 
 test "punctuation stays with the word that it's written against" {
@@ -24,7 +26,7 @@ expect compare("élève", "èléve") == :accents_differ
 expect compare("ano", "año") == :accents_differ
 expect compare("Masse", "Maße") == :different
 expect compare("leau", "l'eau") == :different
-expect compare("かき", "かぎ") == :different
+expect compare("き", "ぎ") == :different
 
 test "a typing slip is nearer than another word" {
   [slip, meant, other] = split("cocje coche carro") else panic("there are three words")
