@@ -1,7 +1,8 @@
 // These tests run the real main on a simulated machine, and type into its terminal.
+import tasks
 import extra/tui
 import server/scenarios {
-  CommandResult, HostProcess, becomes_true, run_command, start_command, write_file,
+  CommandResult, HostProcess, becomes_true, read_file, run_command, start_command, write_file,
 }
 
 const sentences = """
@@ -82,5 +83,64 @@ test "an answer whose mark was shown outlasts a kill or a signal" with scenarios
     next = start()
     press(next, "s", "Ana")
     press(next, "\r", "✓ el gato es negro")
+  })
+}
+
+test "two learners drill at once, and two teachers add their answers at once" with scenarios {
+  with_course(() => {
+    programs = [start("spanish --name Ana"), start("spanish --name Ben")]
+    answers = ["La gata es negra", "El minino es negro"]
+    _ = simulate(only: [], () => tasks.map_index(2, at => {
+      press(programs[at], "d{answers[at]}\r", "Nearest")
+    }))
+
+    for at, program in programs {
+      press(program, "\x1b", "2 sentences")
+      press(program, "r", "2 waiting")
+      press(program, if at == 0 { "a" } else { "\x1b[Ba" }, "So far")
+    }
+
+    _ = simulate(only: [], () => tasks.map_index(2, at => press(programs[at], "\r", "Added.")))
+    saved = read_file("spanish/sentences.txt") else panic("the file is gone")
+    expect saved.lines().sorted() == "{sentences}= {answers[0]}\n= {answers[1]}\n".lines().sorted()
+    press(start(), "r", "0 waiting")
+  })
+}
+
+// Types the keys, and returns whether the screen then shows the text. The program may have died.
+fn comes_to_show(program: HostProcess, keys: Str, expected: Str) -> Bool {
+  program.type_text(keys)
+  becomes_true(5s, () => screen(program).contains(expected))
+}
+
+test "whatever fails, a marked answer is saved or the learner is told that it isn't"
+    with scenarios {
+  with_course(() => {
+    program = start()
+    press(program, "d", "Translate")
+    var is_promised = false
+    simulate(() => {
+      is_promised =
+        comes_to_show(program, "un gato\r", "Nearest") and not screen(program).contains("Not saved")
+    })
+
+    program.signal(:kill)
+    next = start()
+    press(next, "r", if is_promised { "1 waiting" } else { "waiting" })
+    expect not screen(next).contains("can't be read")
+  })
+}
+
+test "whatever fails, the teacher's file is the old one or the new one" with scenarios {
+  with_course(() => {
+    program = start()
+    press(program, "dUn gato\r", "Nearest")
+    press(program, "\x1b", "2 sentences")
+    press(program, "ra", "So far")
+    is_added = simulate(() => comes_to_show(program, "\r", "Added."))
+
+    saved = read_file("spanish/sentences.txt")
+    expect saved == sentences.replace("negro.\n", "negro.\n= Un gato\n")
+      or (saved == sentences and not is_added)
   })
 }

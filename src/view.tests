@@ -209,3 +209,31 @@ test "what the teacher wrote in an editor during the review is kept" {
   _ = screen.press("\r")
   expect deck_text() == "? Yes\n= Sí\n{sentences}\n= soy aquí"
 }
+
+table Move | keys: Str {
+  drill    | "d"
+  mixed    | "m"
+  history  | "s"
+  review   | "r"
+  add      | "a"
+  decline  | "x"
+  answer   | "un auto\r"
+  enter    | "\r"
+  tab      | "\t"
+  down     | "\x1b[B"
+  escape   | "\x1b"
+}
+
+test "no keys break a screen of any size, or the course's files" (
+  moves: List<Move>,
+  columns: u8,
+  rows: u8,
+) {
+  var screen = open()
+  screen.drill_as("Ana", ["el auto es rojo", "estoy aqui"])
+  screen.session.resize((columns, rows / 4))
+  for move in moves.first_items(30) { _ = screen.press(move.keys) }
+  expect screen.app.warning is none and screen.app.unsaved.is_empty()
+  expect screen.app.course.read_sessions().problems.is_empty()
+  expect screen.app.course.read_deck().cards.size == 2
+}
