@@ -1,22 +1,15 @@
-// Types into the built program, PROGRAM, on a terminal of its own, and checks what it draws.
-//
-// Keep this to starting, a key or two and quitting. Test whole screens with a ui.Session.
+// Types into the built program, PROGRAM, on a terminal of its own, and checks what it draws. It
+// goes once through a lesson, and then through the largest inputs that a school might have.
 import exec
 import io
-import net
 import settings
 import tasks
 import extra/tui
 
-// Plays the program's output on `screen`, which is a terminal emulator, until that shows `text`.
-fn wait_for(terminal: net.Conn, edit screen: tui.Pane, text: Str) {
-  while not screen.frame(0).text().contains(text) {
-    output = tasks.limit_waits(10s, () => terminal.next()) catch _ { none }
-    _ = screen.push(output else panic("it didn't show {text}, but {screen.frame(0).text()}"))
-  }
-}
+// `screen` is a terminal emulator, which the program's output is played on.
+type User { child: exec.Child, screen: tui.Pane }
 
-fn main() {
+fn start(name: Str, sentences: Str) -> User {
   program = settings.program("PROGRAM") else panic("PROGRAM isn't set")
   options = exec.Start {
     input: :terminal,
@@ -26,15 +19,92 @@ fn main() {
     input_permit: exec.any_input(),
   }
 
-  io.make_folders("course")
-  io.save("course/sentences.txt", "? Hello\n= Hola\n")
-  :started(child) = exec.start("{program} course", options) else panic("it didn't start")
-  terminal = Exec.stream(child, :input) else panic("it has no terminal")
-  var screen = tui.Pane.new(80, 24, 0)
-  wait_for(terminal, edit screen, "1 sentence")
+  folder: Path = "./{name}"
+  io.make_folders(folder)
+  io.save("{folder}/sentences.txt", sentences)
+  :started(child) =
+    exec.start("{program} {exec.any_argument(name)}", options) else panic("it didn't start")
+  var user = User { child, screen: tui.Pane.new(80, 24, 0) }
+  user.press("", "to translate")
+  user
+}
+
+// Types the keys, waits until the screen shows the text, and prints how long that took.
+fn User.press(edit self, keys: Str, text: Str) {
+  began = Clock.monotonic()
+  terminal = Exec.stream(@child, :input) else panic("it has no terminal")
+  terminal.add(keys.bytes)
+  while not @screen.frame(0).text().contains(text) {
+    output = tasks.limit_waits(60s, () => terminal.next()) catch _ { none }
+    _ = @screen.push(output else panic("it didn't show {text}, but {@screen.frame(0).text()}"))
+  }
+
+  Console.print("{(Clock.monotonic() - began).ms()} ms: {text}")
+}
+
+fn User.quit(edit self) {
+  @press("\x1b", "to translate")
+  terminal = Exec.stream(@child, :input) else panic("it has no terminal")
   terminal.add("q".bytes)
 
   // Read to the end, since it can't end while the terminal's buffer is full.
   while tasks.limit_waits(10s, () => terminal.next()) is not none {}
-  if not exec.wait_for_end(child) is :exited(0) { panic("it didn't end cleanly") }
+  if not exec.wait_for_end(@child) is :exited(0) { panic("it didn't end cleanly") }
+}
+
+const car = `[Yo] tengo {g: un|una} {g: (coche|carro)|moto} [muy] rápid{g: o|a} [en casa].`
+
+fn lesson() {
+  var user = start("lesson", "? I have a fast car.\n= {car}\n")
+  user.press("dtengo un auto rápido\r", "change “auto” to “carro”")
+  user.press("\x1b", "to translate")
+  user.press("ra\r", "1 earlier attempt is now right")
+  user.quit()
+  if not io.read_text("lesson/sentences.txt").ends_with("\n= tengo un auto rápido\n") {
+    panic("the answer wasn't added")
+  }
+}
+
+fn pasted(text: Str) -> Text { "\x1b[200~{text}\x1b[201~\r" }
+
+// A paragraph with 100 links, a sentence with 12 that all overlap, and a pasted essay.
+fn long_sentences() {
+  paragraph = List.filled_by(100, at => car.replace("g:", "g{at}:")).join(" ")
+  crossed = List.filled_by(12, at => "\{g{at}: el|la}").join(" ")
+  var user = start("long", "? A\n= {paragraph}\n? B\n= {crossed} {crossed}\n? C\n= {car}\n")
+  user.press("d{pasted("tengo un moto rápida. ".repeat(100))}", "Answer     tengo un moto")
+  user.press("\r", "Sentence 2")
+  user.press("{"el ".repeat(12)}{"la ".repeat(12)}\r", "12 word changes")
+  user.press("\r", "Sentence 3")
+  user.press("{pasted("tengo un coche. ".repeat(3000))}\r", "Round over")
+  user.quit()
+}
+
+// A year of a class: 1,000 sentences, and 60,000 attempts, of which 10,000 are different.
+fn school_year() {
+  io.make_folders("year/sessions")
+  for session in 0..2000 {
+    attempts = List.filled_by(30, at => {
+      number = (session * 30 + at) % 10_000
+      mark = `{"word_changes":1,"accent_mistakes":0}`
+      "\{\"prompt\":\"{number % 1000}\",\"answer\":\"tengo un auto{number} rápido\",\"mark\":{mark}}"
+    })
+
+    head = `{"learner":"Ana","started":"2027-01-07T09:00:00Z","attempts":[`
+    io.save("year/sessions/{session}.json", "{head}{attempts.join(",")}]}", durable: false)
+  }
+
+  var user = start("year", List.filled_by(1000, at => "? {at}\n= {car}\n").join(""))
+  user.press("s", "Re-marked")
+  user.press("\x1b", "to translate")
+  user.press("r", "10000 waiting")
+  user.press("x", "9999 waiting")
+  user.press("a\r", "6 earlier attempts are now right")
+  user.quit()
+}
+
+fn main() {
+  lesson()
+  long_sentences()
+  school_year()
 }
