@@ -51,7 +51,8 @@ pub fn Key.correct(self, answer: [Word]) -> Correction {
 
   claim if result.mark.verdict() is :right { is_spelled_as(sentence(target(result.steps)), answer) }
 
-  // Accents alone never make an answer wrong.
+  // Accent mistakes have a count of their own, and alone they never make an answer wrong.
+  claim result.mark.accent_mistakes == result.steps.count(step => repair.mends_accents(step))
   claim every tokens: [Token] {
     if permits(@written, tokens) and differs_only_in_accents(sentence(tokens), answer) {
       result.mark.word_changes == 0
