@@ -21,11 +21,6 @@ pub fn resolve(tree: Pattern) -> Pattern? {
 
       // A reading that agrees does without this pick's rivals, or else without the pick.
       rivals = pattern.picks(tree).filter(other => are_rivals(contested, other))
-      prove every tokens: [Token] {
-        if permits(tree, tokens) { avoids(tokens, rivals) or avoids(tokens, [contested]) }
-      } by {
-        one_side_is_avoided(tokens, contested, rivals)
-      }
 
       one_of(resolve_without(tree, rivals), resolve_without(tree, [contested]))
     }
@@ -80,11 +75,6 @@ fn without(tree: Pattern, banned: [Pick]) -> Pattern? {
     :either(a, b) => one_of(without(a, banned), without(b, banned))
     :then(a, b) => {
       (first, second) = (without(a, banned), without(b, banned))
-      prove every tokens: [Token] {
-        follow_on(first, second, tokens) == (is_reading(tree, tokens) and avoids(tokens, banned))
-      } by {
-        parts_avoid(a, b, first, second, banned, tokens)
-      }
 
       both(first, second)
     }

@@ -68,11 +68,11 @@ pub fn Key.correct(self, answer: [Word]) -> Correction {
   proof target_fits(steps)
   prove every other: [Step] {
     is_reading(@resolved, target(other)) == permits(@written, target(other))
-  } by {
-    target_fits(other)
   }
 
   proof what_the_counts_mean(steps)
+
+  // A permitted answer can be paired with its sentence word for word, at no cost.
   prove every tokens: [Token] {
     if permits(@written, tokens) and is_spelled_as(sentence(tokens), answer) {
       total(steps).changes == 0 and total(steps).letters == 0

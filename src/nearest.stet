@@ -35,7 +35,6 @@ fn first_row(answer: [Word]) -> List<Cost> {
     invariant row.size == at + 1
     invariant every end in 0..=at { exact(row[end]) == total(all_removed(answer[..end])) }
 
-    proof one_more_removed(answer, at)
     row.push(row[at].plus(remove_cost(word)))
   }
 
@@ -94,7 +93,6 @@ fn trace_back(tree: Pattern, answer: [Word], row: [Cost], end: Size) -> (Size, L
       (middle, last_steps) = trace_back(b, answer, advance(a, answer, row), end)
       (start, first_steps) = trace_back(a, answer, row, middle)
       proof pattern.readings_join(a, b, target(first_steps), target(last_steps))
-      proof steps_join(first_steps, last_steps)
       (start, first_steps + last_steps)
     }
     :either(a, b) => {
@@ -136,6 +134,5 @@ fn removals(typed: [Word]) -> List<Step> {
   claim result == all_removed(typed)
   claim source(result) == typed and target(result).is_empty()
 
-  proof removing_all(typed)
   typed.map(word => Step.remove(word))
 }

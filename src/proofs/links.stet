@@ -19,15 +19,6 @@ spec fn follow_on(a: Pattern?, b: Pattern?, tokens: [Token]) -> Bool {
   a is some(first) and b is some(second) and is_reading(:then(first, second), tokens)
 }
 
-proof fn one_side_is_avoided(tokens: [Token], contested: Pick, rivals: [Pick]) {
-  require links_agree(tokens)
-  require every rival in rivals {
-    rival.link == contested.link and rival.option != contested.option
-  }
-
-  claim avoids(tokens, rivals) or avoids(tokens, [contested])
-}
-
 proof fn picks_come_from_tree(tree: Pattern, tokens: [Token]) {
   require is_reading(tree, tokens)
   claim every token in tokens {
@@ -45,7 +36,6 @@ proof fn picks_come_from_tree(tree: Pattern, tokens: [Token]) {
       cut = pattern.cut_between(a, b, tokens)
       picks_come_from_tree(a, tokens[..cut])
       picks_come_from_tree(b, tokens[cut..])
-      prove tokens == tokens[..cut] + tokens[cut..]
     }
   }
 }
@@ -57,7 +47,6 @@ proof fn agreement_splits(a: Pattern, b: Pattern, tokens: [Token], cut: Int) {
 
   picks_come_from_tree(a, tokens[..cut])
   picks_come_from_tree(b, tokens[cut..])
-  prove tokens == tokens[..cut] + tokens[cut..]
 }
 
 proof fn independent_parts_agree(
@@ -77,40 +66,5 @@ proof fn independent_parts_agree(
 
   if is_reading(:then(a, b), tokens) {
     agreement_splits(a, b, tokens, pattern.cut_between(a, b, tokens))
-  }
-
-  if first is some(x) and second is some(y) and is_reading(:then(x, y), tokens) {
-    agreement_splits(a, b, tokens, pattern.cut_between(x, y, tokens))
-  }
-}
-
-proof fn avoiding_splits(tokens: [Token], banned: [Pick], cut: Int) {
-  require 0 <= cut <= tokens.size
-  claim avoids(tokens, banned) == (avoids(tokens[..cut], banned) and avoids(tokens[cut..], banned))
-
-  prove tokens == tokens[..cut] + tokens[cut..]
-}
-
-proof fn parts_avoid(
-  a: Pattern,
-  b: Pattern,
-  first: Pattern?,
-  second: Pattern?,
-  banned: [Pick],
-  tokens: [Token],
-) {
-  require every cut in 0..=tokens.size {
-    has_reading(first, tokens[..cut])
-        == (is_reading(a, tokens[..cut]) and avoids(tokens[..cut], banned))
-      and has_reading(second, tokens[cut..])
-        == (is_reading(b, tokens[cut..]) and avoids(tokens[cut..], banned))
-  }
-
-  claim follow_on(first, second, tokens)
-    == (is_reading(:then(a, b), tokens) and avoids(tokens, banned))
-
-  avoiding_splits(tokens, banned, pattern.cut_between(a, b, tokens))
-  if first is some(x) and second is some(y) {
-    avoiding_splits(tokens, banned, pattern.cut_between(x, y, tokens))
   }
 }

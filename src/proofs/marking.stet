@@ -28,12 +28,9 @@ proof fn word_for_word_is_free(tokens: [Token], answer: [Word]) {
 
   if tokens.size > 0 {
     (earlier, last) = (tokens[..tokens.size - 1], tokens[tokens.size - 1])
-    prove tokens == earlier + [last]
-    sentence_grows(earlier, last)
     repair.step_last(steps)
     rest = if last is :word(_) { answer[..answer.size - 1] } else { answer }
     word_for_word_is_free(earlier, rest)
-    prove steps[..steps.size - 1] == word_for_word(earlier, rest)
   }
 }
 
@@ -49,10 +46,7 @@ proof fn what_the_counts_mean(steps: [Step]) {
 
   if steps.size > 0 {
     (earlier, last) = (steps[..steps.size - 1], steps[steps.size - 1])
-    prove steps == earlier + [last]
-    repair.step_last(steps)
     what_the_counts_mean(earlier)
-    if last is not :remove(_) { sentence_grows(target(earlier), repair.step_target(last)[0]) }
   }
 }
 
@@ -61,13 +55,5 @@ proof fn target_fits(steps: [Step]) {
   claim target(steps).size <= steps.size
   decreases steps.size
 
-  if steps.size > 0 {
-    repair.step_last(steps)
-    target_fits(steps[..steps.size - 1])
-  }
-}
-
-proof fn sentence_grows(tokens: [Token], last: Token) {
-  claim sentence(tokens + [last])
-    == sentence(tokens) + if last is :word(word) { [word] } else { [] }
+  if steps.size > 0 { target_fits(steps[..steps.size - 1]) }
 }

@@ -69,7 +69,6 @@ proof fn nothing_is_cheaper(tree: Pattern, answer: [Word], steps: [Step]) {
   if source(steps) == answer and is_reading(tree, target(steps)) {
     floor_is_kept(tree, answer, first_totals(answer), [], target(steps))
     distance_is_least(answer, steps)
-    prove [] + target(steps) == target(steps)
   }
 }
 
@@ -87,11 +86,8 @@ proof fn floor_is_kept(
   match tree {
     :token(token) => {
       other = distances(answer, before)
-      prove (before + tokens)[..before.size] == before
       prove every end in 0..=answer.size {
         is_no_worse(cell(token, answer, row, end), cell(token, answer, other, end))
-      } by {
-        cell_keeps_order(token, answer, row, other, end)
       }
     }
     :either(a, b) => if is_reading(a, tokens) {
@@ -103,17 +99,8 @@ proof fn floor_is_kept(
       cut = pattern.cut_between(a, b, tokens)
       floor_is_kept(a, answer, row, before, tokens[..cut])
       floor_is_kept(b, answer, totals_after(a, answer, row), before + tokens[..cut], tokens[cut..])
-      prove before + tokens[..cut] + tokens[cut..] == before + tokens
     }
   }
-}
-
-proof fn cell_keeps_order(token: Token, answer: [Word], row: [Total], other: [Total], end: Int) {
-  require is_floor(row, other), 0 <= end <= answer.size < row.size
-  claim is_no_worse(cell(token, answer, row, end), cell(token, answer, other, end))
-  decreases end
-
-  if end > 0 { cell_keeps_order(token, answer, row, other, end - 1) }
 }
 
 // No steps that lead to a reading cost less than its row says.
@@ -135,40 +122,16 @@ proof fn distance_is_least(answer: [Word], steps: [Step]) {
   }
 }
 
-proof fn removing_all(typed: [Word]) {
-  claim source(all_removed(typed)) == typed and target(all_removed(typed)).is_empty()
-  decreases typed.size
-
-  if typed.size > 0 {
-    repair.step_last(all_removed(typed))
-    removing_all(typed[..typed.size - 1])
-    prove all_removed(typed)[..typed.size - 1] == all_removed(typed[..typed.size - 1])
-  }
-}
-
 proof fn one_more_removed(answer: [Word], at: Int) {
   require 0 <= at < answer.size
   claim total(all_removed(answer[..at + 1]))
     == plus(total(all_removed(answer[..at])), step_total(:remove(answer[at])))
-
-  repair.step_last(all_removed(answer[..at + 1]))
-  prove all_removed(answer[..at + 1])[..at] == all_removed(answer[..at])
 }
 
 proof fn one_earlier_removed(answer: [Word], at: Int, end: Int) {
   require 0 < at <= end <= answer.size
   claim total(all_removed(answer[at - 1..end]))
     == plus(step_total(:remove(answer[at - 1])), total(all_removed(answer[at..end])))
-
-  step_first(:remove(answer[at - 1]), all_removed(answer[at..end]))
-  prove all_removed(answer[at - 1..end])
-    == [Step.remove(answer[at - 1])] + all_removed(answer[at..end])
-}
-
-proof fn steps_join(a: [Step], b: [Step]) {
-  claim source(a + b) == source(a) + source(b)
-  claim target(a + b) == target(a) + target(b)
-  claim total(a + b) == plus(total(a), total(b))
 }
 
 proof fn step_first(step: Step, rest: [Step]) {
