@@ -5,7 +5,7 @@
   who can write to a course's folder can add an answer to it.
 - The spec reports accent mistakes separately, and doesn't say what they cost. Here they aren't word
   changes, but an answer that has one isn't right either. It's counted in a column of its own.
-- The spec doesn't mention capitals or punctuation. Here neither is marked.
+- The spec doesn't mention capitals or punctuation. Here neither is marked, even for German nouns.
 
 ## Rules that must always hold
 1. Every sentence that my teacher's pattern allows is accepted, and no other is.
@@ -15,3 +15,35 @@
 5. No answer that I gave is lost, and each unrecognized one reaches the teacher.
 6. Once the teacher adds an answer, earlier attempts are marked again, and none gets worse.
 7. Adding an answer changes nothing else that the teacher wrote.
+
+## Other rules
+Marking:
+- Two words in the wrong order are two word changes.
+- Of sentences that need equally few changes, the nearest in spelling is shown, and then the one that
+  the teacher wrote first.
+- An apostrophe that touches a word is part of it, straight or curly. So is a hyphen inside a word,
+  and the sign or separator of a number.
+- An accent is any mark on a Latin, Greek or Cyrillic letter, including those of ñ and ç. ß isn't ss.
+- Capitals follow Unicode's default rules, so Turkish I and İ don't match ı and i.
+- Each Chinese or Japanese character is a word. Other scripts are split at spaces and punctuation.
+- A correction that ends like a sentence is shown with a capital.
+
+The teacher's file:
+- A mistake stops the program from starting, and is reported with its line. Mistakes include a link
+  that's used once or with different numbers of options, `( )` with no `|`, a pattern that allows no
+  words, and the same `?` line twice.
+- It's read again whenever a screen is opened from the menu, so edits by hand re-mark attempts too.
+- An attempt belongs to its `?` line by that line's text. If the line is reworded or removed, the
+  attempt keeps its first mark and leaves the review.
+
+Sessions:
+- Enter does nothing until the answer has a word. Tab counts as wrong, and isn't sent to the teacher.
+- A session's totals count every attempt, including those of later rounds.
+- An answer is saved before its mark is shown. If that fails, the screen says so, and it's tried again
+  after each answer and at the end. If it still fails, the session is printed and the exit code is 1.
+- A session file that can't be read is reported and left alone, and the others are shown.
+
+The review:
+- Answers that differ only in capitals or punctuation are listed as one.
+- The commonest come first, but those with only accent mistakes follow the rest, and declined ones are
+  last. Those are kept in `declined.json`.
