@@ -19,8 +19,7 @@
 ## Other rules
 Marking:
 - Two words in the wrong order are two word changes.
-- Of sentences that need equally few changes, the nearest in spelling is shown, and then the one that
-  the teacher wrote first.
+- Of sentences that need equally few changes, the one that's nearest in spelling is shown.
 - An apostrophe that touches a word is part of it, straight or curly. So is a hyphen inside a word,
   and the sign or separator of a number.
 - An accent is any mark on a Latin, Greek or Cyrillic letter, including those of ñ and ç. ß isn't ss.

@@ -21,7 +21,6 @@ pub fn resolve(tree: Pattern) -> Pattern? {
 
       // A reading that agrees does without this pick's rivals, or else without the pick.
       rivals = pattern.picks(tree).filter(other => are_rivals(contested, other))
-
       one_of(resolve_without(tree, rivals), resolve_without(tree, [contested]))
     }
   }
@@ -73,11 +72,7 @@ fn without(tree: Pattern, banned: [Pick]) -> Pattern? {
     :token(:pick(pick)) if banned.has(pick) => none
     :token(_) => some(tree)
     :either(a, b) => one_of(without(a, banned), without(b, banned))
-    :then(a, b) => {
-      (first, second) = (without(a, banned), without(b, banned))
-
-      both(first, second)
-    }
+    :then(a, b) => both(without(a, banned), without(b, banned))
   }
 }
 
