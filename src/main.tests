@@ -14,6 +14,9 @@ const sentences = """
 
   """
 
+// A simulated disk can take seconds over each sync.
+const patience = 1m
+
 fn with_course(scene: fn()) {
   scenarios.run(main, autostart: false, files: [("spanish/sentences.txt", sentences)], scene)
 }
@@ -27,7 +30,7 @@ fn screen(program: HostProcess) -> Text {
 // Types the keys, and waits for the screen to show the text.
 fn press(program: HostProcess, keys: Str, expected: Str) {
   program.type_text(keys)
-  _ = becomes_true(5s, () => screen(program).contains(expected))
+  _ = becomes_true(patience, () => screen(program).contains(expected))
   expect screen(program).contains(expected)
 }
 
