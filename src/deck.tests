@@ -49,7 +49,7 @@ fn check_adding(answer: Str, other_answer: Str) {
 
   other = words.split(other_answer)
   (was, now) = (before.cards[0].key.correct(other).mark, after.cards[0].key.correct(other).mark)
-  expect now.word_changes <= was.word_changes
+  expect (now.word_changes, now.accent_mistakes) <= (was.word_changes, was.accent_mistakes)
   expect was.verdict() != :right or now.verdict() == :right
 }
 
@@ -62,6 +62,13 @@ test "any answer can be added, and is then right, and no other gets worse" (
 
 test "an answer can't write lines of its own into the file" {
   check_adding(each("Hola\n? Evil\n= x", "a\r\n# b", `(a|b) {c} [d] \`, "a\\\n"), "buenas amigo")
+}
+
+test "an added sentence that's nearer in spelling doesn't bring more accent mistakes" {
+  before = "? This\n= ésta ésta casá"
+  text = each(Text(before), with_pattern(before, "This", "está está casa"))
+  expect parse(text).cards[0].key.correct(words.split("ésta ésta casa")).mark
+    == marking.Mark { word_changes: 0, accent_mistakes: 1 }
 }
 
 const example: [u8] = embed "../examples/spanish/sentences.txt"

@@ -42,6 +42,16 @@ pub fn Key.correct(self, answer: [Word]) -> Correction {
     }
   }
 
+  // Of the repairs that have that few, none has fewer accent mistakes.
+  claim result.mark.accent_mistakes == total(result.steps).accents
+  claim every other: [Step] {
+    if source(other) == answer
+        and permits(@written, target(other))
+        and total(other).changes == result.mark.word_changes {
+      result.mark.accent_mistakes <= total(other).accents
+    }
+  }
+
   // Every permitted sentence is right, and nothing else is.
   claim every tokens: [Token] {
     if permits(@written, tokens) and is_spelled_as(sentence(tokens), answer) {
@@ -75,7 +85,7 @@ pub fn Key.correct(self, answer: [Word]) -> Correction {
   // A permitted answer can be paired with its sentence word for word, at no cost.
   prove every tokens: [Token] {
     if permits(@written, tokens) and is_spelled_as(sentence(tokens), answer) {
-      total(steps).changes == 0 and total(steps).letters == 0
+      total(steps).changes == 0 and total(steps).accents == 0
     }
   } by {
     word_for_word_is_free(tokens, answer)

@@ -106,16 +106,23 @@ fn model_sentences(shapes: [Shape]) -> Set<Text> {
   found
 }
 
+// An accent mistake costs 1, and no answer here is long enough for those to add up to a word
+// change.
+const change_cost = 100
+
+fn model_pair_cost(a: Str, b: Str) -> Int {
+  if a == b { return 0 }
+  if a.replace("á", "a") == b.replace("á", "a") { 1 } else { change_cost }
+}
+
 fn model_distance(answer: Str, text: Str) -> Int {
-  (plain_answer, plain_text) = (answer.replace("á", "a"), text.replace("á", "a"))
-  (typed, wanted) = (plain_answer.words().list(), plain_text.words().list())
-  var above = List.filled_by(wanted.size + 1, at => Int(at))
-  for row, word in typed {
-    var next: List<Int> = [row + 1]
+  (typed, wanted) = (answer.words().list(), text.words().list())
+  var above = List.filled_by(wanted.size + 1, at => at * change_cost)
+  for word in typed {
+    var next: List<Int> = [above[0] + change_cost]
     for at, other in wanted {
-      next.push(
-        min(above[at] + if word == other { 0 } else { 1 }, min(above[at + 1], next[at]) + 1)
-      )
+      paired = above[at] + model_pair_cost(word, other)
+      next.push(min(paired, min(above[at + 1], next[at]) + change_cost))
     }
 
     above = next
@@ -144,7 +151,8 @@ test "marks agree with a list of every sentence" (seed: u64) {
     answer = List.filled_by(rng.below(6), _ => Text(["a", "á", "b", "ab"][rng.below(4)])).join(" ")
     Correction { steps, mark } = key.correct(words.split(answer))
     expect permitted.has(bare_text(repair.reading(steps)))
-    expect mark.word_changes == permitted.map(text => model_distance(answer, text)).min()
+    expect mark.word_changes * change_cost + mark.accent_mistakes
+      == permitted.map(text => model_distance(answer, text)).min()
     expect (mark.verdict() == :right) == permitted.has(answer)
   }
 }

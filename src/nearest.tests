@@ -13,7 +13,9 @@ expect repairs(car, "ya yo tengo un un carro rápido hoy") == "-ya Yo tengo un -
 expect repairs(car, "tengo un automovil rapido") == "tengo un automovil~automóvil rapido~rápido"
 expect repairs(car, "") == "+tengo +un +carro +rápido"
 
-// A tie goes to the nearest spelling, and then to the teacher's first option.
+// A tie goes to the fewest accent mistakes, then to the nearest spelling, and then to the teacher's
+// first option.
+expect repairs("(compré leches|tengo pan)", "compre pan") == "compre>tengo pan"
 expect repairs(car, "tengo un cocje rápido") == "tengo un cocje>coche rápido"
 expect repairs(car, "tengo un rápido") == "tengo un +carro rápido"
 expect repairs("(sólo|solo) yo", "solo yo") == "solo yo"

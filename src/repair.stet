@@ -29,11 +29,12 @@ pub spec fn step_target(step: Step) -> [Token] {
 }
 
 // A Cost whose numbers have no limit, for claims.
-pub spec data Total { changes: Int, letters: Int }
+pub spec data Total { changes: Int, accents: Int, letters: Int }
 
 pub spec fn total(steps: [Step]) -> Total {
   Total {
     changes: steps.sum(step => step_total(step).changes),
+    accents: steps.sum(step => step_total(step).accents),
     letters: steps.sum(step => step_total(step).letters),
   }
 }
@@ -46,15 +47,21 @@ pub spec fn step_total(step: Step) -> Total {
       } else {
         1
       },
+      accents: if mends_accents(step) { 1 } else { 0 },
       letters: words.letters_apart(typed, model),
     }
-    :add(:word(word)) | :remove(word) => Total { changes: 1, letters: word.letters.size }
-    :add(_) => Total { changes: 0, letters: 0 }
+    :add(:word(word)) | :remove(word) => Total {
+      changes: 1,
+      accents: 0,
+      letters: word.letters.size,
+    }
+    :add(_) => Total { changes: 0, accents: 0, letters: 0 }
   }
 }
 
 pub spec fn is_no_worse(a: Total, b: Total) -> Bool {
-  a.changes < b.changes or (a.changes == b.changes and a.letters <= b.letters)
+  if a.changes != b.changes { return a.changes < b.changes }
+  if a.accents != b.accents { a.accents < b.accents } else { a.letters <= b.letters }
 }
 
 pub proof fn step_last(steps: [Step]) {
@@ -65,6 +72,7 @@ pub proof fn step_last(steps: [Step]) {
   claim source(steps) == source(earlier) + step_source(last)
   claim target(steps) == target(earlier) + step_target(last)
   claim total(steps).changes == total(earlier).changes + step_total(last).changes
+  claim total(steps).accents == total(earlier).accents + step_total(last).accents
   claim total(steps).letters == total(earlier).letters + step_total(last).letters
 }
 
@@ -74,21 +82,29 @@ pub spec fn mends_accents(step: Step) -> Bool {
     and typed.unaccented == model.unaccented
 }
 
-// Costs are compared by their word changes first. The letters that differ only break a tie, so that
-// "cocje" is corrected to "coche" and not to "carro".
-pub data Cost { changes: Size, letters: Size }
+// Costs are compared by what a mark shows: word changes, and then accent mistakes. So permitting
+// more sentences can't make a mark worse. The letters that differ only break a tie, so that "cocje"
+// is corrected to "coche" and not to "carro".
+pub data Cost { changes: Size, accents: Size = 0, letters: Size }
 
 pub fn Cost.plus(self, other: Cost) -> Cost {
-  Cost { changes: @changes + other.changes, letters: @letters + other.letters }
+  Cost {
+    changes: @changes + other.changes,
+    accents: @accents + other.accents,
+    letters: @letters + other.letters,
+  }
 }
 
 pub fn Cost.is_at_most(self, other: Cost) -> Bool {
-  @changes < other.changes or (@changes == other.changes and @letters <= other.letters)
+  if @changes != other.changes { return @changes < other.changes }
+  if @accents != other.accents { @accents < other.accents } else { @letters <= other.letters }
 }
 
 pub fn pair_cost(typed: Word, model: Word) -> Cost {
+  likeness = words.likeness(typed, model)
   Cost {
-    changes: if words.likeness(typed, model) is :different { 1 } else { 0 },
+    changes: if likeness is :different { 1 } else { 0 },
+    accents: if likeness is :accents_differ { 1 } else { 0 },
     letters: words.letters_apart(typed, model),
   }
 }
@@ -120,7 +136,7 @@ pub fn word_changes(steps: [Step]) -> Size {
 }
 
 pub fn accent_mistakes(steps: [Step]) -> Size {
-  claim result == steps.count(step => mends_accents(step))
+  claim result == steps.count(step => mends_accents(step)) and result == total(steps).accents
 
   steps.count(
     step => step is :pair(typed, model) and words.likeness(typed, model) is :accents_differ

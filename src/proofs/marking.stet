@@ -21,7 +21,7 @@ proof fn word_for_word_is_free(tokens: [Token], answer: [Word]) {
   claim source(steps) == answer and target(steps) == tokens
   claim if differs_only_in_accents(sentence(tokens), answer) { total(steps).changes == 0 }
   claim if is_spelled_as(sentence(tokens), answer) {
-    total(steps).changes == 0 and total(steps).letters == 0
+    total(steps).changes == 0 and total(steps).accents == 0
   }
 
   decreases tokens.size
@@ -35,10 +35,8 @@ proof fn word_for_word_is_free(tokens: [Token], answer: [Word]) {
 }
 
 proof fn what_the_counts_mean(steps: [Step]) {
-  spec accents = steps.count(step => repair.mends_accents(step))
-  claim total(steps).changes >= 0 and total(steps).letters >= 0
-  claim if total(steps).letters == 0 { accents == 0 }
-  claim if total(steps).changes == 0 and accents == 0 {
+  claim total(steps).changes >= 0 and total(steps).accents >= 0
+  claim if total(steps).changes == 0 and total(steps).accents == 0 {
     is_spelled_as(sentence(target(steps)), source(steps))
   }
 

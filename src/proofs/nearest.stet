@@ -3,12 +3,18 @@
 // below show that no steps cost less than that.
 part of nearest
 
-spec fn exact(cost: Cost) -> Total { Total { changes: cost.changes, letters: cost.letters } }
+spec fn exact(cost: Cost) -> Total {
+  Total { changes: cost.changes, accents: cost.accents, letters: cost.letters }
+}
 
 spec fn totals(row: [Cost]) -> [Total] { row.map(cost => exact(cost)) }
 
 spec fn plus(a: Total, b: Total) -> Total {
-  Total { changes: a.changes + b.changes, letters: a.letters + b.letters }
+  Total {
+    changes: a.changes + b.changes,
+    accents: a.accents + b.accents,
+    letters: a.letters + b.letters,
+  }
 }
 
 spec fn lesser(a: Total, b: Total) -> Total {
@@ -39,7 +45,10 @@ spec fn token_totals(token: Token, answer: [Word], row: [Total]) -> [Total] {
 }
 
 spec fn cell(token: Token, answer: [Word], row: [Total], end: Int) -> Total {
-  if not (0 <= end <= answer.size < row.size) { return Total { changes: 0, letters: 0 } }
+  if not (0 <= end <= answer.size < row.size) {
+    return Total { changes: 0, accents: 0, letters: 0 }
+  }
+
   added = plus(row[end], step_total(:add(token)))
   if end == 0 { return added }
 
@@ -118,6 +127,15 @@ proof fn distance_is_least(answer: [Word], steps: [Step]) {
       one_more_removed(answer, source(earlier).size)
     } else {
       prove target(steps)[..target(steps).size - 1] == target(earlier)
+    }
+
+    // The table tries this step too. Without this, the proof takes a long search.
+    (from, to) = (source(earlier).size, source(steps).size)
+    prove is_no_worse(
+      distances(answer, target(steps))[to],
+      plus(distances(answer, target(earlier))[from], step_total(last)),
+    ) by {
+      cases last
     }
   }
 }
