@@ -2,19 +2,46 @@
 // right.
 import unicode
 import ./marking { Key }
-import ./pattern { Pattern }
+import ./pattern { Pattern, Token, permits }
 import ./syntax
+import ./words { Word }
 
-pub data Card {
-  // Saved attempts name their card by this, so no two cards have the same one.
-  prompt: Text,
-  key: Key,
+pub type Card {
+  pub readonly prompt: Text,
+  pub readonly key: Key,
 
   // The card's patterns as the teacher wrote them.
-  patterns: List<Text>,
+  pub readonly patterns: List<Text>,
+}
+  // The key permits what any one of those lines does, and nothing else.
+  claim every tokens: [Token] {
+    permits(@key.written, tokens) == any line in @patterns { line_permits(line, tokens) }
+  }
+
+  // So a learner who gives up is never right.
+  claim every tokens: [Token] {
+    if permits(@key.written, tokens) { marking.sentence(tokens).size > 0 }
+  }
+
+pub spec fn line_permits(line: Str, tokens: [Token]) -> Bool {
+  syntax.parse(line) returns tree and permits(tree, tokens)
+}
+
+// While a card keeps its lines, no others that are added to it can make an answer's mark worse.
+pub proof fn more_lines_never_hurt(before: Card, after: Card, answer: [Word]) {
+  require every line in before.patterns { after.patterns.has(line) }
+  claim if before.key.correct(answer) returns was and after.key.correct(answer) returns now {
+    marking.is_no_worse(now.mark, was.mark)
+  }
+
+  marking.more_sentences_never_hurt(before.key, after.key, answer)
 }
 
 pub type Deck { pub readonly cards: List<Card> }
+  // Saved attempts name their card by its prompt, so no two cards have the same one.
+  claim every at, card in @cards {
+    every earlier in 0..at { @cards[earlier].prompt != card.prompt }
+  }
 
 // A mistake in the file. Lines are counted from 1.
 pub data Mistake { line: Int, message: Text }
@@ -110,6 +137,11 @@ fn read_card(entry: Entry) -> Card {
 }
 
 fn read_pattern(line: Line) -> Pattern {
+  claim if succeeds { syntax.parse(line.text) returns tree and tree == result }
+  claim every tokens: [Token] {
+    if succeeds and permits(result, tokens) { marking.sentence(tokens).size > 0 }
+  }
+
   tree = syntax.parse(line.text) catch error {
     fail Mistake { line: line.number, message: error.message }
   }

@@ -102,6 +102,24 @@ pub fn Key.correct(self, answer: [Word]) -> Correction {
   Correction { steps, mark }
 }
 
+pub spec fn is_no_worse(a: Mark, b: Mark) -> Bool {
+  if a.word_changes != b.word_changes { return a.word_changes < b.word_changes }
+  a.accent_mistakes <= b.accent_mistakes
+}
+
+// Permitting more sentences never makes an answer's mark worse.
+pub proof fn more_sentences_never_hurt(before: Key, after: Key, answer: [Word]) {
+  require every tokens: [Token] {
+    if permits(before.written, tokens) { permits(after.written, tokens) }
+  }
+
+  claim if before.correct(answer) returns was and after.correct(answer) returns now {
+    is_no_worse(now.mark, was.mark)
+  }
+
+  if before.correct(answer) returns was { target_fits(was.steps) }
+}
+
 pub spec fn sentence(tokens: [Token]) -> [Word] {
   tokens.flat_map(token => if token is :word(word) { [word] } else { [] })
 }

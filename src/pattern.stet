@@ -105,6 +105,9 @@ fn best_cut(parts: [Pattern]) -> Size {
 
 pub fn any_of(take options: List<Pattern>) -> Pattern {
   require not options.is_empty()
+  claim every tokens: [Token] {
+    is_reading(result, tokens) == any option in old options { is_reading(option, tokens) }
+  }
 
   if options.size == 1 { return options.remove(0) }
   rest = options.split_off(options.size / 2)
