@@ -1,10 +1,10 @@
 // The teacher's file: each sentence to translate, and the patterns that say which translations are
 // right.
 import unicode
-import ./marking { Key }
+import ./marking { Key, Mark }
 import ./pattern { Pattern, Token, permits }
 import ./syntax
-import ./words { Word }
+import ./words
 
 pub type Card {
   pub readonly prompt: Text,
@@ -23,18 +23,22 @@ pub type Card {
     if permits(@key.written, tokens) { marking.sentence(tokens).size > 0 }
   }
 
+pub fn Card.mark(self, answer: Str) -> Mark { @key.correct(words.split(answer)).mark }
+
 pub spec fn line_permits(line: Str, tokens: [Token]) -> Bool {
   syntax.parse(line) returns tree and permits(tree, tokens)
 }
 
 // While a card keeps its lines, no others that are added to it can make an answer's mark worse.
-pub proof fn more_lines_never_hurt(before: Card, after: Card, answer: [Word]) {
+pub proof fn more_lines_never_hurt(before: Card, after: Card, answer: Str) {
   require every line in before.patterns { after.patterns.has(line) }
-  claim if before.key.correct(answer) returns was and after.key.correct(answer) returns now {
-    marking.is_no_worse(now.mark, was.mark)
+  claim if before.mark(answer) returns was and after.mark(answer) returns now {
+    marking.is_no_worse(now, was)
   }
 
-  marking.more_sentences_never_hurt(before.key, after.key, answer)
+  if words.split(answer) returns typed {
+    marking.more_sentences_never_hurt(before.key, after.key, typed)
+  }
 }
 
 pub type Deck { pub readonly cards: List<Card> }

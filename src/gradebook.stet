@@ -2,7 +2,6 @@
 import ./deck { Deck }
 import ./marking { Mark }
 import ./sessions { Attempt, Session }
-import ./words
 
 pub data Graded {
   attempt: Attempt,
@@ -16,27 +15,84 @@ pub data GradedSession { learner: Text, started: Moment, attempts: List<Graded> 
 
 pub fn Graded.has_new_verdict(self) -> Bool { @mark.verdict() != @attempt.mark.verdict() }
 
+// The marks that have been worked out, by the card's position and the answer.
+type Known = Map<(Size, Text), Mark>
+
 // Returns the newest session first.
 pub fn grade(deck: Deck, saved: [Session]) -> List<GradedSession> {
+  // Each session comes back once, with all of its attempts.
+  claim result.size == saved.size
+  claim every session in saved {
+    result.count(graded => is_grading_of(graded, session)) == saved.count_of(session)
+  }
+
+  claim every session in result {
+    every graded in session.attempts { is_current(deck, graded) }
+  }
+
   var cards = Map<Text, Size>()
-  for at, card in deck.cards { cards[card.prompt] = at }
+  for at, card in deck.cards {
+    invariant every prompt, found in cards { found < at and deck.cards[found].prompt == prompt }
+    invariant every earlier in 0..at { cards.has(deck.cards[earlier].prompt) }
+
+    cards[card.prompt] = at
+  }
 
   // A class gives the same few answers over and over.
-  var known = Map<(Size, Text), Mark>()
-  graded = saved.map(session => GradedSession {
-    learner: session.learner,
-    started: session.started,
-    attempts: session.attempts.map(attempt => {
-      card = cards.get(attempt.prompt)
-        else return Graded { attempt, card: none, mark: attempt.mark }
-      key = deck.cards[card].key
-      mark = known.get_or_insert_by(
-        (card, attempt.answer),
-        () => key.correct(words.split(attempt.answer)).mark,
-      )
-      Graded { attempt, card, mark }
-    }),
-  })
+  var known = Known(), graded = List<GradedSession>()
+  for done, session in saved {
+    invariant are_current(deck, known)
+    invariant graded.size == done
+    invariant every at in 0..done { is_grading_of(graded[at], saved[at]) }
+    invariant every other in saved {
+      graded.count(one => is_grading_of(one, other)) == saved[..done].count_of(other)
+    }
+
+    invariant every one in graded {
+      every attempt in one.attempts { is_current(deck, attempt) }
+    }
+
+    var attempts = List<Graded>()
+    for count, attempt in session.attempts {
+      invariant are_current(deck, known)
+      invariant attempts.map(one => one.attempt) == session.attempts[..count]
+      invariant every one in attempts { is_current(deck, one) }
+
+      card = cards.get(attempt.prompt) else {
+        attempts.push(Graded { attempt, card: none, mark: attempt.mark })
+        continue
+      }
+
+      mark =
+        known.get_or_insert_by((card, attempt.answer), () => deck.cards[card].mark(attempt.answer))
+      attempts.push(Graded { attempt, card, mark })
+    }
+
+    graded.push(GradedSession { learner: session.learner, started: session.started, attempts })
+  }
 
   graded.sorted_by(session => -session.started.micros())
+}
+
+pub spec fn is_grading_of(graded: GradedSession, session: Session) -> Bool {
+  graded.learner == session.learner
+    and graded.started == session.started
+    and graded.attempts.map(one => one.attempt) == session.attempts
+}
+
+// The mark is the one that the attempt's own card gives its answer today. Only if no card has its
+// prompt is it the first mark.
+pub spec fn is_current(deck: Deck, graded: Graded) -> Bool {
+  attempt = graded.attempt
+  if graded.card is some(at) {
+    at < deck.cards.size
+      and deck.cards[at].prompt == attempt.prompt
+      and graded.mark == deck.cards[at].mark(attempt.answer)
+  } else {
+    graded.mark == attempt.mark and every card in deck.cards { card.prompt != attempt.prompt }
+  }
+}
+
+spec fn are_current(deck: Deck, known: Known) -> Bool {
+  every (at, answer), mark in known { at < deck.cards.size and mark == deck.cards[at].mark(answer) }
 }

@@ -55,8 +55,7 @@ pub fn gather(sessions: [GradedSession], declined: Declined) -> List<Unrecognize
 // Counts the attempts behind these answers that the card now accepts.
 pub fn attempts_now_right(items: [Unrecognized], card: Card) -> Int {
   items.sum(item => {
-    is_right = item.id.prompt == card.prompt
-      and card.key.correct(words.split(item.answer)).mark.verdict() is :right
+    is_right = item.id.prompt == card.prompt and card.mark(item.answer).verdict() is :right
     if is_right { item.times_given } else { 0 }
   })
 }
