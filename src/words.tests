@@ -38,3 +38,28 @@ test "words that are written out again are the same words" (text: Text) {
   again = split(words.map(word => "{word.opening}{word.text}{word.closing}").join(" "))
   expect again.map(word => word.letters) == words.map(word => word.letters)
 }
+
+// Saved lists of declined answers hold spellings, so these have to stay as they are.
+expect spelling("¿Por  qué?") == "por que\u{301}"
+expect spelling("L’eau, 3,5 猫が") == "l'eau 3,5 猫 か\u{3099}"
+
+// Every text of up to `size` of these pieces.
+fn small_texts(pieces: [Str], size: Int) -> List<Text> {
+  if size == 0 { return [""] }
+  Set.of(
+    [Text("")] + small_texts(pieces, size - 1).flat_map(start => pieces.map(end => start + end))
+  ).keys()
+}
+
+test "two texts have the same spelling just if they're the same words" {
+  var by_spelling = Map<Text, List<List<Char>>>(), by_words = Map<List<List<Char>>, Text>()
+  for text in small_texts(["a", "A", "á", "3", "猫", " ", ",", "-", "'"], 4) {
+    (spelled, letters) = (spelling(text), split(text).map(word => word.letters))
+    expect by_spelling.get_or_insert(spelled, letters) == letters
+    expect by_words.get_or_insert(letters, spelled) == spelled
+  }
+}
+
+test "only a text with no words has no spelling" (text: Text) {
+  expect spelling(text).is_empty() == split(text).is_empty()
+}
