@@ -25,7 +25,8 @@ Marking:
   word change can turn into accent mistakes when an answer is added.
 - An apostrophe that touches a word is part of it, straight or curly. So is a hyphen inside a word,
   and the sign or separator of a number.
-- An accent is any mark on a Latin, Greek or Cyrillic letter, including those of ñ and ç. ß isn't ss.
+- An accent is any mark on a Latin, Greek or Cyrillic letter, including those of ñ and ç, and a
+  stroke, a hook or a tail, as in ł, ø, đ and қ. But ß, æ and ð are letters of their own.
 - Capitals follow Unicode's default rules, so Turkish I and İ don't match ı and i.
 - Each Chinese or Japanese character is a word. Other scripts are split at spaces and punctuation.
 - A correction that ends like a sentence is shown with a capital.

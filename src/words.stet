@@ -1,5 +1,6 @@
 // Splits text into words, and says how two words differ.
 import unicode
+import ./accents
 
 pub type Word {
   // The word as it was written, and the punctuation on each side of it.
@@ -74,9 +75,11 @@ pub fn spelling(text: Str) -> Text {
 }
 
 fn new_word(opening: Str, text: Str) -> Word {
-  folded = unicode.fold_simple(unicode.nfd(text)).char_list()
-  letters = folded.filter(c => not unicode.is_default_ignorable(c)).map(plain_form)
-  Word { text, opening, closing: "", letters, unaccented: letters.filter(c => not is_accent(c)) }
+  visible = unicode.nfd(text).char_list().filter(c => not unicode.is_default_ignorable(c))
+
+  // Folding would turn the mark under Greek ᾳ into the letter ι.
+  letters = visible.map(c => if accents.is_mark(c) { c } else { plain_form(unicode.fold_char(c)) })
+  Word { text, opening, closing: "", letters, unaccented: accents.remove(letters) }
 }
 
 // Chinese and Japanese are written without spaces, so each of their characters counts as a word.
@@ -120,7 +123,3 @@ table plain_form(char: Char) -> Char {
   '\u{2010}' or '\u{2011}' => '-'
   else                     => char
 }
-
-// These are the accents of the Latin, Greek and Cyrillic alphabets. The marks of other scripts are
-// often vowels, so they count as letters.
-fn is_accent(char: Char) -> Bool { char is '\u{300}'..='\u{36f}' }

@@ -27,6 +27,48 @@ expect compare("ano", "año") == :accents_differ
 expect compare("Masse", "Maße") == :different
 expect compare("leau", "l'eau") == :different
 expect compare("き", "ぎ") == :different
+expect compare("कुल", "कल") == :different
+expect compare("=", "≠") == :different
+expect compare("χώραι", "χώρᾳ") == :different
+
+test "a stroke, a hook or a tail is an accent, in capitals too" {
+  (plain, marked) = each(
+    ("lodz", "Łódź"),
+    ("ol", "øl"),
+    ("dau", "đâu"),
+    ("hobz", "ħobż"),
+    ("ruotta", "Ruoŧŧa"),
+    ("kasa", "ƙasa"),
+    ("ганок", "ґанок"),
+    ("казак", "қазақ"),
+    ("χώρα", "χώρᾳ"),
+    ("a", "a\u{1dc4}"),
+  )
+
+  written = each(Text(marked), marked.char_list().map(c => "{unicode.title_char(c)}").join(""))
+  expect compare(written, marked) == :same
+  expect compare(plain, written) == :accents_differ
+}
+
+test "a letter of its own isn't an accent on another" {
+  (one, other) =
+    each(("d", "ð"), ("ae", "æ"), ("o", "œ"), ("n", "ŋ"), ("i", "ı"), ("l", "ø"), ("ł", "đ"))
+  expect compare(one, other) == :different
+}
+
+test "every letter that Unicode takes apart is its first part with an accent" {
+  var tried = 0
+  for code in 0..0x2000 {
+    char = Char.of(u32(code)) else continue
+    parts = unicode.nfd("{char}").char_list()
+    is_alphabetic = unicode.script(char) is :latin | :greek | :cyrillic and unicode.is_letter(char)
+    if parts.size == 1 or not is_alphabetic { continue }
+    expect compare("{parts[0]}", "{char}") == :accents_differ
+    tried += 1
+  }
+
+  expect tried > 700
+}
 
 test "a typing slip is nearer than another word" {
   [slip, meant, other] = split("cocje coche carro") else panic("there are three words")
