@@ -75,8 +75,11 @@ pub fn sentence_runs(steps: [Step]) -> List<Run> {
   runs
 }
 
+// Chinese and Japanese need no space, but an opening quote would join the word before as an
+// apostrophe.
 fn add_space(edit runs: List<Run>, next: Word) {
-  if not next.text.chars.any(words.stands_alone) { runs.push(Run { text: " " }) }
+  if next.opening.is_empty() and next.text.chars.any(words.stands_alone) { return }
+  runs.push(Run { text: " " })
 }
 
 fn word_runs(word: Word, text: Str, style: Style) -> List<Run> {

@@ -18,6 +18,8 @@ expect shown("¿[Tú] vas [hoy]?", "tu voy hoy") == "¿*Tú* *vas* hoy?"
 expect shown("Tu viens [demain] ?", "tu viens") == "Tu viens ?"
 expect shown("Il dit « oui » – [et] rit.", "il dit oui rit") == "Il dit « oui » – rit."
 expect shown("[私は]猫が好き[です]。", "犬が好き") == "*猫*が好き。"
+expect shown(`a '\猫'`, "a 猫") == "a '猫'"
+expect starred(answer_runs(corrected("a 猫", "a '猫'").steps)) == "a '猫'"
 expect shown("[el] lunes", "Lunes") == "lunes"
 expect shown("[Bu] ılık.", "ılık") == "ılık."
 

@@ -1,5 +1,6 @@
 import random
-import ./helpers { bare_text, steps_text }
+import ./feedback
+import ./helpers { bare_text, readings, steps_text }
 import ./syntax
 
 fn key_for(text: Str) -> Key { Key.new(syntax.parse(text)) else panic("it permits nothing") }
@@ -20,13 +21,31 @@ expect marked(car, "la coche es roja") == ("La coche>máquina es roja", 1, 0)
 expect marked(car, "la coche es rojo") == ("la>El coche es rojo", 1, 0)
 
 // The rest of this file is a model, which lists a pattern's sentences as plain text. It shares no
-// code with the program, so it also checks the parser, which the claims leave out.
-table Atom | text: Str {
-  a        | "a"
-  accented | "á"
-  b        | "b"
-  space    | " "
-  comma    | ", "
+// code with the program, so it also checks the parser and the drawing, which the claims leave out.
+table Atom          | notation: Str | text: Str {
+  a                 | "a"           | "a"
+  accented          | "á"           | "á"
+  b                 | "b"           | "b"
+  space             | " "           | " "
+  comma             | ", "          | ", "
+  capital           | "A"           | "A"
+  accented_capital  | "Á"           | "Á"
+  digit             | "3"           | "3"
+  han               | "猫"          | "猫"
+  apostrophe        | "'"           | "'"
+  curly_apostrophe  | "’"           | "’"
+  hyphen            | "-"           | "-"
+  separator         | ","           | ","
+  stop              | "."           | "."
+  colon             | ":"           | ":"
+  opening           | "¿"           | "¿"
+  question          | "?"           | "?"
+  escaped_bar       | `\|`          | "|"
+  escaped_bracket   | `\(`          | "("
+  escaped_brace     | `\}`          | `}`
+  escaped_backslash | `\\`          | `\`
+  escaped_space     | `\ `          | " "
+  escaped_han       | `\猫`         | "猫"
 }
 
 type Link = g | h
@@ -39,23 +58,23 @@ type Shape =
 
 // Builds a shape from a stream of dice, so that every generated input is small and has groups in
 // it.
-fn roll_shapes(edit dice: List<u8>, depth: Int, count: Int) -> List<Shape> {
+fn roll_shapes(edit dice: List<u8>, atoms: [Atom], depth: Int, count: Int) -> List<Shape> {
   var shapes = List<Shape>()
   for _ in 0..count {
     die = Int(dice.pop() else break)
     size = die / 8 % 3
     shapes.push(match if depth == 0 { 0 } else { die % 8 } {
-      0..=2 => :atom(Atom.all[die / 8 % 5])
-      3 => :optional(roll_shapes(edit dice, depth - 1, size))
+      0..=2 => :atom(atoms[die / 8 % atoms.size])
+      3 => :optional(roll_shapes(edit dice, atoms, depth - 1, size))
       4 => :alternatives(
-        roll_shapes(edit dice, depth - 1, size),
-        roll_shapes(edit dice, depth - 1, 1),
+        roll_shapes(edit dice, atoms, depth - 1, size),
+        roll_shapes(edit dice, atoms, depth - 1, 1),
       )
       else => :linked(
         Link.all[die / 32 % 2],
-        roll_shapes(edit dice, depth - 1, 1),
-        roll_shapes(edit dice, depth - 1, size),
-        roll_shapes(edit dice, depth - 1, 1),
+        roll_shapes(edit dice, atoms, depth - 1, 1),
+        roll_shapes(edit dice, atoms, depth - 1, size),
+        roll_shapes(edit dice, atoms, depth - 1, 1),
       )
     })
 
@@ -68,7 +87,7 @@ fn roll_shapes(edit dice: List<u8>, depth: Int, count: Int) -> List<Shape> {
 fn notation(shapes: [Shape]) -> Text {
   shapes
     .map(shape => match shape {
-      :atom(atom) => Text(atom.text)
+      :atom(atom) => Text(atom.notation)
       :optional(inner) => "[{notation(inner)}]"
       :alternatives(a, b) => "({notation(a)}|{notation(b)})"
 
@@ -95,16 +114,34 @@ fn expansions(shapes: [Shape], options: [Int; 2]) -> List<Text> {
   texts
 }
 
-fn model_sentences(shapes: [Shape]) -> Set<Text> {
+fn model_texts(shapes: [Shape]) -> List<Text> {
   var found = Set<Text>()
-  for options in 0..9 {
-    for text in expansions(shapes, [options / 3, options % 3]) {
-      found.add(text.replace(",", " ").words().list().join(" "))
+  for options in 0..9 { found.extend(expansions(shapes, [options / 3, options % 3])) }
+  found.keys()
+}
+
+fn plain(text: Str) -> Text { text.lower_ascii().replace("Á", "á").replace("’", "'") }
+
+// Returns the words with a space between each two, by the rules in NOTES.md.
+fn model_words(text: Str) -> Text {
+  chars = " {plain(text)} ".char_list()
+  var kept = ""
+  for at in 1..chars.size - 1 {
+    (before, char, after) = (chars[at - 1], chars[at], chars[at + 1])
+    is_kept = match char {
+      '\'' => is_model_letter(before) or is_model_letter(after)
+      '-' => (is_model_letter(before) and is_model_letter(after)) or after == '3'
+      ',' | '.' | ':' => before == '3' and after == '3'
+      else => is_model_letter(char)
     }
+
+    kept.add(if is_kept { "{char}" } else if char == '猫' { " 猫 " } else { " " })
   }
 
-  found
+  kept.words().list().join(" ")
 }
+
+fn is_model_letter(char: Char) -> Bool { char is 'a' | 'á' | 'b' | '3' | '|' }
 
 // An accent mistake costs 1, and no answer here is long enough for those to add up to a word
 // change.
@@ -131,9 +168,9 @@ fn model_distance(answer: Str, text: Str) -> Int {
   above[wanted.size]
 }
 
-test "marks agree with a list of every sentence" (seed: u64) {
-  var rng = random.new(seed), dice = List.filled_by(40, _ => u8(rng.below(256)))
-  var shapes = roll_shapes(edit dice, 2, 4)
+fn roll_pattern(edit rng: random.Rng, atoms: [Atom]) -> List<Shape> {
+  var dice = List.filled_by(40, _ => u8(rng.below(256)))
+  var shapes = roll_shapes(edit dice, atoms, 2, 4)
 
   // A link has to be used twice.
   for link in Link.all {
@@ -142,17 +179,70 @@ test "marks agree with a list of every sentence" (seed: u64) {
     }
   }
 
-  (key, permitted) = (key_for(notation(shapes)), model_sentences(shapes))
-  for text in permitted.keys().first_items(20) {
+  shapes
+}
+
+fn check_against_model(shapes: [Shape], answers: [Text]) {
+  (key, texts) = (key_for(notation(shapes)), model_texts(shapes))
+  permitted = Set.of(texts.map(text => model_words(text)))
+  expect Set.of(readings(key.resolved).map(reading => plain(bare_text(reading)))) == permitted
+  for text in texts.first_items(20) {
     expect key.correct(words.split(text)).mark.verdict() == :right
   }
 
-  for _ in 0..5 {
-    answer = List.filled_by(rng.below(6), _ => Text(["a", "á", "b", "ab"][rng.below(4)])).join(" ")
+  for answer in answers {
     Correction { steps, mark } = key.correct(words.split(answer))
-    expect permitted.has(bare_text(repair.reading(steps)))
-    expect mark.word_changes * change_cost + mark.accent_mistakes
-      == permitted.map(text => model_distance(answer, text)).min()
-    expect (mark.verdict() == :right) == permitted.has(answer)
+    (typed, cost) = (model_words(answer), mark.word_changes * change_cost + mark.accent_mistakes)
+    expect cost == permitted.map(text => model_distance(typed, text)).min()
+    expect (mark.verdict() == :right) == permitted.has(typed)
+
+    // This is the sentence as the learner sees it.
+    shown = model_words(feedback.sentence_runs(steps).map(run => run.text).join(""))
+    expect shown == plain(bare_text(repair.reading(steps)))
+    expect permitted.has(shown) and model_distance(typed, shown) == cost
+  }
+}
+
+test "marks agree with a list of every sentence" (seed: u64) {
+  var rng = random.new(seed)
+  shapes = roll_pattern(edit rng, [:a, :accented, :b, :space, :comma])
+  answers = List.filled_by(5, _ => {
+    List.filled_by(rng.below(6), _ => Text(["a", "á", "b", "ab"][rng.below(4)])).join(" ")
+  })
+
+  check_against_model(shapes, answers)
+}
+
+test "marks agree with the list when signs, capitals and escapes touch groups" (seed: u64) {
+  var rng = random.new(seed)
+
+  // Two signs seldom meet, unless a run keeps to a few of them.
+  var atoms = List.filled_by(4, _ => Atom.all[rng.below(Atom.all.size)])
+  atoms.push(if rng.below(3) == 0 { :digit } else { :a })
+  shapes = roll_pattern(edit rng, atoms)
+  answers = List.filled_by(5, _ => {
+    List.filled_by(rng.below(8), _ => Text(atoms[rng.below(atoms.size)].text)).join("")
+  })
+
+  check_against_model(shapes, answers)
+}
+
+fn check_each_sentence(shapes: [Shape]) { check_against_model(shapes, model_texts(shapes)) }
+
+test "any two atoms are read alike on either side of a group's edge" {
+  word = Shape.atom(each(Atom.a, :digit, :han))
+  for one in Atom.all {
+    for other in Atom.all {
+      (first, second) = (Shape.atom(one), Shape.atom(other))
+      check_each_sentence([word, first, :optional([second]), word])
+      check_each_sentence([:atom(:a), :optional([first]), second, word])
+      check_each_sentence([
+        word,
+        :alternatives([:atom(:space)], [second]),
+        first,
+        second,
+        :optional([word]),
+      ])
+    }
   }
 }
