@@ -36,6 +36,7 @@ The teacher's file:
   that's used once or with different numbers of options, `( )` with no `|`, a pattern that allows no
   words, and the same `?` line twice.
 - It's read again whenever a screen is opened from the menu, so edits by hand re-mark attempts too.
+- An added answer goes below its card's last `=` line, and ends with LF or CR LF as that line does.
 - An attempt belongs to its `?` line by that line's text. If the line is reworded or removed, the
   attempt keeps its first mark and leaves the review.
 

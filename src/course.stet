@@ -30,6 +30,10 @@ pub fn Course.read_deck(self) -> Deck {
 pub fn Course.add_pattern(self, prompt: Str, pattern: Str) {
   path: Path = "{@folder}/{deck_name}"
   io.update(path, saved => {
+    claim if succeeds {
+      saved is some(before) and (result == before or deck.has_one_more_line(before, result))
+    }
+
     bytes = saved else fail io.error(path, :missing)
     text = bytes.utf8() else fail io.error(path, :not_utf8)
     deck.with_pattern(text, prompt, pattern).into_bytes()

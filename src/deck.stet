@@ -80,6 +80,8 @@ pub data Refusal { message: Text }
 
 // Returns the file's text with one more line, below the last pattern of this card.
 pub fn with_pattern(text: Str, prompt: Str, typed: Str) -> Text {
+  claim if succeeds { result == text or has_one_more_line(text, result) }
+
   entry = entries(text).first_where(found => found.prompt.text == prompt)
     else fail Refusal { message: "this sentence is no longer in the course" }
 
@@ -91,14 +93,50 @@ pub fn with_pattern(text: Str, prompt: Str, typed: Str) -> Text {
 
   if entry.patterns.any(line => line.text == added) { return text }
   last = entry.patterns.last() else entry.prompt
-  var lines = text.split('\n').map(line => Text(line))
-  carriage_return = if text.contains("\r\n") { "\r" } else { "" }
-  if last.number < lines.size {
-    lines.insert(last.number, "= {added}{carriage_return}")
-    lines.join("\n")
-  } else {
-    "{text}{carriage_return}\n= {added}"
+  with_line(text, line_end(text, last.number), added)
+}
+
+// `after` is every byte of `before`, with one new = line put in where one of its lines ends.
+pub spec fn has_one_more_line(before: [u8], after: [u8]) -> Bool {
+  any at in 0..=before.size { is_line_end(before, at) and has_line_at(before, after, at) }
+}
+
+pub spec fn is_line_end(text: [u8], at: Int) -> Bool {
+  at == text.size or appears_at(text, "\n", at) or appears_at(text, "\r\n", at)
+}
+
+pub spec fn has_line_at(before: [u8], after: [u8], at: Int) -> Bool {
+  end = at + after.size - before.size
+  0 <= at <= end <= after.size
+    and after[..at] + after[end..] == before
+    and (after[at..end].starts_with("\n= ") or after[at..end].starts_with("\r\n= "))
+    and after[at..end].count_of('\n') == 1
+}
+
+// The new line ends as the one above it did, or if that had no ending, as the file's others do.
+fn with_line(text: Str, at: Size, added: Str) -> Text {
+  require at <= text.size, not added.has('\n')
+  claim has_line_at(text, result, at)
+
+  is_crlf = if at < text.size { text[at] == '\r' } else { text.contains("\r\n") }
+  "{text[..at]}{if is_crlf { "\r\n" } else { "\n" }}= {added}{text[at..]}"
+}
+
+// Returns where this line's LF or CR LF begins, or the text's size if it has none.
+fn line_end(text: Str, number: Int) -> Size {
+  claim result <= text.size and is_line_end(text, result)
+
+  var line = 1
+  for at, byte in text.bytes {
+    if byte != '\n' { continue }
+    if line == number {
+      return if text.bytes.get(at - 1) == '\r' { at - 1 } else { at }
+    }
+
+    line += 1
   }
+
+  text.size
 }
 
 fn entries(text: Str) -> List<Entry> {

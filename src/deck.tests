@@ -33,6 +33,83 @@ test "a pattern goes below its card's last one, and the rest of the file stays a
   expect with_pattern(text, "Hi", "Hola") == text
 }
 
+// The lines that a generated file is made of. `%` stands for a number that no other line has.
+table Kind      | text: Str {
+  prompt        | "? Card %"
+  tight_prompt  | "\t?Card %\u{a0}"
+  pattern       | `= {g: el|la} {g: gato|gata} %`
+  loose_pattern | "  =(sí|no)  % \t"
+  comment       | "# ? Card 0"
+  old_pattern   | " #= Hola\r= amigo\u{2028}? Card 0"
+  empty         | ""
+  spaces        | " \u{3000} "
+}
+
+data FileLine { kind: Kind, is_crlf: Bool }
+data WrittenLine { text: Text, ending: Text }
+
+// Returns the lines, with a ? or = added wherever one is missing, and each card's prompt with the
+// position of its last pattern.
+fn write_out(drawn: [FileLine]) -> (List<WrittenLine>, Map<Text, Size>) {
+  var lines = List<WrittenLine>(), last_patterns = Map<Text, Size>(), prompt = ""
+  for line in drawn {
+    is_prompt = line.kind is :prompt | :tight_prompt
+    is_pattern = line.kind is :pattern | :loose_pattern
+    kinds: List<Kind> = if is_pattern and prompt.is_empty() {
+      [:prompt, line.kind]
+    } else if is_prompt and not prompt.is_empty() and not last_patterns.has(prompt) {
+      [:pattern, line.kind]
+    } else {
+      [line.kind]
+    }
+
+    for kind in kinds {
+      if kind is :prompt | :tight_prompt { prompt = "Card {lines.size}" }
+      if kind is :pattern | :loose_pattern { last_patterns[prompt] = lines.size }
+      ending = if line.is_crlf { "\r\n" } else { "\n" }
+      lines.push(WrittenLine { text: kind.text.replace("%", "{lines.size}"), ending })
+    }
+  }
+
+  (lines, last_patterns)
+}
+
+fn joined(lines: [WrittenLine]) -> Text { lines.map(line => line.text + line.ending).join("") }
+
+test "in any file, the line goes below its card's last pattern, and no other card changes" (
+  start: List<FileLine>,
+  is_last_crlf: Bool,
+  tail: List<Bool>,
+  has_order_mark: Bool,
+  has_last_ending: Bool,
+) {
+  drawn = start.first_items(12)
+    + [FileLine { kind: :pattern, is_crlf: is_last_crlf }]
+    + tail.first_items(2).map(is_crlf => FileLine { kind: :comment, is_crlf })
+  var (lines, last_patterns) = write_out(drawn)
+  if has_order_mark { lines[0].text.insert(0, "\u{feff}") }
+  if not has_last_ending { lines[lines.size - 1].ending.clear() }
+
+  text = joined(lines)
+  for prompt, at in last_patterns {
+    var expected = copy lines
+    expected.insert(at + 1, WrittenLine { text: "= un minino", ending: lines[at].ending })
+    if lines[at].ending.is_empty() {
+      expected[at].ending = if lines.any(line => line.ending == "\r\n") { "\r\n" } else { "\n" }
+    }
+
+    after = with_pattern(text, prompt, " un\r\n minino ")
+    expect after == joined(expected)
+    expect with_pattern(after, prompt, "un minino") == after
+    expect parse(after).cards.map(card => (card.prompt, card.patterns)) == parse(text).cards.map(
+      card => (
+        card.prompt,
+        if card.prompt == prompt { card.patterns + ["un minino"] } else { card.patterns },
+      )
+    )
+  }
+}
+
 const two_cards = "? Hi\n= (Hola|Buenas) [amigo]\n? Bye\n= Adiós\n"
 
 expect with_pattern(two_cards, "Yes", "Sí") fails Refusal { .. }

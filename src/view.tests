@@ -210,6 +210,28 @@ test "what the teacher wrote in an editor during the review is kept" {
   expect deck_text() == "? Yes\n= Sí\n{sentences}\n= soy aquí"
 }
 
+test "a file that's broken during the review is left as it is" {
+  var screen = after_a_class()
+  _ = screen.press("r\x1b[Ba")
+  (broken, message) = each(
+    (concat([sentences, "\n= ", [u8(0xe9)]]), "UTF-8"),
+    (concat([sentences, "\nestoy acá"]), "a line has to begin with"),
+    (concat(["? Yes\n= Sí"]), "no longer in the course"),
+  )
+
+  Fs.files["spanish/sentences.txt"] = broken
+  expect screen.press("\r").contains(message)
+  expect Fs.files["spanish/sentences.txt"] == broken
+}
+
+test "a file that's moved away during the review isn't made again" {
+  var screen = after_a_class()
+  _ = screen.press("ra")
+  _ = Fs.files.swap_remove("spanish/sentences.txt")
+  expect screen.press("\r").contains("no such file")
+  expect not Fs.files.has("spanish/sentences.txt")
+}
+
 table Move | keys: Str {
   drill    | "d"
   mixed    | "m"
