@@ -55,6 +55,13 @@ pub fn App.start_drill(edit self, order: Order) {
 
 // Call this after each attempt, so that it's saved before its mark is shown.
 pub fn App.save_drill(edit self) {
+  claim if old @screen is :drill(open) {
+    @unsaved.get(open.file_name) == open.session
+      or any Course.save_session(_, name, saved) returned _ {
+        name == open.file_name and saved == open.session
+      }
+  }
+
   :drill(drill) = @screen else panic("there's no drill")
   @unsaved[drill.file_name] = drill.session
   @save_sessions()
@@ -62,8 +69,31 @@ pub fn App.save_drill(edit self) {
 
 // A session that can't be saved is kept for the next try, and the drill goes on.
 pub fn App.save_sessions(edit self) {
+  claim every name, session in old @unsaved {
+    @unsaved.get(name) == session
+      or any Course.save_session(_, saved_name, saved) returned _ {
+        saved_name == name and saved == session
+      }
+  }
+
+  // The screen and the exit code go by this.
+  claim (@save_problem is none) == @unsaved.is_empty()
+
   @save_problem = none
-  for name in @unsaved.keys() {
+  names = @unsaved.keys()
+  for done, name in names {
+    invariant every other, session in old @unsaved {
+      @unsaved.get(other) == session
+        or any Course.save_session(_, saved_name, saved) returned _ {
+          saved_name == other and saved == session
+        }
+    }
+
+    invariant every later in names[done..] { @unsaved.has(later) }
+    invariant every other, session in @unsaved { (old @unsaved).get(other) == session }
+    invariant (@save_problem is none)
+      == every earlier in names[..done] { not @unsaved.has(earlier) }
+
     @course.save_session(name, @unsaved[name]) catch problem {
       @save_problem = problem.message
       continue

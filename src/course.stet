@@ -28,6 +28,8 @@ pub fn Course.read_deck(self) -> Deck {
 
 // The file is read again under a lock, so that whatever was added to it meanwhile stays.
 pub fn Course.add_pattern(self, prompt: Str, pattern: Str) {
+  claim never uses files except [io.update]
+
   path: Path = "{@folder}/{deck_name}"
   io.update(path, saved => {
     claim if succeeds {
@@ -52,6 +54,11 @@ pub fn new_session_name(started: Moment) -> Text {
 }
 
 pub fn Course.save_session(self, name: Str, session: Session) {
+  claim never uses files except [io.make_folders, io.save]
+  claim if succeeds {
+    any io.save(_, _, is_durable) returned _ { is_durable }
+  }
+
   {
     io.make_folders("{@folder}/sessions")
     io.save("{@folder}/sessions/{name}", "{json.pretty(json.encode(session))}\n")
@@ -97,6 +104,8 @@ pub fn Course.read_declined(self) -> Declined {
 }
 
 pub fn Course.set_declined(self, id: AnswerId, is_declined: Bool) {
+  claim never uses files except [io.update]
+
   io.update("{@folder}/{declined_name}", saved => {
     var declined = if saved is some(bytes) { decode_declined(bytes) } else { Declined {} }
     declined.set(id, is_declined)

@@ -18,6 +18,10 @@ pub type Drill {
   pub readonly round: List<Size>,
   pub readonly done: Size = 0,
 }
+  // Each save replaces the session's file, so a drill may only ever add to its session.
+  claim every method {
+    @file_name == old @file_name and (old @session.attempts).is_prefix_of(@session.attempts)
+  }
 
 pub fn Drill.new(file_name: Str, take session: Session, take round: List<Size>) -> Drill {
   require not round.is_empty()
@@ -30,11 +34,27 @@ pub fn Drill.card(self) -> Size { @round[@done] }
 
 // Marks the draft, unless it has no words, so that a stray Enter doesn't cost a card.
 pub fn Drill.submit(edit self, card: Card) {
+  claim if not words.split(unicode.trim(old @draft)).is_empty() {
+    has_recorded(old @session, @session, card, unicode.trim(old @draft))
+  }
+
   answer = Text(unicode.trim(@draft))
   if not words.split(answer).is_empty() { @record(card, answer) }
 }
 
-pub fn Drill.give_up(edit self, card: Card) { @record(card, "") }
+pub fn Drill.give_up(edit self, card: Card) {
+  claim has_recorded(old @session, @session, card, "")
+
+  @record(card, "")
+}
+
+pub spec fn has_recorded(before: Session, after: Session, card: Card, answer: Str) -> Bool {
+  after.attempts.size == before.attempts.size + 1
+    and after.attempts.last() is some(last)
+    and last.prompt == card.prompt
+    and last.answer == answer
+    and last.mark == card.mark(answer)
+}
 
 fn Drill.record(edit self, card: Card, answer: Str) {
   require @stage is :asking

@@ -21,6 +21,14 @@ data Options {
 
 Options is cli.Cli { folder as "FOLDER", name as "--name NAME" }
 
+// Nothing is removed or renamed, and only these write to the course.
+claim never uses files except [
+  files.read,
+  Course.save_session,
+  Course.add_pattern,
+  Course.set_declined,
+]
+
 // How long the program has to finish after a signal such as SIGTERM.
 const time_to_stop = 5s
 
@@ -38,6 +46,10 @@ fn run_on_screen(edit app: App) -> ui.Ending {
 }
 
 fn main() -> u8 {
+  // However the screen ends, the sessions that aren't saved yet get one more try.
+  claim after run_on_screen(_) returned _ { App.save_sessions called }
+  claim after run_on_screen(_) failed _ { App.save_sessions called }
+
   options = cli.read<Options>("translations") catch e { return cli.report(e) }
   course = Course { folder: options.folder.path() }
   deck = course.read_deck() catch problem {
@@ -47,8 +59,8 @@ fn main() -> u8 {
   // Times are shown with their zone's name, so nobody is misled if it's UTC.
   time_zone = zone.local(system.time_zone()) catch _ { Zone.new_utc() }
   var app = App { course, learner: options.name, time_zone, deck }
-  ending = run_on_screen(edit app) catch e {
-    return io.report(1, "translations: can't use the terminal: {e}")
+  exit_code = exit_code_for(run_on_screen(edit app)) catch e {
+    io.report(1, "translations: can't use the terminal: {e}")
   }
 
   app.save_sessions()
@@ -60,8 +72,10 @@ fn main() -> u8 {
     )
   }
 
-  match ending {
-    :quit => 0
-    :interrupted => 130  // as a shell reports Ctrl-C
-  }
+  exit_code
+}
+
+table exit_code_for(ending: ui.Ending) -> u8 {
+  :quit        => 0
+  :interrupted => 130  // as a shell reports Ctrl-C
 }

@@ -2,7 +2,8 @@
 import tasks
 import extra/tui
 import server/scenarios {
-  CommandResult, HostProcess, becomes_true, read_file, run_command, start_command, write_file,
+  CommandResult, HostProcess, becomes_true, main_host, read_file, run_command, start_command,
+  write_file,
 }
 
 const sentences = """
@@ -73,6 +74,23 @@ test "a session that can't be saved is printed at the end" with scenarios {
     program.type_text("\x03")
     expect program.wait_for_exit(1s) == 1
     expect program.stdout().contains(`"answer":"un gato negro"`)
+  })
+}
+
+test "a session that isn't saved yet gets one more try, however the program ends" with scenarios {
+  with_course(() => {
+    write_file("spanish/sessions", "This file is in the folder's way.")
+    program = start()
+    press(program, "dun gato negro\r", "Not saved yet")
+    main_host().edit_disk(disk => { _ = disk.files.swap_remove("spanish/sessions") })
+    match each("Ctrl-C", "TERM", "HUP") {
+      "Ctrl-C" => program.type_text("\x03")
+      "TERM" => program.signal(:term)
+      else => program.signal(:hup)
+    }
+
+    expect program.wait_for_exit(patience) is not none
+    press(start(), "r", "un gato negro")
   })
 }
 
