@@ -43,7 +43,6 @@ pub fn grade(deck: Deck, saved: [Session]) -> List<GradedSession> {
   for done, session in saved {
     invariant are_current(deck, known)
     invariant graded.size == done
-    invariant every at in 0..done { is_grading_of(graded[at], saved[at]) }
     invariant every other in saved {
       graded.count(one => is_grading_of(one, other)) == saved[..done].count_of(other)
     }

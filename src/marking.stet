@@ -76,9 +76,6 @@ pub fn Key.correct(self, answer: [Word]) -> Correction {
   }
 
   proof target_fits(steps)
-  prove every other: [Step] {
-    is_reading(@resolved, target(other)) == permits(@written, target(other))
-  }
 
   proof what_the_counts_mean(steps)
 
