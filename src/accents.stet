@@ -5,6 +5,7 @@ import unicode
 // Takes letters that are in lower case and decomposed, and returns them without their accents.
 pub fn remove(letters: [Char]) -> List<Char> {
   var bare = List<Char>()
+  bare.reserve(letters.size)
   for char in letters {
     if char < '\u{80}' {
       bare.push(char)

@@ -61,7 +61,9 @@ fn advance_token(token: Token, answer: [Word], row: [Cost]) -> List<Cost> {
   claim result.size == row.size
   claim every end in 0..=answer.size { exact(result[end]) == cell(token, answer, totals(row), end) }
 
-  var next: List<Cost> = [row[0].plus(add_cost(token))]
+  var next = List<Cost>()
+  next.reserve(row.size)
+  next.push(row[0].plus(add_cost(token)))
   for at, typed in answer {
     invariant next.size == at + 1
     invariant every end in 0..=at { exact(next[end]) == cell(token, answer, totals(row), end) }
