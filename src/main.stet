@@ -21,7 +21,7 @@ data Options {
 
 Options is cli.Cli { folder as "FOLDER", name as "--name NAME" }
 
-// Nothing is removed or renamed, and only these write to the course.
+// Only these write to the course, and each has a claim that says how.
 claim never uses files except [
   files.read,
   Course.save_session,

@@ -58,7 +58,7 @@ test "a letter of its own isn't an accent on another" {
 
 test "every letter that Unicode takes apart is its first part with an accent" {
   var tried = 0
-  for code in 0..0x2000 {
+  for code in 0..0x11_0000 {
     char = Char.of(u32(code)) else continue
     parts = unicode.nfd("{char}").char_list()
     is_alphabetic = unicode.script(char) is :latin | :greek | :cyrillic and unicode.is_letter(char)
