@@ -5,6 +5,8 @@
   who can write to a course's folder can add an answer to it.
 - The spec reports accent mistakes separately, and doesn't say what they cost. Here they aren't word
   changes, but an answer that has one isn't right either. It's counted in a column of its own.
+- Nor does it say what an accent is. Here it's any mark on a letter, even where a language counts the
+  marked letter as one of its own, as with ñ, ø and қ.
 - The spec doesn't mention capitals or punctuation. Here neither is marked, even for German nouns.
 
 ## Rules that must always hold

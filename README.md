@@ -56,32 +56,72 @@ again in a quarter of a second.
 
 ## What's proved
 
-For any pattern and any answer, once they've been read into words (`Key.correct` in
-src/marking.stet):
+The numbers are those of the rules in NOTES.md. The proofs cover the runs that finish, and say
+nothing of time or memory.
 
-- Every sentence that the pattern allows, with its linked choices agreeing, is marked right, and
-  nothing else is.
+**Marking (1 to 4),** in src/marking.stet and src/deck.stet. These start once a pattern and an answer
+have been read into words, and end before the correction is drawn.
+
+- A card permits just what its `=` lines do, and never an answer with no words.
+- Every sentence that it permits, with its linked choices agreeing, is marked right, and nothing
+  else is.
 - The repairs turn the answer into such a sentence, and none can be reached by adding, removing or
   replacing fewer words. The mark gives that number.
-- Accent mistakes are counted apart, and an answer that has no other mistakes needs no word change.
+- Accent mistakes are counted apart, and no repair with so few word changes has fewer of them. An
+  answer that has no other mistakes needs no word change.
 
-The proofs cover the runs that finish, and say nothing of time or memory.
+**Keeping answers (5),** in src/drill.stet, src/app.stet and src/main.stet. These don't say that a
+screen asks for a save, or what goes into which file.
+
+- A drill records each answer that has a word, and never changes or drops an earlier attempt.
+- Saving lets go of a session only once a durable write has succeeded, and otherwise notes a problem.
+  It's run once more when the screen closes, even if the terminal failed.
+
+**Marking again and gathering (5 and 6),** in src/gradebook.stet, src/review.stet and src/deck.stet.
+These start from the sessions and the cards that were read, and end before the lists are drawn.
+
+- Every attempt comes back, with the mark that its own card gives it today. It keeps its first mark
+  only if no card has its `?` line.
+- Each answer that has a word and isn't right, and whose card is still there, is in the review once,
+  with the number of times that it was given. Nothing else is. It's shown as declined just if the
+  teacher declined it. Which answers have a word, and which count as one, is only tested.
+- While a card keeps its `=` lines, adding others makes no mark worse. That a card still has its
+  lines when the changed file is read again is only tested.
+
+**Adding an answer (7),** in src/deck.stet and src/course.stet.
+
+- The text that's written back is the one that was read, or that with one `=` line put in at the end
+  of a line. Every other byte is kept. That the line is added, says what the teacher typed and is
+  under the right card is only tested.
+- Only saving a session, adding an answer and declining one write any file.
+
+## What's checked at run time
+
+The program would stop if an added line held a line break, or if a card's lines permitted no
+sentence at all. No input is known to cause either.
 
 ## What's only tested
 
-- Reading a pattern, splitting text into words, and deciding what's an accent. Marks are compared
-  with those of a model that lists every sentence of a generated pattern.
-- Drawing the correction. A test copies it back in, and expects it to be right.
-- Saving sessions, gathering answers, adding one and marking again. The tests include kills, failing
-  disks and two users at once.
-- The screens and their keys. test/run.stet types into the built program, at large sizes too.
+- Reading a pattern and splitting text into words. A model lists every sentence of a generated
+  pattern, with apostrophes, hyphens, digits, capitals and escapes at the edges of its groups. The
+  sentences, the marks and the correction as it's drawn all have to agree with that list.
+- What's an accent. Each Latin, Greek and Cyrillic letter that Unicode takes apart is tried. Those
+  with a stroke, a hook or a tail come from a list in src/accents.stet, and a sample is tried.
+- Which answers the review lists as one, on every text of up to four characters from a set of nine.
+- Reading the teacher's file, and where an added line goes, on generated files with comments, odd
+  spaces and mixed line endings.
+- Writing and reading sessions, with kills, failing disks and two users at once.
+- The screens and their keys. A generated class drills, adds and declines, and the history and the
+  review are compared with a plain list. test/run.stet types into the built program, at large sizes
+  too.
 
 ## The code
 
 | In src/ | What it does |
 |-|-|
-| words, syntax, pattern, deck | Read the teacher's file. |
-| links, nearest, repair, marking, proofs/ | Find and count the cheapest repair. |
+| words, accents, syntax, pattern, deck | Read the teacher's file. |
+| links, nearest, repair, marking | Find and count the cheapest repair. |
 | drill, sessions, gradebook, review | Record attempts, mark them again and gather them. |
+| proofs/ | The lemmas behind the claims. |
 | course | Reads and writes the folder. |
 | app, view, screens/, feedback, main | The interface. |
