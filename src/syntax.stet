@@ -18,12 +18,21 @@ const special = ascii_set(`()[]{}|\`)
 type Part = text(Text) | space | choice(Choice)
 data Choice { link: Text? = none, options: List<List<Part>> }
 
-pub fn parse(text: Str) -> Pattern {
+// Each group that touches another doubles the work, or worse. This many copies of a part take a few
+// seconds, and are enough for 20 groups of two options in one word.
+const max_copies = 50_000_000
+
+pub fn parse(text: Str) -> Pattern { parse_within(text, max_copies) }
+
+fn parse_within(text: Str, limit: Int) -> Pattern {
   var input = scan.new(text)
   parts = read_parts(edit input)
   if input.peek() is some(extra) { fail Error { message: "this {extra} is in no group" } }
   check_links(parts)
-  to_pattern(parts)
+  pattern.sequence(runs_in(parts).map(run => {
+    var copies_left = limit
+    run_to_pattern(run, edit copies_left)
+  }))
 }
 
 // Reads up to the end of an option, or of the input.
@@ -121,14 +130,13 @@ pub fn escape(text: Str) -> Text {
   escaped
 }
 
-fn to_pattern(parts: [Part]) -> Pattern {
-  runs = parts.split_where(part => part is :space).filter(run => not run.is_empty())
-  pattern.sequence(runs.map(run => run_to_pattern(run)))
+fn runs_in(parts: [Part]) -> List<[Part]> {
+  parts.split_where(part => part is :space).filter(run => not run.is_empty())
 }
 
 // A run has no spaces but those inside its groups. Whatever touches a group is moved into each of
 // its options, so `cansad(o|a).` becomes `(cansado.|cansada.)`.
-fn run_to_pattern(run: [Part]) -> Pattern {
+fn run_to_pattern(run: [Part], edit copies_left: Int) -> Pattern {
   var text = ""
   for at, part in run {
     match part {
@@ -136,7 +144,14 @@ fn run_to_pattern(run: [Part]) -> Pattern {
       :space => panic("a run has no spaces")
       :choice(choice) => {
         return pattern.any_of(List.filled_by(choice.options.size, option => {
-          body = to_pattern(run[..at] + choice.options[option] + run[at + 1..])
+          parts = run[..at] + choice.options[option] + run[at + 1..]
+          copies_left -= parts.size
+          if copies_left < 0 {
+            fail Error { message: "too many groups touch each other, so put a space between some" }
+          }
+
+          body =
+            pattern.sequence(runs_in(parts).map(inner => run_to_pattern(inner, edit copies_left)))
           link = choice.link else return body
           :then(:token(:pick(Pick { link, option })), body)
         }))

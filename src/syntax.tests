@@ -18,8 +18,9 @@ test "a long sentence with no spaces is read without listing its spellings" {
   _ = parse("(私|僕)は[毎日]".repeat(30))
 }
 
+// The real limit takes seconds to reach, and test/run.stet tries it.
 fn error_in(text: Str) -> Text {
-  _ = parse(text) catch error { return error.message }
+  _ = parse_within(text, 100_000) catch error { return error.message }
   "none"
 }
 
@@ -35,6 +36,12 @@ expect error_in(`{g: el|la`) == `a { has no }`
 expect error_in(`{g: el} {g: gato}`) == "the link g needs a |"
 expect error_in(`{g: el|la} {G: gato|gata}`) == "the link g is used only once"
 expect error_in(`{g: el|la} [{g: gato|gata|gatos}]`) == "the link g has 2 options, and later 3"
+
+test "groups that would multiply without end are refused" {
+  text = each(":&/[]'".repeat(300), "(高兴|开心)".repeat(40))
+  expect error_in(text) == "too many groups touch each other, so put a space between some"
+  expect error_in("(高兴|开心) ".repeat(40)) == "none"
+}
 
 test "escaped text permits its own words, and nothing else" (text: Text) {
   expect sentences(escape(text)) == [words.split(text).map(word => word.text).join(" ")]

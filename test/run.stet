@@ -80,6 +80,16 @@ fn long_sentences() {
   user.quit()
 }
 
+// Too many groups for one word, and then as many as it may have.
+fn long_word() {
+  var user = start("word", "? A\n= a\n")
+  io.save("word/sentences.txt", "? A\n= {"(a|b)".repeat(40)}\n")
+  user.press("d", "too many groups")
+  io.save("word/sentences.txt", "? A\n= {"(a|b)".repeat(20)}\n")
+  user.press("d{"ab".repeat(10)}\r", "✓ Right")
+  user.quit()
+}
+
 // A year of a class: 1,000 sentences, and 60,000 attempts, of which 10,000 are different.
 fn school_year() {
   io.make_folders("year/sessions")
@@ -106,5 +116,6 @@ fn school_year() {
 fn main() {
   lesson()
   long_sentences()
+  long_word()
   school_year()
 }
