@@ -234,6 +234,22 @@ test "a file that's moved away during the review isn't made again" {
   expect not Fs.files.has("spanish/sentences.txt")
 }
 
+test "the teacher sees the whole of an answer that takes two lines, and all of its repairs" {
+  write_file(
+    "sentences.txt",
+    "? When we arrived at the station yesterday afternoon, the train had already left without us.\n"
+      + "= Cuando llegamos a la estación ayer por la tarde, el tren ya había salido sin nosotros.",
+  )
+
+  answer =
+    "Cuando llegabamos a la estacion ayer en la tarde, el tren ya habia partido sin nosotros."
+  var screen = open()
+  _ = screen.press("d{answer}\r\x1b")
+  shown = screen.press(each("r", "s\r"))
+  expect shown.contains("Answer {answer} Nearest")
+  expect shown.contains("change “partido” to “salido” Accents estacion → estación, habia → había")
+}
+
 table Move | keys: Str {
   drill    | "d"
   mixed    | "m"
