@@ -1,4 +1,5 @@
 // A Session runs the view with no terminal.
+import arrays
 import system { FakeDisk }
 import tasks
 import unicode
@@ -248,6 +249,43 @@ test "the teacher sees the whole of an answer that takes two lines, and all of i
   shown = screen.press(each("r", "s\r"))
   expect shown.contains("Answer {answer} Nearest")
   expect shown.contains("change “partido” to “salido” Accents estacion → estación, habia → había")
+}
+
+// Each place that shows a card, with the keys that lead there from the menu. `shows` has the first
+// letters of the words that belong there: p for the prompt, m for the model and t for what's typed.
+table Place  | keys: Str | shows: Str {
+  question   | "d"       | "p"
+  correction | "d%\r"    | "pmt"
+  session    | "s\r\t"   | "pmt"
+  review     | "r\t"     | "pmt"
+  draft      | "ra"      | "pm"
+}
+
+fn numbered(letter: Char, count: Size) -> List<Text> {
+  List.filled_by(count, at => "{letter}{at.zero_pad(5)}")
+}
+
+test "every word can be scrolled to, however long the sentence is" {
+  (place, count, size) = (each(Place.all), each(1, 15, 60, 250), each((80, 24), (40, 14)))
+  [prompt, model, typed] = arrays.map(['p', 'm', 't'], letter => numbered(letter, count).join(" "))
+  write_file("sentences.txt", "? {prompt}\n= {model}")
+  var screen = open()
+  screen.session.resize(size)
+  pasted = "\x1b[200~{typed}\x1b[201~"
+  _ = screen.press("d{pasted}\r\x1b")
+
+  var pages: List<Text> = [screen.press(place.keys.replace("%", pasted))]
+  for key in ["\x1b[5~", "\x1b[6~"] {
+    loop {
+      page = screen.press(key)
+      if page == pages.last() { break }
+      pages.push(page)
+    }
+  }
+
+  for letter in place.shows.chars {
+    for word in numbered(letter, count) { expect pages.any(page => page.contains(word)) }
+  }
 }
 
 table Move | keys: Str {
