@@ -23,7 +23,8 @@ you toward the one that you were closest to writing.
 | `s` | Saved sessions | Enter opens one. Every attempt has today's mark, and says if it had another at first. |
 | `r` | Unrecognized answers, for the teacher | `a` adds one, which you can edit first, and earlier attempts are marked again. `x` declines one, or takes that back. |
 
-Escape goes back, and `q` quits from the menu.
+Escape goes back, and `q` quits from the menu. Page Up and Page Down scroll whatever doesn't fit, and
+Tab moves between a list and the details below it.
 
 ## Writing a course
 

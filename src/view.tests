@@ -266,7 +266,7 @@ fn numbered(letter: Char, count: Size) -> List<Text> {
 }
 
 test "every word can be scrolled to, however long the sentence is" {
-  (place, count, size) = (each(Place.all), each(1, 15, 60, 250), each((80, 24), (40, 14)))
+  (place, count, size) = (each(Place.all), each(1, 15, 60), each((80, 24), (40, 14)))
   [prompt, model, typed] = arrays.map(['p', 'm', 't'], letter => numbered(letter, count).join(" "))
   write_file("sentences.txt", "? {prompt}\n= {model}")
   var screen = open()

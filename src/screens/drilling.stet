@@ -24,18 +24,23 @@ fn show_card(edit drill: Drill, card: Card) {
   title = "Sentence {drill.done + 1} of {drill.round.size}"
   ui.panel(title, height: :fill, gap: 1, padding: (2, 1), () => {
     ui.progress_bar(drill.done, drill.round.size, style: Style { color: :cyan })
-    field("Translate", () => ui.text(card.prompt, style: bold))
     if drill.stage is :showing(correction) {
-      ui.scroll("correction", () => parts.correction_fields(correction))
+      ui.scroll("correction", () => {
+        field("Translate", () => ui.text(card.prompt, style: bold))
+        ui.label("")
+        parts.correction_fields(correction)
+      })
+
       if ui.is_pressed(:enter, help: "next") { drill.go_on() }
     } else {
-      ask(edit drill, card)
+      parts.form("question", () => ask(edit drill, card))
     }
   })
 }
 
 fn ask(edit drill: Drill, card: Card) {
   var is_submitted = false
+  field("Translate", () => ui.text(card.prompt, style: bold))
   field("Answer", () => {
     is_submitted = ui.text_input(
       "answer",

@@ -64,7 +64,7 @@ fn cell_text(session: GradedSession, column: Size, time_zone: Zone) -> Text {
 
 fn show_session(deck: Deck, session: GradedSession, edit selected: Size) {
   title = if session.learner.is_empty() { "Answers" } else { "Answers from {session.learner}" }
-  ui.panel(title, height: :fill, padding: (1, 0), () => {
+  ui.panel(title, height: parts.list_height, padding: (1, 0), () => {
     selected = ui.list("attempts", session.attempts.size, selected, at => {
       graded = session.attempts[at]
       answer = if graded.attempt.answer.is_empty() { "(no answer)" } else { graded.attempt.answer }
@@ -78,7 +78,7 @@ fn show_session(deck: Deck, session: GradedSession, edit selected: Size) {
 
   // A file that was edited by hand may have no attempts.
   if session.attempts.get(selected) is some(graded) {
-    ui.panel("", height: :fill, padding: (1, 0), () => show_attempt(deck, graded))
+    parts.details("{selected}", () => show_attempt(deck, graded))
   }
 }
 

@@ -15,6 +15,22 @@ pub fn field(caption: Str, content: fn()) {
   })
 }
 
+// Fields with a line between them. If they don't fit, Page Up and Page Down scroll them.
+pub fn form(name: Str, fields: fn()) {
+  ui.scroll(name, takes_focus: false, () => ui.column(gap: 1, fields))
+}
+
+// A list and the details of its selected row share the screen.
+pub const list_height = ui.Length.weighted(2)
+const details_height = ui.Length.weighted(3)
+
+// Each `name` has its own place in the scroll, so another row's details start at their top.
+pub fn details(name: Str, content: fn()) {
+  ui.panel("Tab here to scroll", height: details_height, padding: (1, 0), () => {
+    ui.scroll("details of {name}", content)
+  })
+}
+
 pub fn warning(text: Str) { ui.text(text, style: Style { color: :red, bold: true }) }
 
 pub fn sign(mark: Mark) -> Run {

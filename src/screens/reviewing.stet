@@ -37,15 +37,17 @@ fn show_draft(edit app: App) {
   edit draft = state.draft else panic("there's no draft")
   card = app.deck.cards[state.items[state.selected].card]
   var is_confirmed = false
-  ui.panel("Add a right answer", height: :fill, gap: 1, padding: (2, 1), () => {
-    field("Translate", () => ui.text(card.prompt, style: bold))
-    field("Add", () => is_confirmed = ui.text_input("pattern", edit draft, max_rows: 5))
-    field("", () => {
-      ui.text("Press Enter to add it, or first widen it with", style: muted)
-      ui.text(`(coche|carro)   [yo]   {g: el|la} {g: gato|gata}`, style: muted)
-    })
+  ui.panel("Add a right answer", height: :fill, padding: (2, 1), () => {
+    parts.form("draft", () => {
+      field("Translate", () => ui.text(card.prompt, style: bold))
+      field("Add", () => is_confirmed = ui.text_input("pattern", edit draft, max_rows: 5))
+      field("", () => {
+        ui.text("Press Enter to add it, or first widen it with", style: muted)
+        ui.text(`(coche|carro)   [yo]   {g: el|la} {g: gato|gata}`, style: muted)
+      })
 
-    field("So far", () => ui.text(card.patterns.join("\n")))
+      field("So far", () => ui.text(card.patterns.join("\n")))
+    })
   })
 
   if is_confirmed {
@@ -58,7 +60,8 @@ fn show_draft(edit app: App) {
 
 fn show_list(edit state: Review) {
   waiting = state.items.count(item => not item.is_declined)
-  ui.panel("Unrecognized answers: {waiting} waiting", height: :fill, padding: (1, 0), () => {
+  title = "Unrecognized answers: {waiting} waiting"
+  ui.panel(title, height: parts.list_height, padding: (1, 0), () => {
     if state.items.is_empty() { return ui.text("There's nothing to review.", style: muted) }
     state.selected = ui.table_list(
       "answers",
@@ -89,7 +92,7 @@ fn cell_text(item: Unrecognized, column: Size) -> Text {
 }
 
 fn show_item(card: Card, item: Unrecognized) {
-  ui.panel("", height: :fill, padding: (1, 0), () => {
+  parts.details("{item.id}", () => {
     field("Translate", () => ui.text(card.prompt, style: bold))
     parts.correction_fields(card.key.correct(words.split(item.answer)))
     if not item.learners.is_empty() { field("From", () => ui.label(item.learners.join(", "))) }
