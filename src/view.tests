@@ -227,6 +227,16 @@ test "a file that's broken during the review is left as it is" {
   expect Fs.files["spanish/sentences.txt"] == broken
 }
 
+test "an answer that's added beside a mistake on another card is said to be added" {
+  var screen = after_a_class()
+  _ = screen.press("ra")
+  write_file("sentences.txt", "{sentences}\n= (estoy acá")
+  shown = screen.press("\r")
+  expect unicode.lower(deck_text()).contains("el auto es rojo")
+  expect shown.contains("Added") and shown.contains("a ( has no )")
+  expect not shown.contains("cancel")
+}
+
 test "a file that's moved away during the review isn't made again" {
   var screen = after_a_class()
   _ = screen.press("ra")
