@@ -1,5 +1,6 @@
 // A Session runs the view with no terminal.
 import arrays
+import io
 import system { FakeDisk }
 import tasks
 import unicode
@@ -235,6 +236,28 @@ test "an answer that's added beside a mistake on another card is said to be adde
   expect unicode.lower(deck_text()).contains("el auto es rojo")
   expect shown.contains("Added") and shown.contains("a ( has no )")
   expect not shown.contains("cancel")
+}
+
+test "whichever file is damaged, the review says that it made a change just if it did" {
+  var screen = after_a_class()
+  _ = screen.press("r")
+  (name, damaged) = each(
+    ("sentences.txt", "{sentences}\n= (estoy acá"),
+    ("sentences.txt", "{sentences}\n? Unfinished"),
+    ("sentences.txt", "{sentences}\nestoy acá"),
+    ("sentences.txt", "{sentences}\n{sentences}"),
+    ("declined.json", Text("[")),
+    ("sessions", Text("This file has taken the folder's place.")),
+  )
+
+  if name == "sessions" { io.remove_tree("spanish/sessions") }
+  write_file(name, damaged)
+  before = copy Fs.files
+  (keys, report) = each(("a\r", "Added"), ("x", "Declined"))
+  shown = screen.press(keys)
+  expect shown.contains(name)
+  expect shown.contains(report) == (Fs.files != before)
+  expect Fs.files == before or not shown.contains("cancel")
 }
 
 test "a file that's moved away during the review isn't made again" {
