@@ -53,3 +53,4 @@ The review:
 - Answers that differ only in capitals or punctuation are listed as one.
 - The commonest come first, but those with only accent mistakes follow the rest, and declined ones are
   last. Those are kept in `declined.json`.
+- If a file can't be read after an answer was added or declined, the change stands, and the menu says so.

@@ -120,19 +120,27 @@ pub fn App.open_review(edit self) {
 
 pub fn App.set_declined(edit self, id: AnswerId, is_declined: Bool) {
   @course.set_declined(id, is_declined)
-  @open_review()
+  @reopen_review(if is_declined { "Declined" } else { "Taken back" })
 }
 
 pub fn App.add_pattern(edit self, prompt: Str, pattern: Str) {
   :review(before) = copy @screen else panic("the review isn't open")
   @course.add_pattern(prompt, pattern)
-  @open_review()
+  @reopen_review("Added")
 
   // Someone may have removed the card in the same instant.
   card = @deck.find(prompt) else return
   count = review.attempts_now_right(before.items, @deck.cards[card])
   :review(after) = edit @screen else panic("the review was just opened")
   after.news = "Added. {count.with_noun("earlier attempt is", "earlier attempts are")} now right."
+}
+
+// The change has been made, so a failure here mustn't look like a refusal.
+fn App.reopen_review(edit self, change: Str) {
+  @open_review() catch problem {
+    @screen = :home
+    fail course.Problem { message: "{change}, but the review can't go on: {problem.message}" }
+  }
 }
 
 fn App.graded_sessions(edit self, deck: Deck) -> List<GradedSession> {
