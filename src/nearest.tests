@@ -20,6 +20,11 @@ expect repairs(car, "tengo un cocje rápido") == "tengo un cocje>coche rápido"
 expect repairs(car, "tengo un rápido") == "tengo un +carro rápido"
 expect repairs("(sólo|solo) yo", "solo yo") == "solo yo"
 
+test "a word with a letter left out is corrected to that word" {
+  expect repairs("(computador|computadora)", "computdora") == "computdora>computadora"
+  expect repairs("estoy (casado|cansado)", "estoy cansdo") == "estoy cansdo>cansado"
+}
+
 // Any number of accents are fewer word changes than one.
 expect repairs("(él sí té más|el si te no)", "el si te mas") == "el~él si~sí te~té mas~más"
 
