@@ -1,3 +1,4 @@
+import random
 import ./helpers { steps_text }
 import ./syntax
 
@@ -23,6 +24,33 @@ expect repairs("(sólo|solo) yo", "solo yo") == "solo yo"
 test "a word with a letter left out is corrected to that word" {
   expect repairs("(computador|computadora)", "computdora") == "computdora>computadora"
   expect repairs("estoy (casado|cansado)", "estoy cansdo") == "estoy cansdo>cansado"
+}
+
+// The word, and what's made of it by adding, dropping or replacing a letter, or by swapping two.
+fn within_a_slip(word: Str) -> List<Text> {
+  var found = Set<Text>()
+  for at in 0..=word.size {
+    (start, rest) = (word[..at], word[at..])
+    for letter in ["", "a", "b", "c"] {
+      found.add("{start}{letter}{rest}")
+      if rest.size > 0 { found.add("{start}{letter}{rest[1..]}") }
+    }
+
+    if rest.size > 1 { found.add("{start}{rest[1..2]}{rest[..1]}{rest[2..]}") }
+  }
+
+  found.keys()
+}
+
+test "a word that's one slip away is chosen over any that's further" (seed: u64) {
+  var rng = random.new(seed)
+  typed = List.filled_by(3 + rng.below(3), _ => Text(["a", "b", "c"][rng.below(3)])).join("")
+  near = within_a_slip(typed)
+  meant = near[rng.below(near.size)]
+  for other in within_a_slip(near[rng.below(near.size)]).filter(word => not near.has(word)) {
+    steps = cheapest_repair(syntax.parse("({other}|{meant})"), words.split(typed))
+    expect helpers.bare_text(repair.reading(steps)) == meant
+  }
 }
 
 // Any number of accents are fewer word changes than one.
