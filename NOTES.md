@@ -22,7 +22,7 @@
 Marking:
 - Two words in the wrong order are two word changes.
 - Of sentences that need equally few changes, the one with the fewest accent mistakes is shown, and of
-  those, the one that's nearest in spelling.
+  those, the one that's nearest in spelling: the fewest letters added, dropped, replaced or swapped.
 - A mark is worse than another if it has more word changes, or as many and more accent mistakes. So a
   word change can turn into accent mistakes when an answer is added.
 - An apostrophe that touches a word is part of it, straight or curly. So is a hyphen inside a word,

@@ -20,15 +20,45 @@ pub fn likeness(a: Word, b: Word) -> Likeness {
   if a.unaccented == b.unaccented { :accents_differ } else { :different }
 }
 
-// A rough count of the letters that tell two words apart, which is 0 only if they're the same.
+// The fewest slips that turn one word into the other. A slip adds, drops or replaces a letter, or
+// swaps two neighbors.
 pub fn letters_apart(a: Word, b: Word) -> Size {
   claim never panics
   claim (result == 0) == (a.letters == b.letters)
 
   if a.letters == b.letters { return 0 }
-  only_in_a = a.letters.count(letter => not b.letters.has(letter))
-  only_in_b = b.letters.count(letter => not a.letters.has(letter))
-  1 + only_in_a + only_in_b + (a.letters.size - b.letters.size).abs()
+  max(1, slips(a.letters, b.letters))
+}
+
+// The usual table for an edit distance: `row[j]` is the slips from `a[..i + 1]` to `b[..j + 1]`.
+// Its first column isn't stored, since a proof can't assume that a list longer than `b` fits.
+fn slips(a: [Char], b: [Char]) -> Size {
+  claim never panics
+
+  var row: List<Size> = List.filled_by(b.size, j => j + 1)
+  var above = copy row, two_above = copy row
+  for i, letter in a {
+    invariant row.size == b.size and above.size == b.size and two_above.size == b.size
+    invariant every j in 0..b.size { row[j] <= max(i, j + 1) }
+
+    swap(edit two_above, edit above)
+    swap(edit above, edit row)
+    for j, other in b {
+      invariant row.size == b.size
+      invariant every done in 0..j { row[done] <= max(i, done) + 1 }
+
+      (diagonal, left) = if j == 0 { (i, i + 1) } else { (above[j - 1], row[j - 1]) }
+      var fewest = if letter == other { diagonal } else { min(diagonal, min(above[j], left)) + 1 }
+      if i > 0 and j > 0 and letter == b[j - 1] and other == a[i - 1] {
+        before_swap = if j == 1 { i - 1 } else { two_above[j - 2] }
+        fewest = min(fewest, before_swap + 1)
+      }
+
+      row[j] = fewest
+    }
+  }
+
+  row.last() else a.size
 }
 
 pub fn split(text: Str) -> List<Word> {
