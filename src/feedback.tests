@@ -23,6 +23,11 @@ expect starred(answer_runs(corrected("a 猫", "a '猫'").steps)) == "a '猫'"
 expect shown("[el] lunes", "Lunes") == "lunes"
 expect shown("[Bu] ılık.", "ılık") == "ılık."
 
+test "no space is put after punctuation that the teacher wrote inside a word" {
+  text = each("Café y/o té.", "A las 9 a.m.", "EU:n jäsen", "Ինչպե՞ս ես", "私はTVを3回見た。")
+  expect shown(text, text) == text
+}
+
 test "word changes and accent mistakes are listed apart" {
   Correction { steps, mark } = corrected("La niña no está en casa.", "El nina esta en casa, creo.")
   expect starred(answer_runs(steps)) == "*El* *nina* *esta* en casa, *creo*."
