@@ -57,3 +57,12 @@ test "a learner who copies the correction is right" (pieces: List<Piece>, answer
   copied = sentence_runs(corrected(text, answer).steps).map(run => run.text).join("")
   expect corrected(text, copied).mark.verdict() == :right
 }
+
+test "what's written without a space is drawn without one" (pieces: List<Piece>) {
+  text = pieces.first_items(12).map(piece => piece.text).join("")
+  steps = corrected(syntax.escape(text), text).steps
+  if words.split(text).is_empty() { return }
+  for runs in [sentence_runs(steps), answer_runs(steps)] {
+    for stretch in text.words() { expect unicode.lower(starred(runs)).contains(stretch) }
+  }
+}
