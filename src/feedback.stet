@@ -75,9 +75,11 @@ pub fn sentence_runs(steps: [Step]) -> List<Run> {
   runs
 }
 
-// Chinese and Japanese need no space, but an opening quote would join the word before as an
-// apostrophe.
 fn add_space(edit runs: List<Run>, next: Word) {
+  if next.is_attached { return }
+
+  // Chinese and Japanese need no space, but an opening quote would join the word before as an
+  // apostrophe.
   if next.opening.is_empty() and next.text.chars.any(words.stands_alone) { return }
   runs.push(Run { text: " " })
 }

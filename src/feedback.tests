@@ -20,6 +20,7 @@ expect shown("Il dit « oui » – [et] rit.", "il dit oui rit") == "Il dit « o
 expect shown("[私は]猫が好き[です]。", "犬が好き") == "*猫*が好き。"
 expect shown(`a '\猫'`, "a 猫") == "a '猫'"
 expect starred(answer_runs(corrected("a 猫", "a '猫'").steps)) == "a '猫'"
+expect starred(answer_runs(corrected("a b c", "a,\n¿b\u{a0}c?").steps)) == "a, ¿b c?"
 expect shown("[el] lunes", "Lunes") == "lunes"
 expect shown("[Bu] ılık.", "ılık") == "ılık."
 

@@ -8,6 +8,9 @@ pub type Word {
   pub readonly opening: Text,
   pub readonly closing: Text,
 
+  // No space parts it from the word before, as with the o of y/o.
+  pub readonly is_attached: Bool,
+
   // What's compared. The letters are in lower case, and each accent follows its letter.
   pub readonly letters: List<Char>,
   pub readonly unaccented: List<Char>,
@@ -66,7 +69,7 @@ pub fn split(text: Str) -> List<Word> {
   var words = List<Word>(), between = "", at = 0
   while at < chars.size {
     if not is_in_word(chars, at) {
-      between.push_char(chars[at])
+      between.push_char(if chars[at].is_space() { ' ' } else { chars[at] })
       at += 1
       continue
     }
@@ -80,10 +83,10 @@ pub fn split(text: Str) -> List<Word> {
     // Punctuation after the last space opens this word, and the rest closes the one before.
     (closing, opening) = between.cut_last(' ')
     if words.is_empty() {
-      words.push(new_word(between.trim_start(), written))
+      words.push(new_word(between.trim_start(), written, is_attached: false))
     } else {
       words[words.size - 1].closing = closing.trim_end()
-      words.push(new_word(opening else "", written))
+      words.push(new_word(opening else "", written, is_attached: opening is none))
     }
 
     between.clear()
@@ -104,12 +107,12 @@ pub fn spelling(text: Str) -> Text {
   spelled
 }
 
-fn new_word(opening: Str, text: Str) -> Word {
+fn new_word(opening: Str, text: Str, is_attached: Bool) -> Word {
   visible = unicode.nfd(text).char_list().filter(c => not unicode.is_default_ignorable(c))
 
   // Folding would turn the mark under Greek ᾳ into the letter ι.
   letters = visible.map(c => if accents.is_mark(c) { c } else { plain_form(unicode.fold_char(c)) })
-  Word { text, opening, closing: "", letters, unaccented: accents.remove(letters) }
+  Word { text, opening, closing: "", is_attached, letters, unaccented: accents.remove(letters) }
 }
 
 // Chinese and Japanese are written without spaces, so each of their characters counts as a word.
