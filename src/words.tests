@@ -20,6 +20,7 @@ expect compare("¿ESTÁ?", "está") == :same
 expect compare("esta\u{301}", "está") == :same
 expect compare("l’eau", "l'eau") == :same
 expect compare("ΟΔΌΣ", "οδός") == :same
+expect compare("İyi", "iyi") == :same
 expect compare("Haus\u{ad}tür", "Haustür") == :same
 expect compare("esta", "está") == :accents_differ
 expect compare("élève", "èléve") == :accents_differ
