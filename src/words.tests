@@ -71,6 +71,14 @@ test "every letter that Unicode takes apart is its first part with an accent" {
   expect tried > 700
 }
 
+test "every capital is the same as its small letter" {
+  for code in 0..0x11_0000 {
+    char = Char.of(u32(code)) else continue
+    small = unicode.lower_char(char)
+    if small != char { expect spelling("{char}") == spelling("{small}") }
+  }
+}
+
 test "a typing slip is nearer than another word" {
   [slip, meant, other] = split("cocje coche carro") else panic("there are three words")
   expect 0 < letters_apart(slip, meant) < letters_apart(slip, other)
