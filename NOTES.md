@@ -8,6 +8,8 @@
 - Nor does it say what an accent is. Here it's any mark on a letter, even where a language counts the
   marked letter as one of its own, as with ñ, ø and қ.
 - The spec doesn't mention capitals or punctuation. Here neither is marked, even for German nouns.
+- Should a course name its language? It doesn't, so Turkish ı doesn't match its capital I, and a
+  correction that begins with i is shown with I. A teacher can write `(I|ı)lık`.
 
 ## Rules that must always hold
 1. Every sentence that my teacher's pattern allows is accepted, and no other is.
@@ -29,7 +31,7 @@ Marking:
   and the sign or separator of a number.
 - An accent is any mark on a Latin, Greek or Cyrillic letter, including those of ñ and ç, and a
   stroke, a hook or a tail, as in ł, ø, đ and қ. But ß, æ and ð are letters of their own.
-- Capitals follow Unicode's default rules, so Turkish I and İ don't match ı and i.
+- Both I and Turkish İ are capitals of i.
 - Each Chinese or Japanese character is a word. Other scripts are split at spaces and punctuation.
 - A correction that ends like a sentence is shown with a capital.
 

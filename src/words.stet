@@ -108,7 +108,9 @@ pub fn spelling(text: Str) -> Text {
 }
 
 fn new_word(opening: Str, text: Str, is_attached: Bool) -> Word {
-  visible = unicode.nfd(text).char_list().filter(c => not unicode.is_default_ignorable(c))
+  // Turkish İ is the capital of i, so its dot isn't an accent.
+  decomposed = unicode.nfd(text.replace("İ", "i")).char_list()
+  visible = decomposed.filter(c => not unicode.is_default_ignorable(c))
 
   // Folding would turn the mark under Greek ᾳ into the letter ι.
   letters = visible.map(c => if accents.is_mark(c) { c } else { plain_form(unicode.fold_char(c)) })
