@@ -4,6 +4,7 @@ expect texts("  ¿Dónde está,amigo\u{a0}mío? ") == ["Dónde", "está", "amigo
 expect texts("Vas-tu à l'école - ou pas ?") == ["Vas-tu", "à", "l'école", "ou", "pas"]
 expect texts("un po' di col·legi") == ["un", "po'", "di", "col·legi"]
 expect texts("-3,5 % a las 10:30.") == ["-3,5", "%", "a", "las", "10:30"]
+expect texts("-५ या ३.५") == ["-५", "या", "३.५"]
 expect texts("私はTVとコーヒーが。") == ["私", "は", "TV", "と", "コ", "ー", "ヒ", "ー", "が"]
 expect texts("か\u{3099}き") == ["が", "き"]
 expect texts("¡ … !\u{200b}").is_empty()
