@@ -133,12 +133,13 @@ fn is_in_word(chars: [Char], at: Size) -> Bool {
 
   (before, after) = (chars.get(at - 1) else ' ', chars.get(at + 1) else ' ')
   is_inside = can_join(before) and can_join(after)
+  is_in_number = unicode.is_digit(before) and unicode.is_digit(after)
   match plain_form(char) {
-    '\'' => can_join(before) or can_join(after)                      // l'eau, po' and 's
-    '-' => is_inside or after.is_digit()                             // vas-tu and -5
-    '.' | ',' | ':' | '/' => before.is_digit() and after.is_digit()  // 3,5 and 10:30
-    '·' => is_inside                                                 // col·legi
-    else => is_inside and unicode.is_default_ignorable(char)         // A soft hyphen, or a joiner.
+    '\'' => can_join(before) or can_join(after)               // l'eau, po' and 's
+    '-' => is_inside or unicode.is_digit(after)               // vas-tu and -5
+    '.' | ',' | ':' | '/' => is_in_number                     // 3,5 and 10:30
+    '·' => is_inside                                          // col·legi
+    else => is_inside and unicode.is_default_ignorable(char)  // A soft hyphen, or a joiner.
   }
 }
 
