@@ -9,6 +9,12 @@ expect texts("私はTVとコーヒーが。") == ["私", "は", "TV", "と", "�
 expect texts("か\u{3099}き") == ["が", "き"]
 expect texts("¡ … !\u{200b}").is_empty()
 
+test "a character that can't be seen doesn't cut a word in two" {
+  expect spelling("l'\u{200b}eau") == "l'eau"
+  expect spelling("vas-\u{2060}tu") == "vas-tu"
+  expect spelling("Haus\u{ad}\u{ad}tür") == spelling("Haustür")
+}
+
 test "punctuation stays with the word that it's written against" {
   words = split("¿Sí, «Ana»  ou « Eva » ?")
   expect words.map(word => "{word.opening}{word.text}{word.closing}")
