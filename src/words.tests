@@ -15,6 +15,15 @@ test "a character that can't be seen doesn't cut a word in two" {
   expect spelling("Haus\u{ad}\u{ad}tür") == spelling("Haustür")
 }
 
+test "a text has the same words wherever an invisible character is put" {
+  invisible = each("\u{ad}", "\u{200b}", "\u{200c}\u{200c}", "\u{fe0f}")
+  for text in small_texts(["a", "3", "猫", " ", ",", "-", "'", "·"], 4) {
+    for (at, _) in unicode.char_indices("{text}.") {
+      expect spelling("{text[..at]}{invisible}{text[at..]}") == spelling(text)
+    }
+  }
+}
+
 test "punctuation stays with the word that it's written against" {
   words = split("¿Sí, «Ana»  ou « Eva » ?")
   expect words.map(word => "{word.opening}{word.text}{word.closing}")
