@@ -33,6 +33,7 @@ Marking:
   stroke, a hook or a tail, as in ł, ø, đ and қ. But ß, æ and ð are letters of their own.
 - Both I and Turkish İ are capitals of i.
 - Each Chinese or Japanese character is a word. Other scripts are split at spaces and punctuation.
+- A character that can't be seen, such as a soft hyphen or a zero-width space, is ignored.
 - A correction that ends like a sentence is shown with a capital.
 
 The teacher's file:

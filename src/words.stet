@@ -65,7 +65,8 @@ fn slips(a: [Char], b: [Char]) -> Size {
 }
 
 pub fn split(text: Str) -> List<Word> {
-  chars = unicode.nfc(text).char_list()
+  composed = unicode.nfc(text)
+  (chars, offsets) = visible_chars(composed)
   var words = List<Word>(), between = "", at = 0
   while at < chars.size {
     if not is_in_word(chars, at) {
@@ -74,11 +75,10 @@ pub fn split(text: Str) -> List<Word> {
       continue
     }
 
-    var written = ""
-    while written.is_empty() or continues_word(chars, at) {
-      written.push_char(chars[at])
-      at += 1
-    }
+    start = offsets[at]
+    at += 1
+    while continues_word(chars, at) { at += 1 }
+    written = composed[start..offsets[at]]
 
     // Punctuation after the last space opens this word, and the rest closes the one before.
     (closing, opening) = between.cut_last(' ')
@@ -94,6 +94,20 @@ pub fn split(text: Str) -> List<Word> {
 
   if not words.is_empty() { words[words.size - 1].closing = between.trim_end() }
   words
+}
+
+// What can't be seen, such as a soft hyphen or a joiner, has no say in where a word ends. Returns
+// the other characters, and the offset of each, followed by the text's size.
+fn visible_chars(text: Str) -> (List<Char>, List<Size>) {
+  var chars = List<Char>(), offsets = List<Size>()
+  for (offset, char) in unicode.char_indices(text) {
+    if unicode.is_default_ignorable(char) { continue }
+    chars.push(char)
+    offsets.push(offset)
+  }
+
+  offsets.push(text.size)
+  (chars, offsets)
 }
 
 // Two texts have the same spelling if they're the same words in the same order.
@@ -135,11 +149,11 @@ fn is_in_word(chars: [Char], at: Size) -> Bool {
   is_inside = can_join(before) and can_join(after)
   is_in_number = unicode.is_digit(before) and unicode.is_digit(after)
   match plain_form(char) {
-    '\'' => can_join(before) or can_join(after)               // l'eau, po' and 's
-    '-' => is_inside or unicode.is_digit(after)               // vas-tu and -5
-    '.' | ',' | ':' | '/' => is_in_number                     // 3,5 and 10:30
-    '·' => is_inside                                          // col·legi
-    else => is_inside and unicode.is_default_ignorable(char)  // A soft hyphen, or a joiner.
+    '\'' => can_join(before) or can_join(after)  // l'eau, po' and 's
+    '-' => is_inside or unicode.is_digit(after)  // vas-tu and -5
+    '.' | ',' | ':' | '/' => is_in_number        // 3,5 and 10:30
+    '·' => is_inside                             // col·legi
+    else => false
   }
 }
 
@@ -148,7 +162,7 @@ fn can_join(char: Char) -> Bool { is_letter_or_sign(char) and not stands_alone(c
 fn is_letter_or_sign(char: Char) -> Bool {
   // Unicode calls these punctuation, but each stands for a word.
   if char is '%' | '&' | '#' | '@' { return true }
-  if char.is_space() or unicode.is_default_ignorable(char) { return false }
+  if char.is_space() { return false }
   category = unicode.category(char)
   category is not :control and not category.label.starts_with("P")
 }
