@@ -37,6 +37,10 @@ expect error_in(`{g: el} {g: gato}`) == "the link g needs a |"
 expect error_in(`{g: el|la} {G: gato|gata}`) == "the link g is used only once"
 expect error_in(`{g: el|la} [{g: gato|gata|gatos}]`) == "the link g has 2 options, and later 3"
 
+test "a Chinese sentence may have a choice at each of its words" {
+  expect error_in("{"(我们|咱们)[今天]".repeat(12)}。") == "none"
+}
+
 test "groups that would multiply without end are refused" {
   text = each(":&/[]'".repeat(300), "(高兴|开心)".repeat(40))
   expect error_in(text) == "too many groups touch each other, so put a space between some"
