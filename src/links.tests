@@ -1,4 +1,4 @@
-import ./helpers { bare_text, readings }
+import ./helpers { bare_text, readings, token_count }
 import ./syntax
 
 fn resolved(text: Str) -> Pattern { resolve(syntax.parse(text)) else panic("it has no reading") }
@@ -22,13 +22,6 @@ expect sentences(`{x: a|b} {y: c|d} {x: A|B} {y: C|D}`)
 // A use that's left out binds nothing.
 expect Set.of(sentences(`[{g: el|la}] {g: gato|gata}`))
   == Set.of(sentences("(el gato|la gata|gato|gata)"))
-
-fn token_count(tree: Pattern) -> Int {
-  match tree {
-    :token(_) => 1
-    :then(a, b) | :either(a, b) => token_count(a) + token_count(b)
-  }
-}
 
 test "links that don't overlap leave the pattern at its size" {
   text = List.filled_by(101, i => "\{g{i}: el|la} \{g{i}: gato|gata}").join(" ")

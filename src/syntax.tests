@@ -41,6 +41,22 @@ test "a Chinese sentence may have a choice at each of its words" {
   expect error_in("{"(我们|咱们)[今天]".repeat(12)}。") == "none"
 }
 
+test "groups of whole words don't multiply, whichever kinds touch" {
+  groups = [
+    "(猫|犬)",
+    "[很]",
+    "[也|(都|全)]",
+    `{g: 他|她}`,
+    "(吗？|呢，)",
+    "([小]狗|马)",
+    "[ a| b c]",
+    "的",
+  ]
+  (one, other) = (groups[each(0..groups.size)], groups[each(0..groups.size)])
+  text = "{"{one}{other}(是|为)".repeat(20)}。"
+  expect helpers.token_count(parse_within(text, 100_000)) <= text.char_count()
+}
+
 test "groups that would multiply without end are refused" {
   text = each(":&/[]'".repeat(300), "(高兴|开心)".repeat(40))
   expect error_in(text) == "too many groups touch each other, so put a space between some"
