@@ -51,9 +51,9 @@ An answer that the teacher adds becomes a new `=` line. Each session is a file i
 `sessions/` folder, so a class can share the folder, or send the teacher files to copy into it.
 
 A pattern's sentences are never listed, so it can allow any number of them. But the work multiplies
-for links that all overlap at one spot, and for groups that touch. Twelve overlapping links of two
-options load in 0.1 s, and sixteen take 3 s and 700 MB. Twenty touching groups take 2 s and 1.4 GB,
-and more are refused, so put spaces between them in a long Chinese or Japanese pattern. A year's
+for links that all overlap at one spot, and for groups in one word. Twelve overlapping links of two
+options load in 0.1 s, and sixteen take 3 s and 700 MB. Twenty groups in a word take 2 s and 1.4 GB,
+and more are refused. A year's
 60,000 attempts are marked again in a quarter of a second.
 
 ## What's proved

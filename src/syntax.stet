@@ -130,8 +130,30 @@ pub fn escape(text: Str) -> Text {
   escaped
 }
 
+// Cuts the parts wherever a word is sure to end: at a space, and before a group that begins with
+// one whichever option is taken, as a group of Chinese words does.
 fn runs_in(parts: [Part]) -> List<[Part]> {
-  parts.split_where(part => part is :space).filter(run => not run.is_empty())
+  var runs = List<[Part]>(), end = parts.size, is_apart = true
+  for at, part in reverse parts {
+    is_apart = begins_apart(part, is_apart)
+    if not is_apart and at > 0 { continue }
+    start = if part is :space { at + 1 } else { at }
+    if start < end { runs.push(parts[start..end]) }
+    end = at
+  }
+
+  runs.reverse()
+  runs
+}
+
+// Whether the word before this part always ends there. An empty option leaves that to the next.
+fn begins_apart(part: Part, is_next_apart: Bool) -> Bool {
+  :choice(choice) = part else return part is :space
+  choice.options.all(option => {
+    var is_apart = is_next_apart
+    for inner in reverse option { is_apart = begins_apart(inner, is_apart) }
+    is_apart
+  })
 }
 
 // A run has no spaces but those inside its groups. Whatever touches a group is moved into each of

@@ -58,9 +58,9 @@ test "groups of whole words don't multiply, whichever kinds touch" {
 }
 
 test "groups that would multiply without end are refused" {
-  text = each(":&/[]'".repeat(300), "(高兴|开心)".repeat(40))
+  text = each(":&/[]'".repeat(300), "(ดีใจ|ยินดี)".repeat(40))
   expect error_in(text) == "too many groups touch each other, so put a space between some"
-  expect error_in("(高兴|开心) ".repeat(40)) == "none"
+  expect error_in("(ดีใจ|ยินดี) ".repeat(40)) == "none"
 }
 
 test "escaped text permits its own words, and nothing else" (text: Text) {
