@@ -63,6 +63,11 @@ test "groups that would multiply without end are refused" {
   expect error_in("(ดีใจ|ยินดี) ".repeat(40)) == "none"
 }
 
+test "groups can't get past the limit by being in several words, or by holding many" {
+  text = each("{"(a|b)".repeat(11)} ".repeat(20), "{"(a|b)".repeat(6)}((c|{"d,".repeat(300)})|e)")
+  expect error_in(text) == "too many groups touch each other, so put a space between some"
+}
+
 test "escaped text permits its own words, and nothing else" (text: Text) {
   expect sentences(escape(text)) == [words.split(text).map(word => word.text).join(" ")]
 }

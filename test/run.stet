@@ -70,8 +70,8 @@ fn pasted(text: Str) -> Text { "\x1b[200~{text}\x1b[201~\r" }
 // A paragraph with 100 links, a sentence with 12 that all overlap, and a pasted essay.
 fn long_sentences() {
   paragraph = List.filled_by(100, at => car.replace("g:", "g{at}:")).join(" ")
-  crossed = List.filled_by(12, at => "\{g{at}: el|la}").join(" ")
-  var user = start("long", "? A\n= {paragraph}\n? B\n= {crossed} {crossed}\n? C\n= {car}\n")
+  crossed = overlapping_links(12)
+  var user = start("long", "? A\n= {paragraph}\n? B\n= {crossed}\n? C\n= {car}\n")
   user.press("d{pasted("tengo un moto rápida. ".repeat(100))}", "Answer     tengo un moto")
   user.press("\r", "Sentence 2")
   user.press("{"el ".repeat(12)}{"la ".repeat(12)}\r", "12 word changes")
@@ -87,6 +87,20 @@ fn long_word() {
   user.press("d", "too many groups")
   io.save("word/sentences.txt", "? A\n= {"(a|b)".repeat(20)}\n")
   user.press("d{"ab".repeat(10)}\r", "✓ Right")
+  user.quit()
+}
+
+fn overlapping_links(count: Size) -> Text {
+  List.filled_by(count, at => "\{g{at}: el|la} ").join("").repeat(2)
+}
+
+// Too many links that all overlap, and then as many as a pattern may have.
+fn many_links() {
+  var user = start("links", "? A\n= a\n")
+  io.save("links/sentences.txt", "? A\n= {overlapping_links(17)}\n")
+  user.press("d", "line 2: too many links")
+  io.save("links/sentences.txt", "? A\n= {overlapping_links(16)}\n")
+  user.press("d{"el la ".repeat(16)}\r", "✓ Right")
   user.quit()
 }
 
@@ -117,5 +131,6 @@ fn main() {
   lesson()
   long_sentences()
   long_word()
+  many_links()
   school_year()
 }
