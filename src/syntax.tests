@@ -1,4 +1,6 @@
+import random
 import ./helpers { bare_text, readings }
+import ./links
 
 fn sentences(text: Str) -> List<Text> { readings(parse(text)).map(reading => bare_text(reading)) }
 
@@ -66,6 +68,27 @@ test "groups that would multiply without end are refused" {
 test "groups can't get past the limit by being in several words, or by holding many" {
   text = each("{"(a|b)".repeat(11)} ".repeat(20), "{"(a|b)".repeat(6)}((c|{"d,".repeat(300)})|e)")
   expect error_in(text) == "too many groups touch each other, so put a space between some"
+}
+
+// Whether the pattern is refused, or else has no more tokens than the limit once it's resolved.
+fn keeps_to(text: Str, limit: Int) -> Bool {
+  resolved = links.resolve(parse_within(text, limit)) catch _ { return true }
+  helpers.token_count(resolved else panic("it permits nothing")) <= limit
+}
+
+test "whatever makes a pattern grow, it keeps to the limit or is refused" (seed: u64) {
+  var rng = random.new(seed)
+  pieces = [
+    "(a|b)",
+    "[a]",
+    "((a|b,c,d,e,f)|猫猫猫)",
+    `{g%: a|b} `,
+    `{g%: a|b|c} `,
+    `{g%: a|b}`,
+    " ",
+  ]
+  half = List.filled_by(rng.below(16), at => pieces[rng.below(pieces.size)].replace("%", "{at}"))
+  expect keeps_to("{half.join("")} ".repeat(2), 2000)
 }
 
 test "escaped text permits its own words, and nothing else" (text: Text) {
