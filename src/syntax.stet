@@ -18,9 +18,12 @@ const special = ascii_set(`()[]{}|\`)
 type Part = text(Text) | space | choice(Choice)
 data Choice { link: Text? = none, options: List<List<Part>> }
 
-// Each group that touches another doubles the work, or worse. This many copies of a part take a few
-// seconds, and are enough for 20 groups of two options in one word.
-const max_copies = 50_000_000
+// Each group that shares a word with another doubles the work, or worse. This many copies of a part
+// take a few seconds, and are enough for a line that has 20 groups of two options in one word.
+const max_copies = 90_000_000
+
+// Making a word takes about as long as this many copies.
+const copies_per_word = 32
 
 pub fn parse(text: Str) -> Pattern { parse_within(text, max_copies) }
 
@@ -29,10 +32,8 @@ fn parse_within(text: Str, limit: Int) -> Pattern {
   parts = read_parts(edit input)
   if input.peek() is some(extra) { fail Error { message: "this {extra} is in no group" } }
   check_links(parts)
-  pattern.sequence(runs_in(parts).map(run => {
-    var copies_left = limit
-    run_to_pattern(run, edit copies_left)
-  }))
+  var copies_left = limit
+  to_pattern(parts, edit copies_left)
 }
 
 // Reads up to the end of an option, or of the input.
@@ -130,6 +131,10 @@ pub fn escape(text: Str) -> Text {
   escaped
 }
 
+fn to_pattern(parts: [Part], edit copies_left: Int) -> Pattern {
+  pattern.sequence(runs_in(parts).map(run => run_to_pattern(run, edit copies_left)))
+}
+
 // Cuts the parts wherever a word is sure to end: at a space, and before a group that begins with
 // one whichever option is taken, as a group of Chinese words does.
 fn runs_in(parts: [Part]) -> List<[Part]> {
@@ -167,13 +172,8 @@ fn run_to_pattern(run: [Part], edit copies_left: Int) -> Pattern {
       :choice(choice) => {
         return pattern.any_of(List.filled_by(choice.options.size, option => {
           parts = run[..at] + choice.options[option] + run[at + 1..]
-          copies_left -= parts.size
-          if copies_left < 0 {
-            fail Error { message: "too many groups touch each other, so put a space between some" }
-          }
-
-          body =
-            pattern.sequence(runs_in(parts).map(inner => run_to_pattern(inner, edit copies_left)))
+          spend(edit copies_left, size_of(parts))
+          body = to_pattern(parts, edit copies_left)
           link = choice.link else return body
           :then(:token(:pick(Pick { link, option })), body)
         }))
@@ -182,6 +182,22 @@ fn run_to_pattern(run: [Part], edit copies_left: Int) -> Pattern {
   }
 
   found = words.split(text)
+  spend(edit copies_left, copies_per_word * max(found.size, 1))
   if found.is_empty() { return :token(:punctuation(text)) }
   pattern.sequence(found.map(word => Pattern.token(:word(word))))
+}
+
+// Counts the parts, with the options and the parts that are inside them.
+fn size_of(parts: [Part]) -> Int {
+  parts.sum(part => {
+    :choice(choice) = part else return 1
+    1 + choice.options.sum(option => 1 + size_of(option))
+  })
+}
+
+fn spend(edit copies_left: Int, copies: Int) {
+  copies_left -= copies
+  if copies_left < 0 {
+    fail Error { message: "too many groups touch each other, so put a space between some" }
+  }
 }
