@@ -87,7 +87,10 @@ test "whatever makes a pattern grow, it keeps to the limit or is refused" (seed:
     `{g%: a|b}`,
     " ",
   ]
-  half = List.filled_by(rng.below(16), at => pieces[rng.below(pieces.size)].replace("%", "{at}"))
+
+  // No one kind grows far, unless a run keeps to a few of them.
+  kinds = List.filled_by(3, _ => rng.below(pieces.size))
+  half = List.filled_by(rng.below(12), at => pieces[kinds[rng.below(3)]].replace("%", "{at}"))
   expect keeps_to("{half.join("")} ".repeat(2), 2000)
 }
 
