@@ -39,7 +39,9 @@ Marking:
 The teacher's file:
 - A mistake stops the program from starting, and is reported with its line. Mistakes include a link
   that's used once or with different numbers of options, `( )` with no `|`, a pattern that allows no
-  words, more than about 20 groups in one word, and the same `?` line twice.
+  words, and the same `?` line twice.
+- A line that multiplies too far is a mistake too: more than about 20 groups in one word, or 16 links
+  that all overlap. Those numbers are for two options each, and are lower for more.
 - It's read again whenever a screen is opened from the menu, so edits by hand re-mark attempts too.
 - An added answer goes below its card's last `=` line, and ends with LF or CR LF as that line does.
 - An attempt belongs to its `?` line by that line's text. If the line is reworded or removed, the

@@ -52,9 +52,8 @@ An answer that the teacher adds becomes a new `=` line. Each session is a file i
 
 A pattern's sentences are never listed, so it can allow any number of them. But the work multiplies
 for links that all overlap at one spot, and for groups in one word. Twelve overlapping links of two
-options load in 0.1 s, and sixteen take 3 s and 700 MB. Twenty groups in a word take 2 s and 1.4 GB,
-and more are refused. A year's
-60,000 attempts are marked again in a quarter of a second.
+options load in 0.1 s. Sixteen, or twenty groups in one word, take a few seconds and about 1 GB, and
+a line with more is refused. A year's 60,000 attempts are marked again in under half a second.
 
 ## What's proved
 
@@ -62,7 +61,8 @@ The numbers are those of the rules in NOTES.md. The proofs cover the runs that f
 nothing of time or memory.
 
 **Marking (1 to 4),** in src/marking.stet and src/deck.stet. These start once a pattern and an answer
-have been read into words, and end before the correction is drawn.
+have been read into words, and end before the correction is drawn. Which patterns are refused, as
+mistaken or too large, is only tested.
 
 - A card permits just what its `=` lines do, and never an answer with no words.
 - Every sentence that it permits, with its linked choices agreeing, is marked right, and nothing
@@ -99,8 +99,8 @@ These start from the sessions and the cards that were read, and end before the l
 
 ## What's checked at run time
 
-The program would stop if an added line held a line break, or if a card's lines permitted no
-sentence at all. No input is known to cause either.
+The program would stop if an added line held a line break, or if a pattern permitted no sentence
+at all. No input is known to cause either.
 
 ## What's only tested
 
@@ -109,6 +109,7 @@ sentence at all. No input is known to cause either.
   sentences, the marks and the correction as it's drawn all have to agree with that list.
 - What's an accent. Each Latin, Greek and Cyrillic letter that Unicode takes apart is tried. Those
   with a stroke, a hook or a tail come from a list in src/accents.stet, and a sample is tried.
+- Which sentence is nearest in spelling, of those that would get the same mark.
 - Which answers the review lists as one, on every text of up to four characters from a set of nine.
 - Reading the teacher's file, and where an added line goes, on generated files with comments, odd
   spaces and mixed line endings.

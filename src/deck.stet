@@ -2,7 +2,7 @@
 // right.
 import unicode
 import ./marking { Key, Mark }
-import ./pattern { Pattern, Token, permits }
+import ./pattern { Token, permits }
 import ./syntax
 import ./words
 
@@ -87,7 +87,7 @@ pub fn with_pattern(text: Str, prompt: Str, typed: Str) -> Text {
 
   // A line break would let the rest of a learner's answer pass for other lines of the file.
   added = unicode.words(typed).join(" ")
-  _ = read_pattern(Line { number: 0, text: added }) catch mistake {
+  _ = read_key(Line { number: 0, text: added }) catch mistake {
     fail Refusal { message: mistake.message }
   }
 
@@ -171,26 +171,32 @@ fn read_card(entry: Entry) -> Card {
     fail Mistake { line, message: "this sentence has no = line" }
   }
 
-  written = pattern.any_of(entry.patterns.map(read_pattern))
-
-  // The first option of every choice is a sentence whose links agree.
-  key = Key.new(written) else panic("a pattern permits nothing")
+  key = marking.any_of(entry.patterns.map(read_key))
   Card { prompt: entry.prompt.text, key, patterns: entry.patterns.map(each_line => each_line.text) }
 }
 
-fn read_pattern(line: Line) -> Pattern {
-  claim if succeeds { syntax.parse(line.text) returns tree and tree == result }
+fn read_key(line: Line) -> Key {
+  claim if succeeds {
+    syntax.parse(line.text) returns tree and tree == result.written
+  }
+
   claim every tokens: [Token] {
-    if succeeds and permits(result, tokens) { marking.sentence(tokens).size > 0 }
+    if succeeds and permits(result.written, tokens) { marking.sentence(tokens).size > 0 }
   }
 
   tree = syntax.parse(line.text) catch error {
     fail Mistake { line: line.number, message: error.message }
   }
 
-  if Key.new(tree) is some(key) and key.correct([]).mark.verdict() is :right {
+  found = Key.new(tree) catch _ {
+    fail Mistake { line: line.number, message: "too many links overlap" }
+  }
+
+  // The first option of every choice is a sentence whose links agree.
+  key = found else panic("a pattern permits nothing")
+  if key.correct([]).mark.verdict() is :right {
     fail Mistake { line: line.number, message: "this allows an answer with no words" }
   }
 
-  tree
+  key
 }

@@ -14,13 +14,6 @@ pub fn readings(tree: Pattern) -> List<List<Token>> {
   }
 }
 
-pub fn token_count(tree: Pattern) -> Int {
-  match tree {
-    :token(_) => 1
-    :then(a, b) | :either(a, b) => token_count(a) + token_count(b)
-  }
-}
-
 // Returns a reading's words, without their punctuation.
 pub fn bare_text(reading: [Token]) -> Text {
   reading.filter_map(token => if token is :word(word) { some(word.text) } else { none }).join(" ")

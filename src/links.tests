@@ -1,4 +1,5 @@
-import ./helpers { bare_text, readings, token_count }
+import ./helpers { bare_text, readings }
+import ./pattern { token_count }
 import ./syntax
 
 fn resolved(text: Str) -> Pattern { resolve(syntax.parse(text)) else panic("it has no reading") }

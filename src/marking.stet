@@ -17,12 +17,28 @@ pub type Verdict = right | accents_only | wrong
 
 // Returns none if the pattern permits nothing.
 pub fn Key.new(written: Pattern) -> Key? {
-  claim if result is some(key) { key.written == written }
-  claim if result is none {
+  claim if succeeds and result is some(key) { key.written == written }
+  claim if succeeds and result is none {
     every tokens: [Token] { not permits(written, tokens) }
   }
 
   Key { written, resolved: try links.resolve(written) }
+}
+
+// Returns a key that permits what any one of these does.
+pub fn any_of(take keys: List<Key>) -> Key {
+  require not keys.is_empty()
+  claim every tokens: [Token] {
+    permits(result.written, tokens) == any key in old keys { permits(key.written, tokens) }
+  }
+
+  if keys.size == 1 { return keys.remove(0) }
+  rest = keys.split_off(keys.size / 2)
+  (first, last) = (any_of(keys), any_of(rest))
+  Key {
+    written: :either(first.written, last.written),
+    resolved: :either(first.resolved, last.resolved),
+  }
 }
 
 pub fn Mark.verdict(self) -> Verdict {

@@ -78,6 +78,13 @@ pub fn picks(tree: Pattern) -> List<Pick> {
   }
 }
 
+pub fn token_count(tree: Pattern) -> Int {
+  match tree {
+    :token(_) => 1
+    :then(a, b) | :either(a, b) => token_count(a) + token_count(b)
+  }
+}
+
 // This and `any_of` build balanced trees, since the search's time grows with a pattern's depth.
 pub fn sequence(take parts: List<Pattern>) -> Pattern {
   if parts.size <= 1 { return parts.pop() else :token(:blank) }

@@ -56,7 +56,7 @@ test "groups of whole words don't multiply, whichever kinds touch" {
   ]
   (one, other) = (groups[each(0..groups.size)], groups[each(0..groups.size)])
   text = "{"{one}{other}(是|为)".repeat(20)}。"
-  expect helpers.token_count(parse_within(text, 100_000)) <= text.char_count()
+  expect pattern.token_count(parse_within(text, 100_000)) <= text.char_count()
 }
 
 test "groups that would multiply without end are refused" {
@@ -72,8 +72,12 @@ test "groups can't get past the limit by being in several words, or by holding m
 
 // Whether the pattern is refused, or else has no more tokens than the limit once it's resolved.
 fn keeps_to(text: Str, limit: Int) -> Bool {
-  resolved = links.resolve(parse_within(text, limit)) catch _ { return true }
-  helpers.token_count(resolved else panic("it permits nothing")) <= limit
+  var copies_left = limit
+  resolved = links.resolve_within(parse_within(text, limit), edit copies_left) catch _ {
+    return true
+  }
+
+  pattern.token_count(resolved else panic("it permits nothing")) <= limit
 }
 
 test "whatever makes a pattern grow, it keeps to the limit or is refused" (seed: u64) {
