@@ -74,6 +74,27 @@ test "a mixed drill asks each sentence once" {
   expect summary.count("The car is red.") == 1 and summary.count("I'm here.") == 1
 }
 
+test "a mixed drill may begin with any sentence, and asks the missed one again" {
+  var screen = open(), firsts = Set<Bool>()
+  for _ in 0..30 {
+    is_car_first = screen.press("m").contains("The car is red.")
+    firsts.add(is_car_first)
+    _ = screen.press(if is_car_first { "\t\restoy aquí\r\r" } else { "estoy aquí\r\r\t\r" })
+    expect screen.press("a").contains("The car is red.")
+    _ = screen.press("\x1b")
+  }
+
+  expect firsts.size == 2
+}
+
+test "the answers of a later round are saved in the same session" {
+  var screen = open()
+  _ = screen.press("del carro es rojo\r\rsoy aquí\r\raestoy acá\r")
+  saved = screen.app.course.read_sessions().sessions
+  expect saved.map(session => session.attempts.map(attempt => attempt.answer))
+    == [["el carro es rojo", "soy aquí", "estoy acá"]]
+}
+
 fn session_files() -> List<Text> { Fs.files.keys().filter(name => name.contains("/sessions/")) }
 
 test "a session that can't be saved is saved with a later answer, even in another drill" {
@@ -110,6 +131,12 @@ test "earlier attempts are marked by the file as the teacher has edited it" {
   expect screen.press("\x1b[B").contains("Accents aqui → aquí")
 }
 
+test "a drill asks the sentences as the teacher has edited them" {
+  var screen = open()
+  write_file("sentences.txt", "? Hello\n= Hola")
+  expect screen.press("dhola\r").contains("Translate Hello Answer hola ✓ Right")
+}
+
 test "an attempt keeps its mark when its sentence leaves the course" {
   var screen = open()
   _ = screen.press("del carro es rojo\r\x1b")
@@ -122,6 +149,7 @@ test "a damaged session is named, and doesn't hide the others" {
   var screen = open()
   _ = screen.press("del carro es rojo\r\x1b")
   write_file("sessions/torn.json", `{"learner":`)
+  write_file("sessions/._torn.json", "A Mac leaves this beside a file that it copies.")
   listed = screen.press("s")
   expect listed.contains("Ana 1 0 0 0")
   expect listed.contains("Left out 1 file that can't be read. sessions/torn.json")
@@ -159,6 +187,11 @@ test "the teacher sees each unrecognized answer once, with the commonest first" 
   expect shown.contains("from ana, ben") or shown.contains("from ben, ana")
 }
 
+test "each answer in the review is shown with its own card" {
+  var screen = after_a_class()
+  expect screen.press("r\x1b[B").contains("Translate I'm here. Answer soy aquí Nearest Estoy aquí.")
+}
+
 test "a declined answer goes to the end, stays there, and can be taken back" {
   var screen = after_a_class()
   expect screen.press("r\x1b[Bx").contains("1 estoy aqui I'm here. 1 soy aquí I'm here. declined")
@@ -188,6 +221,13 @@ test "adding an answer marks the earlier attempts again, and later ones are righ
   expect screen.press("").contains("2 waiting")
   expect screen.press("\x1bs").contains("Ben 1 0 1 1")
   expect screen.press("\x1bd\t\rSoy aquí\r").contains("✓ Right")
+}
+
+test "a learner's brackets aren't added as a pattern" {
+  var screen = open()
+  screen.drill_as("Ana", ["", "[yo] soy aquí"])
+  _ = screen.press("ra\r")
+  expect screen.press("\x1bd\t\rsoy aquí\r").contains("✗ 1 word change")
 }
 
 test "the teacher can widen an answer, and is told of a mistake in it" {
