@@ -10,6 +10,16 @@
 - The spec doesn't mention capitals or punctuation. Here neither is marked, even for German nouns.
 - Should a course name its language? It doesn't, so Turkish ı doesn't match its capital I, and a
   correction that begins with i is shown with I. A teacher can write `(I|ı)lık`.
+- Should a missing accent steer the correction? Against `{g: el|la} {g: coche|máquina}`, "el maquina"
+  is corrected to "el coche", since "la máquina" has an accent mistake as well as a word change. Going
+  by spelling first would show "la máquina", but adding an answer could then add accent mistakes to an
+  earlier attempt, against rule 6.
+- Are single quotes punctuation? Here they're apostrophes, as in po' and 's, so hola doesn't match
+  ‘hola’. Dropping them in pairs would also drop those of rock 'n' roll.
+- Should characters that look alike match? Only curly apostrophes and typeset hyphens do. So l´eau
+  isn't l'eau, ３ isn't 3, −5 isn't -5, ﬁ isn't fi and SS isn't ß. Nor is 50% the same as 50 %.
+- Are Thai, Lao, Khmer or Armenian needed? The first three have no spaces between words, so a phrase is
+  one word, and splitting it would take a dictionary. Armenian ՞ splits the word that it's in.
 
 ## Rules that must always hold
 1. Every sentence that my teacher's pattern allows is accepted, and no other is.
@@ -34,7 +44,8 @@ Marking:
 - Both I and Turkish İ are capitals of i.
 - Each Chinese or Japanese character is a word. Other scripts are split at spaces and punctuation.
 - A character that can't be seen, such as a soft hyphen or a zero-width space, is ignored.
-- A correction that ends like a sentence is shown with a capital.
+- A correction that ends like a sentence is shown with a capital. No space is shown before a Chinese
+  or Japanese character.
 
 The teacher's file:
 - A mistake stops the program from starting, and is reported with its line. Mistakes include a link

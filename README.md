@@ -114,9 +114,9 @@ at all. No input is known to cause either.
 - Reading the teacher's file, and where an added line goes, on generated files with comments, odd
   spaces and mixed line endings.
 - Writing and reading sessions, with kills, failing disks and two users at once.
-- The screens and their keys. A generated class drills, adds and declines, and the history and the
-  review are compared with a plain list. test/run.stet types into the built program, at large sizes
-  too.
+- The screens, their keys and their scrolling. A generated class drills, adds and declines, and the
+  history and the review are compared with a plain list. test/run.stet types into the built program,
+  at large sizes too.
 
 ## The code
 
