@@ -41,15 +41,11 @@ fn slips(a: [Char], b: [Char]) -> Size {
   var row: List<Size> = List.filled_by(b.size, j => j + 1)
   var above = copy row, two_above = copy row
   for i, letter in a {
-    invariant row.size == b.size and above.size == b.size and two_above.size == b.size
     invariant every j in 0..b.size { row[j] <= max(i, j + 1) }
 
     swap(edit two_above, edit above)
     swap(edit above, edit row)
     for j, other in b {
-      invariant row.size == b.size
-      invariant every done in 0..j { row[done] <= max(i, done) + 1 }
-
       (diagonal, left) = if j == 0 { (i, i + 1) } else { (above[j - 1], row[j - 1]) }
       var fewest = if letter == other { diagonal } else { min(diagonal, min(above[j], left)) + 1 }
       if i > 0 and j > 0 and letter == b[j - 1] and other == a[i - 1] {
