@@ -1,5 +1,4 @@
 // A Session runs the view with no terminal.
-import arrays
 import io
 import system { FakeDisk }
 import tasks
@@ -340,7 +339,8 @@ fn numbered(letter: Char, count: Size) -> List<Text> {
 
 test "every word can be scrolled to, however long the sentence is" {
   (place, count, size) = (each(Place.all), each(1, 15, 60), each((80, 24), (40, 14)))
-  [prompt, model, typed] = arrays.map(['p', 'm', 't'], letter => numbered(letter, count).join(" "))
+  (prompt, model) = (numbered('p', count).join(" "), numbered('m', count).join(" "))
+  typed = numbered('t', count).join(" ")
   write_file("sentences.txt", "? {prompt}\n= {model}")
   var screen = open()
   screen.session.resize(size)
