@@ -38,6 +38,28 @@ test "word changes and accent mistakes are listed apart" {
   expect summary(mark) == "3 word changes, 2 accent mistakes"
 }
 
+// The correction, its mark and its repairs, as the learner reads them.
+fn told(text: Str, answer: Str) -> Text {
+  Correction { steps, mark } = corrected(text, answer)
+  sentence = sentence_runs(steps).map(run => run.text).join("")
+  ([sentence, summary(mark)] + word_repairs(steps) + accent_repairs(steps)).join(" | ")
+}
+
+test "a missing accent doesn't make the correction throw out my word" {
+  film = `Vi {g: una|un} {g: película|filme}.`
+  expect told(film, "vi un pelicula")
+    == "Vi una película. | 1 word change, 1 accent mistake | change “un” to “una” | pelicula → película"
+  expect told(film, "vi un film") == "Vi un filme. | 1 word change | change “film” to “filme”"
+  expect told(`{g: Die|Der} {g: Tür|Eingang} ist offen.`, "der tur ist offen")
+    == "Die Tür ist offen. | 1 word change, 1 accent mistake | change “der” to “Die” | tur → Tür"
+}
+
+test "accents decide between sentences that are equally near in spelling" {
+  rain = "(Sí|Si) llueve mucho."
+  expect told(rain, "si llueve mucho") == "Si llueve mucho. | Right"
+  expect told(rain, "si llueve") == "Si llueve mucho. | 1 word change | add “mucho”"
+}
+
 table Piece | text: Str {
   word      | "él"
   han       | "猫"

@@ -222,6 +222,21 @@ test "adding an answer marks the earlier attempts again, and later ones are righ
   expect screen.press("\x1bd\t\rSoy aquí\r").contains("✓ Right")
 }
 
+test "an attempt is corrected toward a nearer sentence that's added, and shows its first mark" {
+  write_file("sentences.txt", "? The car.\n= El coche.")
+  var screen = open()
+  expect screen.press("del maquina\r").contains("Nearest El coche. ✗ 1 word change Words")
+  _ = screen.press("\x1b")
+  expect screen.press("ra\x15La máquina.\r").contains("Added. 0 earlier attempts are now right.")
+  expect screen.press("\x1bs\r").contains(
+    "Nearest La máquina. ✗ 1 word change, 1 accent mistake Words change “el” to “La” "
+      + "Accents maquina → máquina At first 1 word change"
+  )
+
+  saved = screen.app.course.read_sessions().sessions
+  expect saved[0].attempts[0].mark == marking.Mark { word_changes: 1, accent_mistakes: 0 }
+}
+
 test "a learner's brackets aren't added as a pattern" {
   var screen = open()
   screen.drill_as("Ana", ["", "[yo] soy aquí"])
