@@ -58,6 +58,15 @@ pub fn Key.correct(self, answer: [Word]) -> Correction {
     }
   }
 
+  // Of the repairs that have that few, none is nearer in spelling, accents aside.
+  claim every other: [Step] {
+    if source(other) == answer
+        and permits(@written, target(other))
+        and total(other).changes == result.mark.word_changes {
+      total(result.steps).letters <= total(other).letters
+    }
+  }
+
   // Of the repairs that have that few, none has fewer accent mistakes.
   claim result.mark.accent_mistakes == total(result.steps).accents
   claim every other: [Step] {

@@ -143,23 +143,43 @@ fn model_words(text: Str) -> Text {
 
 fn is_model_letter(char: Char) -> Bool { char is 'a' | 'á' | 'b' | '3' | '|' }
 
-// An accent mistake costs 1, and no answer here is long enough for those to add up to a word
-// change.
-const change_cost = 100
+// Word changes come first, then letters, and then accent mistakes, which cost 1. No text here is
+// long enough for those of one kind to add up to one of the kind before.
+const change_cost = 1_000_000
+const letter_cost = 1000
 
+// The fewest letters that have to be added, dropped, replaced or swapped.
+fn model_letters(a: [Char], b: [Char]) -> Int {
+  var fewest = List.filled_by(a.size + 1, i => List.filled_by(b.size + 1, j => i + j))
+  for i in 0..a.size {
+    for j in 0..b.size {
+      paired = fewest[i][j] + (if a[i] == b[j] { 0 } else { 1 })
+      is_swap = a.get(i - 1) == b[j] and b.get(j - 1) == a[i]
+      swapped = if is_swap { fewest[i - 1][j - 1] + 1 } else { paired }
+      fewest[i + 1][j + 1] = min(min(paired, swapped), min(fewest[i][j + 1], fewest[i + 1][j]) + 1)
+    }
+  }
+
+  fewest[a.size][b.size]
+}
+
+// To add or remove a word, pair it with "".
 fn model_pair_cost(a: Str, b: Str) -> Int {
   if a == b { return 0 }
-  if a.replace("á", "a") == b.replace("á", "a") { 1 } else { change_cost }
+  letters = model_letters(a.replace("á", "a").char_list(), b.replace("á", "a").char_list())
+  if letters == 0 { 1 } else { change_cost + letters * letter_cost }
 }
 
 fn model_distance(answer: Str, text: Str) -> Int {
   (typed, wanted) = (answer.words().list(), text.words().list())
-  var above = List.filled_by(wanted.size + 1, at => at * change_cost)
+  adding = wanted.map(word => model_pair_cost("", word))
+  var above = List.filled_by(wanted.size + 1, at => adding[..at].sum())
   for word in typed {
-    var next: List<Int> = [above[0] + change_cost]
+    removing = model_pair_cost(word, "")
+    var next: List<Int> = [above[0] + removing]
     for at, other in wanted {
       paired = above[at] + model_pair_cost(word, other)
-      next.push(min(paired, min(above[at + 1], next[at]) + change_cost))
+      next.push(min(paired, min(above[at + 1] + removing, next[at] + adding[at])))
     }
 
     above = next
@@ -192,8 +212,9 @@ fn check_against_model(shapes: [Shape], answers: [Text]) {
 
   for answer in answers {
     Correction { steps, mark } = key.correct(words.split(answer))
-    (typed, cost) = (model_words(answer), mark.word_changes * change_cost + mark.accent_mistakes)
-    expect cost == permitted.map(text => model_distance(typed, text)).min()
+    typed = model_words(answer)
+    cost = permitted.map(text => model_distance(typed, text)).min() else panic("it permits nothing")
+    expect mark == Mark { word_changes: cost / change_cost, accent_mistakes: cost % letter_cost }
     expect (mark.verdict() == :right) == permitted.has(typed)
 
     // This is the sentence as the learner sees it.
@@ -207,7 +228,7 @@ test "marks agree with a list of every sentence" (seed: u64) {
   var rng = random.new(seed)
   shapes = roll_pattern(edit rng, [:a, :accented, :b, :space, :comma])
   answers = List.filled_by(5, _ => {
-    List.filled_by(rng.below(6), _ => Text(["a", "á", "b", "ab"][rng.below(4)])).join(" ")
+    List.filled_by(rng.below(6), _ => Text(["a", "á", "b", "ab", "bá"][rng.below(5)])).join(" ")
   })
 
   check_against_model(shapes, answers)

@@ -48,12 +48,12 @@ pub spec fn step_total(step: Step) -> Total {
         1
       },
       accents: if mends_accents(step) { 1 } else { 0 },
-      letters: words.letters_apart(typed, model),
+      letters: words.letters_apart(typed.unaccented, model.unaccented),
     }
     :add(:word(word)) | :remove(word) => Total {
       changes: 1,
       accents: 0,
-      letters: word.letters.size,
+      letters: word.unaccented.size,
     }
     :add(_) => Total { changes: 0, accents: 0, letters: 0 }
   }
@@ -105,7 +105,7 @@ pub fn pair_cost(typed: Word, model: Word) -> Cost {
   Cost {
     changes: if likeness is :different { 1 } else { 0 },
     accents: if likeness is :accents_differ { 1 } else { 0 },
-    letters: words.letters_apart(typed, model),
+    letters: words.letters_apart(typed.letters, model.letters),
   }
 }
 

@@ -25,12 +25,12 @@ pub fn likeness(a: Word, b: Word) -> Likeness {
 
 // The fewest slips that turn one word into the other. A slip adds, drops or replaces a letter, or
 // swaps two neighbors.
-pub fn letters_apart(a: Word, b: Word) -> Size {
+pub fn letters_apart(a: [Char], b: [Char]) -> Size {
   claim never panics
-  claim (result == 0) == (a.letters == b.letters)
+  claim (result == 0) == (a == b)
 
-  if a.letters == b.letters { return 0 }
-  max(1, slips(a.letters, b.letters))
+  if a == b { return 0 }
+  max(1, slips(a, b))
 }
 
 // The usual table for an edit distance: `row[j]` is the slips from `a[..i + 1]` to `b[..j + 1]`.

@@ -96,7 +96,8 @@ test "every capital is the same as its small letter" {
 }
 
 test "a typing slip is nearer than another word" {
-  [slip, meant, other] = split("cocje coche carro") else panic("there are three words")
+  [slip, meant, other] =
+    split("cocje coche carro").map(word => word.letters) else panic("there are three words")
   expect 0 < letters_apart(slip, meant) < letters_apart(slip, other)
 }
 
