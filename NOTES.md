@@ -10,10 +10,6 @@
 - The spec doesn't mention capitals or punctuation. Here neither is marked, even for German nouns.
 - Should a course name its language? It doesn't, so Turkish ı doesn't match its capital I, and a
   correction that begins with i is shown with I. A teacher can write `(I|ı)lık`.
-- Should a missing accent steer the correction? Against `{g: el|la} {g: coche|máquina}`, "el maquina"
-  is corrected to "el coche", since "la máquina" has an accent mistake as well as a word change. Going
-  by spelling first would show "la máquina", but adding an answer could then add accent mistakes to an
-  earlier attempt, against rule 6.
 - Are single quotes punctuation? Here they're apostrophes, as in po' and 's, so hola doesn't match
   ‘hola’. Dropping them in pairs would also drop those of rock 'n' roll.
 - Should characters that look alike match? Only curly apostrophes and typeset hyphens do. So l´eau
@@ -24,19 +20,21 @@
 ## Rules that must always hold
 1. Every sentence that my teacher's pattern allows is accepted, and no other is.
 2. Linked choices agree, both in what's accepted and in what I'm shown.
-3. The correction is always a permitted sentence, and none needs fewer word changes.
+3. The correction is always a permitted sentence, and none needs fewer word changes. Nor is any that
+   needs as few nearer in spelling, accents aside.
 4. An accent mistake is reported by itself, and never counted as a word change.
 5. No answer that I gave is lost, and each unrecognized one reaches the teacher.
-6. Once the teacher adds an answer, earlier attempts are marked again, and none gets worse.
+6. Once the teacher adds an answer, earlier attempts are marked again, and none gets worse: none
+   gains a word change, and one that needed none gains no accent mistake.
 7. Adding an answer changes nothing else that the teacher wrote.
 
 ## Other rules
 Marking:
 - Two words in the wrong order are two word changes.
-- Of sentences that need equally few changes, the one with the fewest accent mistakes is shown, and of
-  those, the one that's nearest in spelling: the fewest letters added, dropped, replaced or swapped.
-- A mark is worse than another if it has more word changes, or as many and more accent mistakes. So a
-  word change can turn into accent mistakes when an answer is added.
+- The nearest spelling has the fewest letters added, dropped, replaced or swapped. Of sentences that
+  tie in that too, the one with the fewest accent mistakes is shown.
+- A mark counts the accent mistakes of the correction that's shown. So an attempt that needed a word
+  change may gain some when an answer is added.
 - An apostrophe that touches a word is part of it, straight or curly. So is a hyphen inside a word,
   and the sign or separator of a number.
 - An accent is any mark on a Latin, Greek or Cyrillic letter, including those of ñ and ç, and a

@@ -69,8 +69,11 @@ mistaken or too large, is only tested.
   else is.
 - The repairs turn the answer into such a sentence, and none can be reached by adding, removing or
   replacing fewer words. The mark gives that number.
-- Accent mistakes are counted apart, and no repair with so few word changes has fewer of them. An
-  answer that has no other mistakes needs no word change.
+- No repair with so few word changes is nearer in spelling, accents aside. Counting the letters by
+  which two words differ is only tested.
+- Accent mistakes are counted apart, and no repair that ties in word changes and spelling has fewer
+  of them. An answer that has no other mistakes needs no word change, and no repair that changes no
+  word has fewer accent mistakes.
 
 **Keeping answers (5),** in src/drill.stet, src/app.stet and src/main.stet. These don't say that a
 screen asks for a save, or what goes into which file.
@@ -87,8 +90,9 @@ These start from the sessions and the cards that were read, and end before the l
 - Each answer that has a word and isn't right, and whose card is still there, is in the review once,
   with the number of times that it was given. Nothing else is. It's shown as declined just if the
   teacher declined it. Which answers have a word, and which count as one, is only tested.
-- While a card keeps its `=` lines, adding others makes no mark worse. That a card still has its
-  lines when the changed file is read again is only tested.
+- While a card keeps its `=` lines, adding others gives no answer more word changes, and one that
+  needed none no more accent mistakes. That a card still has its lines when the changed file is read
+  again is only tested.
 
 **Adding an answer (7),** in src/deck.stet and src/course.stet.
 
@@ -109,7 +113,7 @@ at all. No input is known to cause either.
   sentences, the marks and the correction as it's drawn all have to agree with that list.
 - What's an accent. Each Latin, Greek and Cyrillic letter that Unicode takes apart is tried. Those
   with a stroke, a hook or a tail come from a list in src/accents.stet, and a sample is tried.
-- Which sentence is nearest in spelling, of those that would get the same mark.
+- How many letters apart two words are, on every pair of up to four letters from a set of three.
 - Which answers the review lists as one, on every text of up to four characters from a set of nine.
 - Reading the teacher's file, and where an added line goes, on generated files with comments, odd
   spaces and mixed line endings.

@@ -126,7 +126,8 @@ fn check_adding(answer: Str, other_answer: Str) {
 
   other = words.split(other_answer)
   (was, now) = (before.cards[0].key.correct(other).mark, after.cards[0].key.correct(other).mark)
-  expect (now.word_changes, now.accent_mistakes) <= (was.word_changes, was.accent_mistakes)
+  expect now.word_changes <= was.word_changes
+  expect was.word_changes > 0 or now.accent_mistakes <= was.accent_mistakes
   expect was.verdict() != :right or now.verdict() == :right
 }
 

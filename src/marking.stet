@@ -67,14 +67,17 @@ pub fn Key.correct(self, answer: [Word]) -> Correction {
     }
   }
 
-  // Of the repairs that have that few, none has fewer accent mistakes.
+  // Of those that are as near, none has fewer accent mistakes. All that change no word are as near.
   claim result.mark.accent_mistakes == total(result.steps).accents
   claim every other: [Step] {
     if source(other) == answer
         and permits(@written, target(other))
-        and total(other).changes == result.mark.word_changes {
+        and total(other).changes == result.mark.word_changes
+        and (total(other).changes == 0 or total(other).letters == total(result.steps).letters) {
       result.mark.accent_mistakes <= total(other).accents
     }
+  } by {
+    only_changes_cost_letters(other)
   }
 
   // Every permitted sentence is right, and nothing else is.
@@ -103,6 +106,7 @@ pub fn Key.correct(self, answer: [Word]) -> Correction {
   proof target_fits(steps)
 
   proof what_the_counts_mean(steps)
+  proof only_changes_cost_letters(steps)
 
   // A permitted answer can be paired with its sentence word for word, at no cost.
   prove every tokens: [Token] {
@@ -111,6 +115,7 @@ pub fn Key.correct(self, answer: [Word]) -> Correction {
     }
   } by {
     word_for_word_is_free(tokens, answer)
+    only_changes_cost_letters(word_for_word(tokens, answer))
   }
 
   prove every tokens: [Token] {
@@ -124,9 +129,10 @@ pub fn Key.correct(self, answer: [Word]) -> Correction {
   Correction { steps, mark }
 }
 
-pub spec fn is_no_worse(a: Mark, b: Mark) -> Bool {
-  if a.word_changes != b.word_changes { return a.word_changes < b.word_changes }
-  a.accent_mistakes <= b.accent_mistakes
+// An answer that needs a word change may gain an accent mistake, from a sentence that's nearer.
+pub spec fn is_no_worse(now: Mark, was: Mark) -> Bool {
+  now.word_changes <= was.word_changes
+    and (was.word_changes > 0 or now.accent_mistakes <= was.accent_mistakes)
 }
 
 // Permitting more sentences never makes an answer's mark worse.

@@ -14,8 +14,11 @@ expect repairs(car, "ya yo tengo un un carro rápido hoy") == "-ya Yo tengo un -
 expect repairs(car, "tengo un automovil rapido") == "tengo un automovil~automóvil rapido~rápido"
 expect repairs(car, "") == "+tengo +un +carro +rápido"
 
-// A tie goes to the fewest accent mistakes, then to the nearest spelling, and then to the teacher's
-// first option.
+// A tie goes to the nearest spelling, accents aside, then to the fewest accent mistakes, and then
+// to the teacher's first option.
+expect repairs("(tengo pan|compré paz)", "compre pan") == "compre~compré pan>paz"
+expect repairs("(ceder|cédé)", "cedo") == "cedo>cédé"
+expect repairs("(nada|aún) no", "no") == "+aún no"
 expect repairs("(compré leches|tengo pan)", "compre pan") == "compre>tengo pan"
 expect repairs(car, "tengo un cocje rápido") == "tengo un cocje>coche rápido"
 expect repairs(car, "tengo un rápido") == "tengo un +carro rápido"

@@ -41,12 +41,13 @@ pub spec fn total(steps: [Step]) -> Total {
 
 pub spec fn step_total(step: Step) -> Total {
   match step {
+    :pair(typed, model) if typed.letters == model.letters => Total {
+      changes: 0,
+      accents: 0,
+      letters: 0,
+    }
     :pair(typed, model) => Total {
-      changes: if typed.letters == model.letters or typed.unaccented == model.unaccented {
-        0
-      } else {
-        1
-      },
+      changes: if typed.unaccented == model.unaccented { 0 } else { 1 },
       accents: if mends_accents(step) { 1 } else { 0 },
       letters: words.letters_apart(typed.unaccented, model.unaccented),
     }
@@ -61,7 +62,7 @@ pub spec fn step_total(step: Step) -> Total {
 
 pub spec fn is_no_worse(a: Total, b: Total) -> Bool {
   if a.changes != b.changes { return a.changes < b.changes }
-  if a.accents != b.accents { a.accents < b.accents } else { a.letters <= b.letters }
+  if a.letters != b.letters { a.letters < b.letters } else { a.accents <= b.accents }
 }
 
 pub proof fn step_last(steps: [Step]) {
@@ -82,9 +83,9 @@ pub spec fn mends_accents(step: Step) -> Bool {
     and typed.unaccented == model.unaccented
 }
 
-// Costs are compared by what a mark shows: word changes, and then accent mistakes. So permitting
-// more sentences can't make a mark worse. The letters that differ only break a tie, so that "cocje"
-// is corrected to "coche" and not to "carro".
+// Costs are compared by word changes, and then by the letters that differ, accents aside, so that
+// "cocje" is corrected to "coche" and not to "carro". Accent mistakes come last, since replacing a
+// word would otherwise be a way to be rid of one.
 pub data Cost { changes: Size, accents: Size = 0, letters: Size }
 
 pub fn Cost.plus(self, other: Cost) -> Cost {
@@ -97,15 +98,17 @@ pub fn Cost.plus(self, other: Cost) -> Cost {
 
 pub fn Cost.is_at_most(self, other: Cost) -> Bool {
   if @changes != other.changes { return @changes < other.changes }
-  if @accents != other.accents { @accents < other.accents } else { @letters <= other.letters }
+  if @letters != other.letters { @letters < other.letters } else { @accents <= other.accents }
 }
 
 pub fn pair_cost(typed: Word, model: Word) -> Cost {
-  likeness = words.likeness(typed, model)
-  Cost {
-    changes: if likeness is :different { 1 } else { 0 },
-    accents: if likeness is :accents_differ { 1 } else { 0 },
-    letters: words.letters_apart(typed.letters, model.letters),
+  match words.likeness(typed, model) {
+    :same => Cost { changes: 0, letters: 0 }
+    :accents_differ => Cost { changes: 0, accents: 1, letters: 0 }
+    :different => Cost {
+      changes: 1,
+      letters: words.letters_apart(typed.unaccented, model.unaccented),
+    }
   }
 }
 
@@ -113,7 +116,7 @@ pub fn add_cost(token: Token) -> Cost {
   if token is :word(word) { remove_cost(word) } else { Cost { changes: 0, letters: 0 } }
 }
 
-pub fn remove_cost(word: Word) -> Cost { Cost { changes: 1, letters: word.letters.size } }
+pub fn remove_cost(word: Word) -> Cost { Cost { changes: 1, letters: word.unaccented.size } }
 
 pub fn reading(steps: [Step]) -> List<Token> {
   claim result == target(steps)

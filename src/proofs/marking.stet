@@ -48,6 +48,18 @@ proof fn what_the_counts_mean(steps: [Step]) {
   }
 }
 
+// Spelling only decides between repairs that change a word.
+proof fn only_changes_cost_letters(steps: [Step]) {
+  claim total(steps).changes >= 0 and total(steps).letters >= 0
+  claim if total(steps).changes == 0 { total(steps).letters == 0 }
+  decreases steps.size
+
+  if steps.size > 0 {
+    repair.step_last(steps)
+    only_changes_cost_letters(steps[..steps.size - 1])
+  }
+}
+
 // The key's claim is about lists that fit in a machine, and a reading is no longer than its steps.
 proof fn target_fits(steps: [Step]) {
   claim target(steps).size <= steps.size
