@@ -60,6 +60,24 @@ test "accents decide between sentences that are equally near in spelling" {
   expect told(rain, "si llueve") == "Si llueve mucho. | 1 word change | add “mucho”"
 }
 
+test "a look-alike is read as its ordinary form, and shown as it was written" {
+  (text, answer, repairs) = each(
+    ("I don't know.", "I don´t know", "Right"),
+    ("I don't know.", "I don`t know", "Right"),
+    ("I don't know.", "I dont know", "1 word change | change “dont” to “don't”"),
+    ("3時です。", "３時です", "Right"),
+    ("3時です。", "４時です", "1 word change | change “４” to “3”"),
+    ("（注）3.5です。", "注３．５です", "Right"),
+    ("（注）3.5です。", "3.5です", "1 word change | add “注”"),
+    ("C'est la ﬁn.", "c'est la fin", "Right"),
+    ("C'est la ﬁn.", "c'est le fin", "1 word change | change “le” to “la”"),
+    ("Il fait −5.", "il fait -5", "Right"),
+    ("Il fait −5.", "il fait 5", "1 word change | change “5” to “−5”"),
+  )
+
+  expect told(text, answer) == "{text} | {repairs}"
+}
+
 table Piece | text: Str {
   word      | "él"
   han       | "猫"

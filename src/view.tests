@@ -186,6 +186,19 @@ test "the teacher sees each unrecognized answer once, with the commonest first" 
   expect shown.contains("from ana, ben") or shown.contains("from ben, ana")
 }
 
+test "answers that differ only in look-alikes are one row, and are saved as they were written" {
+  write_file("sentences.txt", "? No idea.\n= I don't know.\n? It's three.\n= 3時です。")
+  var screen = open()
+  screen.drill_as("Ana", ["I don´t care", "３時です"])
+  screen.drill_as("Ben", ["I don't care", "3時です"])
+  shown = screen.press("r")
+  expect shown.contains("1 waiting") and shown.contains("2 I don")
+
+  saved = screen.app.course.read_sessions().sessions.sorted_by(session => session.learner[..])
+  expect saved.map(session => session.attempts.map(attempt => attempt.answer))
+    == [["I don´t care", "３時です"], ["I don't care", "3時です"]]
+}
+
 test "each answer in the review is shown with its own card" {
   var screen = after_a_class()
   expect screen.press("r\x1b[B").contains("Translate I'm here. Answer soy aquí Nearest Estoy aquí.")
