@@ -1,4 +1,5 @@
 import random
+import unicode
 import ./feedback
 import ./helpers { bare_text, readings, steps_text }
 import ./syntax
@@ -34,7 +35,15 @@ table Atom          | notation: Str | text: Str {
   han               | "猫"          | "猫"
   apostrophe        | "'"           | "'"
   curly_apostrophe  | "’"           | "’"
+  acute             | "´"           | "´"
   hyphen            | "-"           | "-"
+  minus             | "−"           | "−"
+  ligature          | "ﬀ"           | "ﬀ"
+  wide_capital      | "Ａ"          | "Ａ"
+  wide_separator    | "，"          | "，"
+  wide_bracket      | "（"          | "（"
+  wide_bar          | "｜"          | "｜"
+  wide_backslash    | "\u{ff3c}"    | "\u{ff3c}"
   separator         | ","           | ","
   stop              | "."           | "."
   colon             | ":"           | ":"
@@ -120,7 +129,10 @@ fn model_texts(shapes: [Shape]) -> List<Text> {
   found.keys()
 }
 
-fn plain(text: Str) -> Text { text.lower_ascii().replace("Á", "á").replace("’", "'") }
+fn plain(text: Str) -> Text {
+  apostrophes = text.replace("’", "'").replace("´", "'")
+  unicode.lower(unicode.nfkc(apostrophes)).replace("−", "-")
+}
 
 // Returns the words with a space between each two, by the rules in NOTES.md.
 fn model_words(text: Str) -> Text {
@@ -141,7 +153,7 @@ fn model_words(text: Str) -> Text {
   kept.words().list().join(" ")
 }
 
-fn is_model_letter(char: Char) -> Bool { char is 'a' | 'á' | 'b' | '3' | '|' }
+fn is_model_letter(char: Char) -> Bool { char is 'a' | 'á' | 'b' | 'f' | '3' | '|' }
 
 // Word changes come first, then letters, and then accent mistakes, which cost 1. No text here is
 // long enough for those of one kind to add up to one of the kind before.

@@ -143,6 +143,48 @@ test "two texts have the same spelling just if they're the same words" {
   }
 }
 
+// Each look-alike, and what it's read as. Unicode says what that is for all but three.
+fn look_alikes() -> List<(Text, Text)> {
+  var found: List<(Text, Text)> = [("´", "'"), ("`", "'"), ("−", "-")]
+  for (first, last) in [('ﬀ', 'ﬄ'), ('\u{ff01}', '\u{ff5e}')] {
+    for code in Int(first)..=Int(last) {
+      written = "{Char.of(u32(code)) else panic("it's a character")}"
+      found.push((written, unicode.nfkc(written)))
+    }
+  }
+
+  found
+}
+
+test "a text has the same words with any look-alike, whatever is around it" {
+  pairs = look_alikes()
+  (written, plain) = pairs[each(0..pairs.size)]
+  for text in small_texts(["X", "a", "3", "猫", " ", "-", "'", "\u{307}"], 4) {
+    if not text.has('X') { continue }
+    expect spelling(text.replace("X", written)) == spelling(text.replace("X", plain))
+  }
+}
+
+test "look-alikes of several kinds can be mixed with any text" (pieces: List<(u8, Text?)>) {
+  pairs = look_alikes()
+  var written = "", plain = ""
+  for (number, other) in pieces {
+    pair = pairs[Int(number) % pairs.size]
+    written.add(pair.0 + (other else ""))
+    plain.add(pair.1 + (other else ""))
+  }
+
+  expect spelling(written) == spelling(plain)
+}
+
+test "other characters that Unicode would read as plain ones stay as they are" {
+  written = each("m²", "½", "ª", "ﬅ", "ｶ", "￥", "①", "ĳ")
+  expect spelling(written) != spelling(unicode.nfkc(written))
+}
+
+// This apostrophe is a letter in Navajo, so a hyphen after it is inside the word.
+expect spelling("aʼ-b") == "a'-b"
+
 test "only a text with no words has no spelling" (text: Text) {
   expect spelling(text).is_empty() == split(text).is_empty()
 }
