@@ -12,8 +12,6 @@
   correction that begins with i is shown with I. A teacher can write `(I|ı)lık`.
 - Are single quotes punctuation? Here they're apostrophes, as in po' and 's, so hola doesn't match
   ‘hola’. Dropping them in pairs would also drop those of rock 'n' roll.
-- Should characters that look alike match? Only curly apostrophes and typeset hyphens do. So l´eau
-  isn't l'eau, ３ isn't 3, −5 isn't -5, ﬁ isn't fi and SS isn't ß. Nor is 50% the same as 50 %.
 - Are Thai, Lao, Khmer or Armenian needed? The first three have no spaces between words, so a phrase is
   one word, and splitting it would take a dictionary. Armenian ՞ splits the word that it's in.
 
@@ -27,6 +25,7 @@
 6. Once the teacher adds an answer, earlier attempts are marked again, and none gets worse: none
    gains a word change, and one that needed none gains no accent mistake.
 7. Adding an answer changes nothing else that the teacher wrote.
+8. Writing a look-alike in my answer, in place of what it's read as, never changes my mark.
 
 ## Other rules
 Marking:
@@ -35,8 +34,10 @@ Marking:
   tie in that too, the one with the fewest accent mistakes is shown.
 - A mark counts the accent mistakes of the correction that's shown. So an attempt that needed a word
   change may gain some when an answer is added.
-- An apostrophe that touches a word is part of it, straight or curly. So is a hyphen inside a word,
-  and the sign or separator of a number.
+- An apostrophe that touches a word is part of it. So is a hyphen inside a word, and the sign or
+  separator of a number.
+- Look-alikes are read as their plain forms before words are found. So １，２ is one number, as 1,2 is,
+  and a ´ or − that stands alone is punctuation.
 - An accent is any mark on a Latin, Greek or Cyrillic letter, including those of ñ and ç, and a
   stroke, a hook or a tail, as in ł, ø, đ and қ. But ß, æ and ð are letters of their own.
 - Both I and Turkish İ are capitals of i.
@@ -64,7 +65,7 @@ Sessions:
 - A session file that can't be read is reported and left alone, and the others are shown.
 
 The review:
-- Answers that differ only in capitals or punctuation are listed as one.
+- Answers that differ only in capitals, punctuation or look-alikes are listed as one.
 - The commonest come first, but those with only accent mistakes follow the rest, and declined ones are
   last. Those are kept in `declined.json`.
 - If a file can't be read after an answer was added or declined, the change stands, and the menu says so.

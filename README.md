@@ -47,6 +47,11 @@ line below it is a pattern of right answers, and a `#` line is a comment.
 Groups can nest, and can be part of a word. Spaces in them count, apart from those after a link's
 colon, so write `cansad(o|a)` without any.
 
+Look-alikes are read as their plain forms, in answers and in a pattern's words, but are shown and
+saved as they were written. ´, \` and curly single quotes are the apostrophe, and − and typeset
+hyphens are -. Full-width characters such as ３ are the ordinary ones, and ﬀ, ﬁ, ﬂ, ﬃ and ﬄ are their
+letters. Only the ordinary brackets, bar and backslash have a meaning in a pattern.
+
 An answer that the teacher adds becomes a new `=` line. Each session is a file in the course's
 `sessions/` folder, so a class can share the folder, or send the teacher files to copy into it.
 
@@ -109,8 +114,10 @@ at all. No input is known to cause either.
 ## What's only tested
 
 - Reading a pattern and splitting text into words. A model lists every sentence of a generated
-  pattern, with apostrophes, hyphens, digits, capitals and escapes at the edges of its groups. The
-  sentences, the marks and the correction as it's drawn all have to agree with that list.
+  pattern, with apostrophes, hyphens, digits, capitals, look-alikes and escapes at the edges of its
+  groups. The sentences, the marks and the correction as it's drawn all have to agree with that list.
+- That a look-alike gives the same words as its plain form (8). ´, \`, −, the ligatures and the
+  full-width characters are each tried in every text of up to four characters from a set of eight.
 - What's an accent. Each Latin, Greek and Cyrillic letter that Unicode takes apart is tried. Those
   with a stroke, a hook or a tail come from a list in src/accents.stet, and a sample is tried.
 - How many letters apart two words are, on every pair of up to four letters from a set of three.

@@ -7,7 +7,8 @@ import ./gradebook { Graded, GradedSession }
 import ./marking { Mark }
 import ./words
 
-// Answers that differ only in capitals or punctuation have the same `spelling`, and are one answer.
+// Answers that differ only in capitals, punctuation or look-alikes have the same `spelling`, and
+// are one answer.
 pub data AnswerId { prompt: Text, spelling: Text }
 
 // The answers that the teacher has seen, and doesn't want.

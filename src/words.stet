@@ -11,7 +11,7 @@ pub type Word {
   // No space parts it from the word before, as with the o of y/o.
   pub readonly is_attached: Bool,
 
-  // What's compared. The letters are in lower case, and each accent follows its letter.
+  // What's compared. The letters are plain and in lower case, and each accent follows its letter.
   pub readonly letters: List<Char>,
   pub readonly unaccented: List<Char>,
 }
@@ -119,11 +119,11 @@ pub fn spelling(text: Str) -> Text {
 
 fn new_word(opening: Str, text: Str, is_attached: Bool) -> Word {
   // Turkish İ is the capital of i, so its dot isn't an accent.
-  decomposed = unicode.nfd(text.replace("İ", "i")).char_list()
+  decomposed = unicode.nfd(plain_text(text).replace("İ", "i")).char_list()
   visible = decomposed.filter(c => not unicode.is_default_ignorable(c))
 
   // Folding would turn the mark under Greek ᾳ into the letter ι.
-  letters = visible.map(c => if accents.is_mark(c) { c } else { plain_form(unicode.fold_char(c)) })
+  letters = visible.map(c => if accents.is_mark(c) { c } else { unicode.fold_char(c) })
   Word { text, opening, closing: "", is_attached, letters, unaccented: accents.remove(letters) }
 }
 
@@ -155,7 +155,11 @@ fn is_in_word(chars: [Char], at: Size) -> Bool {
 
 fn can_join(char: Char) -> Bool { is_letter_or_sign(char) and not stands_alone(char) }
 
-fn is_letter_or_sign(char: Char) -> Bool {
+fn is_letter_or_sign(written: Char) -> Bool {
+  // Some languages have this apostrophe as a letter.
+  if written == 'ʼ' { return true }
+  char = plain_form(written)
+
   // Unicode calls these punctuation, but each stands for a word.
   if char is '%' | '&' | '#' | '@' { return true }
   if char.is_space() { return false }
@@ -163,9 +167,28 @@ fn is_letter_or_sign(char: Char) -> Bool {
   category is not :control and not category.label.starts_with("P")
 }
 
-// Word processors and phones replace the apostrophe and the hyphen that are on a keyboard.
-table plain_form(char: Char) -> Char {
-  '’' or '‘' or 'ʼ'        => '\''
-  '\u{2010}' or '\u{2011}' => '-'
-  else                     => char
+// Returns the text with each look-alike replaced by what it's read as. It's composed again, since a
+// plain letter may join the accent after it.
+fn plain_text(text: Str) -> Text {
+  var plain = ""
+  for char in text.chars {
+    if char is 'ﬀ'..='ﬄ' {
+      plain.add(unicode.nfkc("{char}"))
+    } else {
+      plain.push_char(plain_form(char))
+    }
+  }
+
+  unicode.nfc(plain)
+}
+
+// Word processors, phones and keyboards have other forms of the plain characters. The full-width
+// ones are in the same order as ASCII's.
+fn plain_form(char: Char) -> Char {
+  match char {
+    '’' | '‘' | 'ʼ' | '´' | '`' | '\u{ff40}' => '\''
+    '\u{2010}' | '\u{2011}' | '−' => '-'
+    '！'..='～' => Char(u8(Int(char) - Int('！') + Int('!')))
+    else => char
+  }
 }
