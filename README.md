@@ -65,7 +65,7 @@ a line with more is refused. A year's 60,000 attempts are marked again in under 
 The numbers are those of the rules in NOTES.md. The proofs cover the runs that finish, and say
 nothing of time or memory.
 
-**Marking (1 to 4),** in src/marking.stet and src/deck.stet. These start once a pattern and an answer
+**Marking (1 to 4, and 8),** in src/marking.stet and src/deck.stet. These start once a pattern and an answer
 have been read into words, and end before the correction is drawn. Which patterns are refused, as
 mistaken or too large, is only tested.
 
@@ -79,6 +79,8 @@ mistaken or too large, is only tested.
 - Accent mistakes are counted apart, and no repair that ties in word changes and spelling has fewer
   of them. An answer that has no other mistakes needs no word change, and no repair that changes no
   word has fewer accent mistakes.
+- Two answers whose words are read as the same letters get the same mark, however they were written.
+  That a look-alike is read as its plain form is only tested.
 
 **Keeping answers (5),** in src/drill.stet, src/app.stet and src/main.stet. These don't say that a
 screen asks for a save, or what goes into which file.

@@ -148,6 +148,17 @@ pub proof fn more_sentences_never_hurt(before: Key, after: Key, answer: [Word]) 
   if before.correct(answer) returns was { target_fits(was.steps) }
 }
 
+// A mark goes by the letters that an answer is read as, and not by how they were written.
+pub proof fn same_letters_same_mark(key: Key, a: [Word], b: [Word]) {
+  require is_spelled_as(a, b), differs_only_in_accents(a, b)
+  claim if key.correct(a) returns one and key.correct(b) returns other { one.mark == other.mark }
+
+  if key.correct(a) returns one and key.correct(b) returns other {
+    retyping_costs_the_same(one.steps, b)
+    retyping_costs_the_same(other.steps, a)
+  }
+}
+
 pub spec fn sentence(tokens: [Token]) -> [Word] {
   tokens.flat_map(token => if token is :word(word) { [word] } else { [] })
 }

@@ -60,6 +60,38 @@ proof fn only_changes_cost_letters(steps: [Step]) {
   }
 }
 
+// The same repair, made to another answer that has as many words.
+spec fn retyped(steps: [Step], answer: [Word]) -> [Step] {
+  claim result.size == steps.size
+
+  if steps.size == 0 { return [] }
+  (earlier, last) = (steps[..steps.size - 1], steps[steps.size - 1])
+  if last is :add(_) or answer.size == 0 { return retyped(earlier, answer) + [last] }
+  typed = answer[answer.size - 1]
+  step = if last is :pair(_, model) { Step.pair(typed, model) } else { Step.remove(typed) }
+  retyped(earlier, answer[..answer.size - 1]) + [step]
+}
+
+proof fn retyping_costs_the_same(steps: [Step], answer: [Word]) {
+  require is_spelled_as(source(steps), answer), differs_only_in_accents(source(steps), answer)
+
+  spec other = retyped(steps, answer)
+  claim source(other) == answer and target(other) == target(steps)
+  claim total(other) == total(steps)
+
+  decreases steps.size
+
+  if steps.size > 0 {
+    (earlier, last) = (steps[..steps.size - 1], steps[steps.size - 1])
+    repair.step_last(steps)
+    repair.step_last(other)
+    rest = if last is :add(_) { answer } else { answer[..answer.size - 1] }
+    retyping_costs_the_same(earlier, rest)
+    prove other[..other.size - 1] == retyped(earlier, rest)
+    prove repair.step_total(other[other.size - 1]) == repair.step_total(last) by { cases last }
+  }
+}
+
 // The key's claim is about lists that fit in a machine, and a reading is no longer than its steps.
 proof fn target_fits(steps: [Step]) {
   claim target(steps).size <= steps.size
