@@ -52,13 +52,32 @@ saved as they were written. ´, \` and curly single quotes are the apostrophe, a
 hyphens are -. Full-width characters such as ３ are the ordinary ones, and ﬀ, ﬁ, ﬂ, ﬃ and ﬄ are their
 letters. Only the ordinary brackets, bar and backslash have a meaning in a pattern.
 
-An answer that the teacher adds becomes a new `=` line. Each session is a file in the course's
-`sessions/` folder, so a class can share the folder, or send the teacher files to copy into it.
+An answer that the teacher adds becomes a new `=` line.
 
 A pattern's sentences are never listed, so it can allow any number of them. But the work multiplies
 for links that all overlap at one spot, and for groups in one word. Twelve overlapping links of two
 options load in 0.1 s. Sixteen, or twenty groups in one word, take a few seconds and about 1 GB, and
 a line with more is refused. A year's 60,000 attempts are marked again in under half a second.
+
+## Sharing a course with a class
+
+Each session is a file in the course's `sessions/` folder, so a class can share the course, or send
+the teacher files to copy into it. There's no sign-in, and the program changes no permissions. So
+give each learner an account of their own, and prepare the folder as the teacher, before anyone drills:
+
+    mkdir -p spanish/sessions
+    chmod 755 spanish
+    chmod 644 spanish/sentences.txt
+    chmod 1777 spanish/sessions
+
+Every learner can then save, and can't remove another's sessions. Only you can add or decline
+answers. Everyone can read the patterns and the sessions.
+
+- The course and its files have to be yours, in a place that learners can reach but can't write to.
+- A session's file gets its learner's umask. Have them use `umask 022`, so that you can read it and
+  others can't change it.
+- If a learner has drilled already, `sessions/` may be theirs, and nobody else can save there. Make a
+  copy that's yours with `cp -R`, prepare that, and have the class use it.
 
 ## What's proved
 
@@ -126,7 +145,8 @@ at all. No input is known to cause either.
 - Which answers the review lists as one, on every text of up to four characters from a set of nine.
 - Reading the teacher's file, and where an added line goes, on generated files with comments, odd
   spaces and mixed line endings.
-- Writing and reading sessions, with kills, failing disks and two users at once.
+- Writing and reading sessions, with kills, failing disks and two users at once. A learner's
+  permissions in a shared folder are tried on a simulated disk, and not with real accounts.
 - The screens, their keys and their scrolling. A generated class drills, adds and declines, and the
   history and the review are compared with a plain list. test/run.stet types into the built program,
   at large sizes too.

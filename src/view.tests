@@ -1,4 +1,5 @@
 // A Session runs the view with no terminal.
+import file_details
 import io
 import system { FakeDisk }
 import tasks
@@ -325,6 +326,21 @@ test "whichever file is damaged, the review says that it made a change just if i
   expect shown.contains(name)
   expect shown.contains(report) == (Fs.files != before)
   expect Fs.files == before or not shown.contains("cancel")
+}
+
+// The fake disk only goes by an owner's permissions, so these are the ones that README.md gives a
+// learner.
+test "in a folder that's prepared for a class, a learner can save, but can't add or decline" {
+  io.make_folders("spanish/sessions")
+  file_details.chmod("spanish/sessions", 0o1777)
+  file_details.chmod("spanish/sentences.txt", 0o444)
+  file_details.chmod("spanish", 0o555)
+  var screen = after_a_class()
+  expect session_files().size == 3
+
+  before = copy Fs.files
+  expect screen.press(each("ra\r", "rx")).contains("denied")
+  expect Fs.files == before
 }
 
 test "a file that's moved away during the review isn't made again" {
