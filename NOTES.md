@@ -1,19 +1,7 @@
 # Notes
 
 ## Open questions
-- The spec names a teacher and a learner, but no sign-in. Both use the same program here, so anyone
-  who can write to a course's folder can add an answer to it.
-- The spec reports accent mistakes separately, and doesn't say what they cost. Here they aren't word
-  changes, but an answer that has one isn't right either. It's counted in a column of its own.
-- Nor does it say what an accent is. Here it's any mark on a letter, even where a language counts the
-  marked letter as one of its own, as with ñ, ø and қ.
-- The spec doesn't mention capitals or punctuation. Here neither is marked, even for German nouns.
-- Should a course name its language? It doesn't, so Turkish ı doesn't match its capital I, and a
-  correction that begins with i is shown with I. A teacher can write `(I|ı)lık`.
-- Are single quotes punctuation? Here they're apostrophes, as in po' and 's, so hola doesn't match
-  ‘hola’. Dropping them in pairs would also drop those of rock 'n' roll.
-- Are Thai, Lao, Khmer or Armenian needed? The first three have no spaces between words, so a phrase is
-  one word, and splitting it would take a dictionary. Armenian ՞ splits the word that it's in.
+None.
 
 ## Rules that must always hold
 1. Every sentence that my teacher's pattern allows is accepted, and no other is.
@@ -37,9 +25,9 @@ Marking:
 - An apostrophe that touches a word is part of it. So is a hyphen inside a word, and the sign or
   separator of a number.
 - Look-alikes are read as their plain forms before words are found. So １，２ is one number, as 1,2 is,
-  and a ´ or − that stands alone is punctuation.
-- An accent is any mark on a Latin, Greek or Cyrillic letter, including those of ñ and ç, and a
-  stroke, a hook or a tail, as in ł, ø, đ and қ. But ß, æ and ð are letters of their own.
+  and a ´ or − that stands alone is punctuation. A pattern that allows just that allows no words.
+- A stroke, a hook or a tail is an accent too, as in ł, đ and қ. But æ and ð are letters of their own,
+  and so are the marks of scripts other than Latin, Greek and Cyrillic.
 - Both I and Turkish İ are capitals of i.
 - Each Chinese or Japanese character is a word. Other scripts are split at spaces and punctuation.
 - A character that can't be seen, such as a soft hyphen or a zero-width space, is ignored.

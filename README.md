@@ -54,6 +54,16 @@ letters. Only the ordinary brackets, bar and backslash have a meaning in a patte
 
 An answer that the teacher adds becomes a new `=` line.
 
+## Limits
+
+- An answer with only accent mistakes is neither right nor wrong, and is counted apart. Any mark on a
+  Latin, Greek or Cyrillic letter is an accent, even in ñ and ø.
+- Capitals and punctuation aren't marked. Single quotes are apostrophes, so ‘hola’ isn't hola.
+- ß isn't ss, œ isn't oe, and 50% isn't 50 %. To allow both, write `(Straße|Strasse)` or `50[ ]%`.
+- A course names no language, so Turkish ı doesn't match its capital I, and a correction that begins
+  with i is shown with I. Write `(I|ı)lık` to allow both.
+- Thai, Lao, Khmer and Armenian aren't supported.
+
 A pattern's sentences are never listed, so it can allow any number of them. But the work multiplies
 for links that all overlap at one spot, and for groups in one word. Twelve overlapping links of two
 options load in 0.1 s. Sixteen, or twenty groups in one word, take a few seconds and about 1 GB, and

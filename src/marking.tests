@@ -21,6 +21,18 @@ expect marked(car, "el maquina es roja") == ("el>La maquina~máquina es roja", 1
 expect marked(car, "la coche es roja") == ("La coche>máquina es roja", 1, 0)
 expect marked(car, "la coche es rojo") == ("la>El coche es rojo", 1, 0)
 
+test "a teacher can allow both of two forms that don't match, as README.md says" {
+  (both, one, other) = each(
+    ("50[ ]%", "50%", "50 %"),
+    ("(I|ı)lık", "Ilık", "ılık"),
+    ("(Straße|Strasse)", "Straße", "Strasse"),
+  )
+  expect marked(one, other).1 > 0
+  for answer in [one, other] {
+    expect key_for(both).correct(words.split(answer)).mark.verdict() == :right
+  }
+}
+
 // The rest of this file is a model, which lists a pattern's sentences as plain text. It shares no
 // code with the program, so it also checks the parser and the drawing, which the claims leave out.
 table Atom          | notation: Str | text: Str {
