@@ -54,10 +54,7 @@ proof fn only_changes_cost_letters(steps: [Step]) {
   claim if total(steps).changes == 0 { total(steps).letters == 0 }
   decreases steps.size
 
-  if steps.size > 0 {
-    repair.step_last(steps)
-    only_changes_cost_letters(steps[..steps.size - 1])
-  }
+  if steps.size > 0 { only_changes_cost_letters(steps[..steps.size - 1]) }
 }
 
 // The same repair, made to another answer that has as many words.
