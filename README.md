@@ -94,9 +94,9 @@ answers. Everyone can read the patterns and the sessions.
 The numbers are those of the rules in NOTES.md. The proofs cover the runs that finish, and say
 nothing of time or memory.
 
-**Marking (1 to 4, and 8),** in src/marking.stet and src/deck.stet. These start once a pattern and an answer
-have been read into words, and end before the correction is drawn. Which patterns are refused, as
-mistaken or too large, is only tested.
+**Marking (1 to 4, and 8),** in src/marking.stet and src/deck.stet. These start once a pattern and an
+answer have been read into words, and end before the correction is drawn. Which patterns are refused,
+as mistaken or too large, is only tested.
 
 - A card permits just what its `=` lines do, and never an answer with no words.
 - Every sentence that it permits, with its linked choices agreeing, is marked right, and nothing
@@ -108,8 +108,8 @@ mistaken or too large, is only tested.
 - Accent mistakes are counted apart, and no repair that ties in word changes and spelling has fewer
   of them. An answer that has no other mistakes needs no word change, and no repair that changes no
   word has fewer accent mistakes.
-- Two answers whose words are read as the same letters get the same mark, however they were written.
-  That a look-alike is read as its plain form is only tested.
+- Two answers whose words are read as the same letters, both with and without their accents, get the
+  same mark, however they were written. That a look-alike is read as its plain form is only tested.
 
 **Keeping answers (5),** in src/drill.stet, src/app.stet and src/main.stet. These don't say that a
 screen asks for a save, or what goes into which file.
