@@ -1,7 +1,9 @@
 # Notes
 
 ## Open questions
-None.
+- An attempt has no time of its own. So if I have two drills open at once, my first attempt of the day
+  is the one in the drill that started first, even if I typed it second. And an answer after midnight
+  belongs to the day on which its drill started. Should rule 11 go by when I typed them instead?
 
 ## Rules that must always hold
 1. Every sentence that my teacher's pattern allows is accepted, and no other is.
@@ -14,6 +16,11 @@ None.
    gains a word change, and one that needed none gains no accent mistake.
 7. Adding an answer changes nothing else that the teacher wrote.
 8. Writing a look-alike in my answer, in place of what it's read as, never changes my mark.
+9. Practice picks only cards that are due or new, and leaves out a due card only when it has picked
+   20 other due ones.
+10. When the teacher adds an answer, none of my cards comes due sooner.
+11. Neither another learner's answers nor my own repeats on the same day change when a card is due
+    for me.
 
 ## Other rules
 Marking:
@@ -38,6 +45,9 @@ The teacher's file:
 - A mistake stops the program from starting, and is reported with its line. Mistakes include a link
   that's used once or with different numbers of options, `( )` with no `|`, a pattern that allows no
   words, and the same `?` line twice.
+- So are an empty or repeated lesson title, a lesson with no card, and a `=` line before its lesson's
+  first `?`. Titles are compared as `?` lines are: exactly, apart from outer spaces. A teacher may
+  call a lesson "(untitled)" or "All lessons".
 - A line that multiplies too far is a mistake too: more than about 20 groups in one word, or 16 links
   that all overlap. Those numbers are for two options each, and are lower for more.
 - It's read again whenever a screen is opened from the menu, so edits by hand re-mark attempts too.
@@ -51,6 +61,24 @@ Sessions:
 - An answer is saved before its mark is shown. If that fails, the screen says so, and it's tried again
   after each answer and at the end. If it still fails, the session is printed and the exit code is 1.
 - A session file that can't be read is reported and left alone, and the others are shown.
+
+When a card is due:
+- It follows from my sessions of every kind, saved or not, with today's marks. A session's day is the
+  local date on which it started, or the date in UTC if the machine's zone can't be read. One dated
+  after today is left out.
+- A session is mine if it has my name, ignoring capitals and outer spaces. Capitals go as in marking,
+  so İpek is ipek, and Weiß isn't Weiss. Accents count, whether they're typed with a letter or after it.
+- Only my first attempt at a card on each day counts. Sessions go by starting time, then by file name.
+- A card with no counted attempt is new. If the last one wasn't right, it's due the next day. Otherwise
+  it's due after 3, 7, 14, 30 or 60 days, for a run of 1, 2, 3, 4 or more right answers since the last
+  wrong one. An answer with only accent mistakes neither lengthens the run nor ends it.
+
+Lessons and practice:
+- With two lessons or more, `d` and `m` list them first. Enter drills a row as it was when the list
+  opened, and the session starts then. Escape from that drill goes to the menu.
+- Practice asks up to 20 cards: due ones that I last missed, other due ones, and then new ones from the
+  first lesson or one that I've begun. How many due ones didn't fit is said after each of its rounds.
+- If a session's file, or their whole folder, can't be read, the list and practice say so and go on.
 
 The review:
 - Answers that differ only in capitals, punctuation or look-alikes are listed as one.
