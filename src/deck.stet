@@ -1,5 +1,5 @@
-// The teacher's file: each sentence to translate, and the patterns that say which translations are
-// right.
+// The teacher's file: its lessons, each sentence to translate, and the patterns that say which
+// translations are right.
 import unicode
 import ./marking { Key, Mark }
 import ./pattern { Token, permits }
@@ -12,6 +12,9 @@ pub type Card {
 
   // The card's patterns as the teacher wrote them.
   pub readonly patterns: List<Text>,
+
+  // The position of its lesson in the deck.
+  pub readonly lesson: Size,
 }
   // The key permits what any one of those lines does, and nothing else.
   claim every tokens: [Token] {
@@ -41,7 +44,7 @@ pub proof fn more_lines_never_hurt(before: Card, after: Card, answer: Str) {
   }
 }
 
-pub type Deck { pub readonly cards: List<Card> }
+pub type Deck { pub readonly cards: List<Card>, pub readonly lesson_titles: List<Text> }
   // Saved attempts name their card by its prompt, so no two cards have the same one.
   claim every at, card in @cards {
     every earlier in 0..at { @cards[earlier].prompt != card.prompt }
@@ -50,27 +53,32 @@ pub type Deck { pub readonly cards: List<Card> }
 // A mistake in the file. Lines are counted from 1.
 pub data Mistake { line: Int, message: Text }
 
-// A card's lines, each with its number.
+// A lesson's lines, and a card's, each with its number. The cards above the first title have none.
+data Lesson { title: Line?, entries: List<Entry> = [] }
 data Entry { prompt: Line, patterns: List<Line> }
 data Line { number: Int, text: Text }
 
 pub fn parse(text: Str) -> Deck {
   var cards = List<Card>(), first_lines = Map<Text, Int>()
-  for entry in entries(text) {
-    line = entry.prompt.number
-    if first_lines.get(entry.prompt.text) is some(first) {
-      fail Mistake { line, message: "this sentence is already on line {first}" }
-    }
+  var lesson_titles = List<Text>(), title_lines = Map<Text, Int>()
+  for at, lesson in lessons(text) {
+    lesson_titles.push(read_title(lesson, edit title_lines))
+    for entry in lesson.entries {
+      line = entry.prompt.number
+      if first_lines.get(entry.prompt.text) is some(first) {
+        fail Mistake { line, message: "this sentence is already on line {first}" }
+      }
 
-    first_lines[entry.prompt.text] = line
-    cards.push(read_card(entry))
+      first_lines[entry.prompt.text] = line
+      cards.push(read_card(entry, at))
+    }
   }
 
   if cards.is_empty() {
     fail Mistake { line: 1, message: "there's no sentence to translate" }
   }
 
-  Deck { cards }
+  Deck { cards, lesson_titles }
 }
 
 pub fn Deck.find(self, prompt: Str) -> Size? { @cards.find_where(card => card.prompt == prompt) }
@@ -82,7 +90,8 @@ pub data Refusal { message: Text }
 pub fn with_pattern(text: Str, prompt: Str, typed: Str) -> Text {
   claim if succeeds { result == text or has_one_more_line(text, result) }
 
-  entry = entries(text).first_where(found => found.prompt.text == prompt)
+  entries = lessons(text).flat_map(lesson => lesson.entries)
+  entry = entries.first_where(found => found.prompt.text == prompt)
     else fail Refusal { message: "this sentence is no longer in the course" }
 
   // A line break would let the rest of a learner's answer pass for other lines of the file.
@@ -139,29 +148,51 @@ fn line_end(text: Str, number: Int) -> Size {
   text.size
 }
 
-fn entries(text: Str) -> List<Entry> {
-  var found = List<Entry>()
+fn lessons(text: Str) -> List<Lesson> {
+  var found = List<Lesson>()
   for index, whole_line in text.trim_prefix("\u{feff}").lines() {
     (number, line) = (index + 1, unicode.trim(whole_line))
     if line.is_empty() or line.starts_with("#") { continue }
 
-    if line.strip_prefix("?") is some(prompt) {
-      found.push(Entry { prompt: Line { number, text: unicode.trim(prompt) }, patterns: [] })
+    if line.strip_prefix("*") is some(title) {
+      found.push(Lesson { title: Line { number, text: unicode.trim(title) } })
+    } else if line.strip_prefix("?") is some(prompt) {
+      if found.is_empty() { found.push(Lesson { title: none }) }
+      edit entries = found[found.size - 1].entries
+      entries.push(Entry { prompt: Line { number, text: unicode.trim(prompt) }, patterns: [] })
     } else if line.strip_prefix("=") is some(pattern) {
-      if found.is_empty() {
+      if found.is_empty() or found[found.size - 1].entries.is_empty() {
         fail Mistake { line: number, message: "a ? line has to come first" }
       }
 
-      found[found.size - 1].patterns.push(Line { number, text: unicode.trim(pattern) })
+      edit entries = found[found.size - 1].entries
+      entries[entries.size - 1].patterns.push(Line { number, text: unicode.trim(pattern) })
     } else {
-      fail Mistake { line: number, message: "a line has to begin with ?, = or #" }
+      fail Mistake { line: number, message: "a line has to begin with *, ?, = or #" }
     }
   }
 
   found
 }
 
-fn read_card(entry: Entry) -> Card {
+// `title_lines` has the line of each title that's been read.
+fn read_title(lesson: Lesson, edit title_lines: Map<Text, Int>) -> Text {
+  title = lesson.title else return "(untitled)"
+  line = title.number
+  if title.text.is_empty() {
+    fail Mistake { line, message: "there's nothing after the *" }
+  }
+
+  if title_lines.get(title.text) is some(first) {
+    fail Mistake { line, message: "this lesson is already on line {first}" }
+  }
+
+  if lesson.entries.is_empty() { fail Mistake { line, message: "this lesson has no ? line" } }
+  title_lines[title.text] = line
+  title.text
+}
+
+fn read_card(entry: Entry, lesson: Size) -> Card {
   line = entry.prompt.number
   if entry.prompt.text.is_empty() {
     fail Mistake { line, message: "there's nothing after the ?" }
@@ -172,7 +203,8 @@ fn read_card(entry: Entry) -> Card {
   }
 
   key = marking.any_of(entry.patterns.map(read_key))
-  Card { prompt: entry.prompt.text, key, patterns: entry.patterns.map(each_line => each_line.text) }
+  patterns = entry.patterns.map(each_line => each_line.text)
+  Card { prompt: entry.prompt.text, key, patterns, lesson }
 }
 
 fn read_key(line: Line) -> Key {

@@ -17,12 +17,46 @@ fn mistake_in(text: Str) -> Text {
 
 expect mistake_in("# Empty\n") == "1: there's no sentence to translate"
 expect mistake_in("= Hola") == "1: a ? line has to come first"
-expect mistake_in("? Hello\nHola") == "2: a line has to begin with ?, = or #"
+expect mistake_in("? Hello\nHola") == "2: a line has to begin with *, ?, = or #"
 expect mistake_in("?\n= Hola") == "1: there's nothing after the ?"
 expect mistake_in("? Hello\n? Bye\n= Adiós") == "1: this sentence has no = line"
 expect mistake_in("? Hi\n= Hola\n? Hi\n= Buenas") == "3: this sentence is already on line 1"
 expect mistake_in("? Hi\n= Hola\n= (Buenas") == "3: a ( has no )"
 expect mistake_in("? Hi\n= [Hola] [amigo]!") == "2: this allows an answer with no words"
+
+const two_lessons = "* Food\n? A\n= a\n? B\n= b\n* Travel\n? C\n= c\n"
+
+fn title_of_each_card(text: Str) -> List<Text> {
+  course = parse(text)
+  course.cards.map(card => course.lesson_titles[card.lesson])
+}
+
+test "a lesson runs to the next title, and the cards above the first have none" {
+  expect parse(two_lessons).lesson_titles == ["Food", "Travel"]
+  expect title_of_each_card(two_lessons) == ["Food", "Food", "Travel"]
+  expect title_of_each_card(two_lessons.replace("* Food\n", ""))
+    == ["(untitled)", "(untitled)", "Travel"]
+  expect parse("? A\n= a").lesson_titles == ["(untitled)"]
+  expect parse("# A note\n\n\t*Food * drink\u{a0}\r\n? A\n= a").lesson_titles == ["Food * drink"]
+}
+
+test "a mistake in a lesson is reported with its line" {
+  (lines, mistake) = each(
+    ("*", "6: there's nothing after the *"),
+    ("*  Food ", "6: this lesson is already on line 1"),
+    ("* Drinks\n* Travel", "6: this lesson has no ? line"),
+    ("* Travel\n= be", "7: a ? line has to come first"),
+    ("* Travel\n? A\n= a", "7: this sentence is already on line 2"),
+    ("? Unfinished\n* Travel", "6: this sentence has no = line"),
+  )
+
+  expect mistake_in(two_lessons.replace("* Travel", lines)) == mistake
+}
+
+expect mistake_in("* Food") == "1: this lesson has no ? line"
+expect mistake_in("{two_lessons}* Drinks\n# To come") == "9: this lesson has no ? line"
+
+expect with_pattern(two_lessons, "B", "be") == two_lessons.replace("* Travel", "= be\n* Travel")
 
 test "a pattern goes below its card's last one, and the rest of the file stays as it was" {
   end = each("\n", "\r\n")
@@ -35,6 +69,7 @@ test "a pattern goes below its card's last one, and the rest of the file stays a
 
 // The lines that a generated file is made of. `%` stands for a number that no other line has.
 table Kind      | text: Str {
+  title         | "* Lesson %"
   prompt        | "? Card %"
   tight_prompt  | "\t?Card %\u{a0}"
   pattern       | `= {g: el|la} {g: gato|gata} %`
@@ -55,14 +90,16 @@ fn write_out(drawn: [FileLine]) -> (List<WrittenLine>, Map<Text, Size>) {
   for line in drawn {
     is_prompt = line.kind is :prompt | :tight_prompt
     is_pattern = line.kind is :pattern | :loose_pattern
-    kinds: List<Kind> = if is_pattern and prompt.is_empty() {
+    is_title = line.kind is :title
+    var kinds: List<Kind> = if is_pattern and prompt.is_empty() {
       [:prompt, line.kind]
-    } else if is_prompt and not prompt.is_empty() and not last_patterns.has(prompt) {
+    } else if (is_prompt or is_title) and not prompt.is_empty() and not last_patterns.has(prompt) {
       [:pattern, line.kind]
     } else {
       [line.kind]
     }
 
+    if is_title { kinds.push(:prompt) }
     for kind in kinds {
       if kind is :prompt | :tight_prompt { prompt = "Card {lines.size}" }
       if kind is :pattern | :loose_pattern { last_patterns[prompt] = lines.size }
@@ -101,6 +138,7 @@ test "in any file, the line goes below its card's last pattern, and no other car
     after = with_pattern(text, prompt, " un\r\n minino ")
     expect after == joined(expected)
     expect with_pattern(after, prompt, "un minino") == after
+    expect title_of_each_card(after) == title_of_each_card(text)
     expect parse(after).cards.map(card => (card.prompt, card.patterns)) == parse(text).cards.map(
       card => (
         card.prompt,
@@ -150,6 +188,8 @@ test "an added sentence that's nearer in spelling doesn't bring more accent mist
 }
 
 const example: [u8] = embed "../examples/spanish/sentences.txt"
+
+expect parse(example.utf8_lossy()).lesson_titles == ["At home", "Going out", "At the café"]
 
 test "the example course accepts what it should, and not what it shouldn't" {
   course = parse(example.utf8_lossy())

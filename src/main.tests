@@ -61,7 +61,7 @@ test "it says why it can't start" with scenarios {
     write_file("spanish/sentences.txt", "? Hello\nHola\n")
     expect run_command("spanish") == CommandResult {
       exit_code: 1,
-      stderr: "translations: sentences.txt, line 2: a line has to begin with ?, = or #\n",
+      stderr: "translations: sentences.txt, line 2: a line has to begin with *, ?, = or #\n",
     }
   })
 }

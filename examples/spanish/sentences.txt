@@ -3,6 +3,10 @@
 #   (coche|carro)               one of these
 #   [yo]                        this, or nothing
 #   {g: el|la} {g: gato|gata}   linked: choices with the same name take the same position
+#
+# A * line begins a lesson.
+
+* At home
 
 ? I'm hungry.
 = [Yo] tengo hambre.
@@ -18,6 +22,8 @@
 = [Yo] [me] compré {g: un|una} {g: (ordenador|computador)|computadora} nuev{g: o|a}.
 = [Yo] [me] compré {g: un|una} nuev{g: o|a} {g: (ordenador|computador)|computadora}.
 
+* Going out
+
 ? Where do you live?
 = ¿Dónde {p: vives|vive|vivís|viven} [{p: tú|usted|(vos|vosotros|vosotras)|ustedes}]?
 
@@ -26,6 +32,8 @@
 
 ? The swimming pool is closed today.
 = {t: Hoy|} la (piscina|alberca|pileta) está cerrada {t: |hoy}.
+
+* At the café
 
 ? My friends are very tired.
 = Mis amig{g: os|as} están muy cansad{g: os|as}.
