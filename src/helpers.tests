@@ -1,5 +1,8 @@
+import time
+import ./marking { Mark }
 import ./pattern { Pattern, Token }
 import ./repair { Step }
+import ./sessions { Attempt, Session }
 import ./words
 
 // Lists every way through a pattern.
@@ -33,4 +36,35 @@ pub fn steps_text(steps: [Step]) -> Text {
       :remove(typed) => some("-{typed.text}")
     })
     .join(" ")
+}
+
+pub const food_and_travel = """
+  * Food
+  ? A
+  = sí
+  ? B
+  = [Yo] tengo hambre.
+
+  * Travel
+  ? C
+  = sí
+  ? D
+  = sí
+  ? E
+  = sí
+  """
+
+// Reads a time in UTC such as "2027-03-10 17:00".
+pub fn moment(text: Str) -> Moment {
+  time.parse("{text.replace(" ", "T")}:00Z") else panic("that isn't a time")
+}
+
+// Each attempt is a prompt and an answer. Whatever the answer, it was marked wrong at the time.
+pub fn session_of(learner: Str, started: Str, attempts: [(Str, Str)]) -> Session {
+  mark = Mark { word_changes: 1, accent_mistakes: 0 }
+  Session {
+    learner,
+    started: moment(started),
+    attempts: attempts.map(((prompt, answer)) => Attempt { prompt, answer, mark }),
+  }
 }

@@ -8,3 +8,6 @@ pub data Attempt { prompt: Text, answer: Text, mark: Mark }
 pub data Session { learner: Text, started: Moment, attempts: List<Attempt> = [] }
 
 pub Session is Json { is_saved = true }
+
+// A session with the name of its file, which may not have been written yet.
+pub data SessionFile { name: Text, session: Session }
