@@ -1,14 +1,19 @@
 // The state of the interface, and what the user can do to it.
 import random
 import zone { Zone }
-import ./course { Course }
+import ./course { Course, SavedSessions }
 import ./deck { Deck }
 import ./drill { Drill }
 import ./gradebook { GradedSession }
+import ./lessons
 import ./review { AnswerId, Unrecognized }
-import ./sessions { Session }
+import ./schedule { Learner, Schedule }
+import ./sessions { Session, SessionFile }
 
-pub type Screen = home | drill(Drill) | history(History) | review(Review)
+pub type Screen = home | lessons(LessonList) | drill(Drill) | history(History) | review(Review)
+
+// `order` is the one in which the chosen row's cards will be asked.
+pub data LessonList { rows: List<lessons.Row>, order: Order, selected: Size = 0 }
 
 // `opened` is the attempt that's selected, once the selected session has been opened.
 pub data History { sessions: List<GradedSession>, selected: Size = 0, opened: Size? = none }
@@ -41,9 +46,17 @@ pub type Order = as_written | shuffled
 
 // Each screen starts from the files as they are now, since a teacher may be editing them. If they
 // can't be read, this fails and the screen stays as it was.
-pub fn App.start_drill(edit self, order: Order) {
+pub fn App.choose_lesson(edit self, order: Order) {
   @deck = @course.read_deck()
-  var round: List<Size> = List.filled_by(@deck.cards.size, card => card)
+  if @deck.lesson_titles.size == 1 {
+    return @start_drill(List.filled_by(@deck.cards.size, card => card), order)
+  }
+
+  due = @read_schedule()
+  @screen = :lessons(LessonList { rows: lessons.rows(@deck, due), order })
+}
+
+pub fn App.start_drill(edit self, take round: List<Size>, order: Order) {
   if order is :shuffled {
     var rng = random.new(u64(Random.below(1 << 62)))
     rng.shuffle(edit round)
@@ -146,12 +159,29 @@ fn App.reopen_review(edit self, change: Str) {
 fn App.graded_sessions(edit self, deck: Deck) -> List<GradedSession> {
   @save_sessions()
   saved = @course.read_sessions()
+  @warn_of_unread(saved)
+  gradebook.grade(deck, saved.sessions())
+}
+
+// A learner can go on without the sessions that can't be read, so this warns and doesn't fail.
+fn App.read_schedule(edit self) -> Schedule {
+  var saved = @course.read_sessions() catch problem {
+    @warning = "The saved sessions can't be read. {problem.message}"
+    SavedSessions {}
+  }
+
+  @warn_of_unread(saved)
+  saved.files.retain(file => not @unsaved.has(file.name))
+  for name, session in @unsaved { saved.files.push(SessionFile { name, session }) }
+  learner = Learner { name: @learner, time_zone: @time_zone, now: Clock.now() }
+  Schedule.new(@deck, saved.files, learner)
+}
+
+fn App.warn_of_unread(edit self, saved: SavedSessions) {
   if saved.problems.first() is some(first) {
     @warning =
       "Left out {saved.problems.size.with_noun("file", "files")} that can't be read. {first}"
   }
-
-  gradebook.grade(deck, saved.sessions)
 }
 
 // Runs an action, and has the screen say so if it fails.

@@ -7,7 +7,7 @@ import json
 import time
 import ./deck { Deck }
 import ./review { AnswerId, Declined }
-import ./sessions { Session }
+import ./sessions { Session, SessionFile }
 
 const deck_name = "sentences.txt"
 const declined_name = "declined.json"
@@ -68,7 +68,13 @@ pub fn Course.save_session(self, name: Str, session: Session) {
 }
 
 // A file that can't be read is named in `problems`, and doesn't hide the others.
-pub data SavedSessions { sessions: List<Session> = [], problems: List<Text> = [] }
+pub data SavedSessions { files: List<SessionFile> = [], problems: List<Text> = [] }
+
+pub fn SavedSessions.sessions(take self) -> List<Session> {
+  var found = List<Session>()
+  for file in take @files { found.push(file.session) }
+  found
+}
 
 pub fn Course.read_sessions(self) -> SavedSessions {
   names = io.list_names("{@folder}/sessions") catch error {
@@ -88,7 +94,7 @@ pub fn Course.read_sessions(self) -> SavedSessions {
       continue
     }
 
-    found.sessions.push(session)
+    found.files.push(SessionFile { name, session })
   }
 
   found

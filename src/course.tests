@@ -5,8 +5,9 @@ with Fs, Disk, FileInfo, FileControl = FakeDisk.new()
 const course = Course { folder: "spanish" }
 
 test "any session is read back as it was saved" (session: Session) {
-  course.save_session(new_session_name(Clock.now()), session)
-  expect course.read_sessions() == SavedSessions { sessions: [session] }
+  name = new_session_name(Clock.now())
+  course.save_session(name, session)
+  expect course.read_sessions() == SavedSessions { files: [SessionFile { name, session }] }
 }
 
 test "sessions that begin at the same moment don't replace each other" {
@@ -15,7 +16,7 @@ test "sessions that begin at the same moment don't replace each other" {
     course.save_session(new_session_name(session.started), session)
   }
 
-  expect course.read_sessions().sessions.size == 20
+  expect course.read_sessions().sessions().size == 20
 }
 
 test "any answer stays declined until that's taken back" (id: AnswerId, other: AnswerId) {

@@ -1,5 +1,5 @@
-// One learner's way through the cards. It goes in rounds: first every card, and then, as often as
-// they like, those that they missed.
+// One learner's way through the cards. It goes in rounds: first those that were chosen, and then,
+// as often as they like, those that they missed.
 import unicode
 import ./deck { Card }
 import ./marking { Correction }

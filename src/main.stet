@@ -56,7 +56,7 @@ fn main() -> u8 {
     return io.report(1, "translations: {system.unquoted_line(problem.message)}")
   }
 
-  // Times are shown with their zone's name, so nobody is misled if it's UTC.
+  // Times are shown with their zone's name, so it can be seen if days are going by UTC.
   time_zone = zone.local(system.time_zone()) catch _ { Zone.new_utc() }
   var app = App { course, learner: options.name, time_zone, deck }
   exit_code = exit_code_for(run_on_screen(edit app)) catch e {

@@ -2,6 +2,7 @@
 import extra/term_ui as ui
 import extra/tui { Style }
 import ./app { App }
+import ./screens/choosing
 import ./screens/drilling
 import ./screens/history
 import ./screens/parts { muted }
@@ -10,6 +11,7 @@ import ./screens/reviewing
 pub fn show(edit app: App) {
   match app.screen {
     :home => show_menu(edit app)
+    :lessons(_) => choosing.show(edit app)
     :drill(_) => drilling.show(edit app)
     :history(_) => history.show(edit app)
     :review(_) => reviewing.show(edit app)
@@ -25,11 +27,11 @@ fn show_menu(edit app: App) {
     ui.label("{app.deck.cards.size.with_noun("sentence", "sentences")} to translate")
     ui.label("")
     if menu_item('d', "Drill", "in the teacher's order") {
-      app.perform(state => state.start_drill(:as_written))
+      app.perform(state => state.choose_lesson(:as_written))
     }
 
     if menu_item('m', "Mixed drill", "in a new order each time") {
-      app.perform(state => state.start_drill(:shuffled))
+      app.perform(state => state.choose_lesson(:shuffled))
     }
 
     if menu_item('s', "Sessions", "earlier answers, with today's marks") {

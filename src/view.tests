@@ -90,7 +90,7 @@ test "a mixed drill may begin with any sentence, and asks the missed one again" 
 test "the answers of a later round are saved in the same session" {
   var screen = open()
   _ = screen.press("del carro es rojo\r\rsoy aquí\r\raestoy acá\r")
-  saved = screen.app.course.read_sessions().sessions
+  saved = screen.app.course.read_sessions().sessions()
   expect saved.map(session => session.attempts.map(attempt => attempt.answer))
     == [["el carro es rojo", "soy aquí", "estoy acá"]]
 }
@@ -195,7 +195,7 @@ test "answers that differ only in look-alikes are one row, and are saved as they
   shown = screen.press("r")
   expect shown.contains("1 waiting") and shown.contains("2 I don")
 
-  saved = screen.app.course.read_sessions().sessions.sorted_by(session => session.learner[..])
+  saved = screen.app.course.read_sessions().sessions().sorted_by(session => session.learner[..])
   expect saved.map(session => session.attempts.map(attempt => attempt.answer))
     == [["I don´t care", "３時です"], ["I don't care", "3時です"]]
 }
@@ -247,7 +247,7 @@ test "an attempt is corrected toward a nearer sentence that's added, and shows i
       + "Accents maquina → máquina At first 1 word change"
   )
 
-  saved = screen.app.course.read_sessions().sessions
+  saved = screen.app.course.read_sessions().sessions()
   expect saved[0].attempts[0].mark == marking.Mark { word_changes: 1, accent_mistakes: 0 }
 }
 

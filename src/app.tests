@@ -1,0 +1,140 @@
+// Follows a learner through the list of lessons and the daily practice, on the screens.
+import system { FakeDisk }
+import tasks
+import extra/term_ui as ui
+import ./helpers { food_and_travel, moment, session_of }
+import ./view
+
+with Fs, Disk, FileInfo, FileControl = FakeDisk.new()
+
+const spanish = Course { folder: "spanish" }
+const down = "\x1b[B"
+const escape = "\x1b"
+
+fn write_file(name: Str, text: Str) { Fs.files["spanish/{name}"] = copy text.bytes }
+
+// Writes the teacher's file, and waits until 17:00 UTC on 10 March 2027.
+fn set_up(sentences: Str = food_and_travel) {
+  write_file("sentences.txt", sentences)
+  _ = tasks.sleep(moment("2027-03-10 17:00") - Clock.now())
+}
+
+fn save(started: Str, attempts: [(Str, Str)]) {
+  session = session_of("Ana", started, attempts)
+  spanish.save_session(course.new_session_name(session.started), session)
+}
+
+type User { app: App, terminal: ui.Session }
+
+fn open(learner: Str = "Ana") -> User {
+  app = App { course: spanish, learner, time_zone: Zone.new_utc(), deck: spanish.read_deck() }
+  User { app, terminal: ui.Session.new((80, 24)) }
+}
+
+// Returns the text on the screen after these keys, without borders and with single spaces.
+fn User.press(edit self, keys: Str) -> Text {
+  @terminal.send_keys(keys, uses_alt: false)
+  frame = @terminal.render((edit provider) => with ui.View = edit provider { view.show(edit @app) })
+  frame.text().replace("│", " ").words().list().join(" ")
+}
+
+// Returns the prompts of the round that these keys start, and leaves it unanswered.
+fn User.round(edit self, keys: Str) -> Text {
+  shown = @press(keys)
+  :drill(started) = @app.screen else panic("no drill began")
+  prompts = started.round.map(card => copy @app.deck.cards[card].prompt)
+  expect shown.contains("Sentence 1 of {prompts.size} ")
+    and shown.contains("Translate {prompts[0]} ")
+  expect @press(escape).contains("Mixed drill")
+  prompts.join(" ")
+}
+
+// Returns the screen with the list of lessons, and goes back.
+fn User.list(edit self) -> Text {
+  shown = @press("d")
+  expect @press(escape).contains("Mixed drill")
+  shown
+}
+
+test "the lessons are listed, and Enter drills a row" {
+  set_up()
+  var ana = open()
+  expect ana.list().contains("Lesson Sentences New Due Food 2 2 0 Travel 3 3 0 All lessons 5 5 0")
+  expect ana.round("d\r") == "A B"
+  expect ana.round("d{down}\r") == "C D E"
+  expect ana.round("d{down}{down}\r") == "A B C D E"
+  expect Fs.files.keys() == ["spanish/sentences.txt"]
+
+  write_file("sentences.txt", food_and_travel.replace("* Food", ""))
+  expect ana.list().contains("Due (untitled) 2 2 0 Travel 3 3 0")
+}
+
+test "with one lesson, a drill starts at once" {
+  set_up(food_and_travel.replace("* Travel", "").replace("* Food", each("", "* Food")))
+  var ana = open()
+  expect ana.round("d") == "A B C D E"
+  expect ana.press("m").contains("Sentence 1 of 5")
+}
+
+test "a mixed drill asks the row's cards in any order" {
+  set_up()
+  var ana = open(), orders = Set<Text>()
+  for _ in 0..100 { orders.add(ana.round("m{down}\r")) }
+  expect orders.keys().sorted() == ["C D E", "C E D", "D C E", "D E C", "E C D", "E D C"]
+}
+
+test "a drill's session starts at Enter, even if the list was opened the day before" {
+  set_up()
+  var ana = open()
+  _ = ana.press("d")
+  _ = tasks.sleep(24h)
+  _ = ana.press("\r\t{escape}")
+  expect ana.list().contains("Food 2 1 0")
+  _ = tasks.sleep(24h)
+  expect ana.list().contains("Food 2 1 1")
+}
+
+fn save_early_march() {
+  save("2027-03-01 09:00", [("A", "sí")])
+  save("2027-03-08 09:00", [("B", "tengo hambre")])
+  save("2027-03-09 09:00", [("C", "no"), ("C", "sí")])
+  save("2027-03-09 10:00", [("C", "sí")])
+}
+
+test "each row counts my new and due cards, from the files as they are now" {
+  set_up()
+  var ana = open(each("Ana", " ana "))
+  save_early_march()
+  expect ana.list().contains("Food 2 0 1 Travel 3 2 1 All lessons 5 2 2")
+  expect ana.round("d\r") == "A B"
+  expect open(each("Ben", "")).list().contains("All lessons 5 5 0")
+
+  write_file("sentences.txt", food_and_travel.replace("? A", "? Yes"))
+  expect ana.list().contains("Food 2 1 0")
+}
+
+test "the list reports a damaged session, and goes on with the others" {
+  set_up()
+  save_early_march()
+  write_file("sessions/torn.json", `{"learner":`)
+  shown = open().list()
+  expect shown.contains("All lessons 5 2 2") and shown.contains("can't be read. sessions/torn.json")
+}
+
+test "answers that aren't saved yet count, though their session has a file" {
+  set_up()
+  var ana = open()
+  _ = ana.press("d\rsí\r\r")
+  Fs.free_bytes = 0
+  expect ana.press("\t{escape}").contains("Not saved yet")
+  expect ana.list().contains("Food 2 0 0")
+}
+
+test "if the folder of sessions can't be read, the list says so, and counts the unsaved ones" {
+  set_up()
+  write_file("sessions", "This file has taken the folder's place.")
+  var ana = open()
+  _ = ana.press("d\rsí\r{escape}")
+  shown = ana.list()
+  expect shown.contains("Food 2 1 0") and shown.contains("The saved sessions can't be read.")
+}
