@@ -6,6 +6,7 @@ import ./deck { Deck }
 import ./drill { Drill }
 import ./gradebook { GradedSession }
 import ./lessons
+import ./practice
 import ./review { AnswerId, Unrecognized }
 import ./schedule { Learner, Schedule }
 import ./sessions { Session, SessionFile }
@@ -34,8 +35,9 @@ pub data App {
   deck: Deck,
   screen: Screen = :home,
 
-  // What went wrong in the last action.
+  // What went wrong in the last action, and what else the menu has to say about it.
   warning: Text? = none,
+  news: Text? = none,
 
   // The sessions whose files are out of date, by name, and why the last save failed.
   unsaved: Map<Text, Session> = Map(),
@@ -56,14 +58,26 @@ pub fn App.choose_lesson(edit self, order: Order) {
   @screen = :lessons(LessonList { rows: lessons.rows(@deck, due), order })
 }
 
-pub fn App.start_drill(edit self, take round: List<Size>, order: Order) {
+pub fn App.start_practice(edit self) {
+  @deck = @course.read_deck()
+  due = @read_schedule()
+  round = practice.pick(@deck, due)
+  if round.cards.is_empty() {
+    date = due.first_due_date() else panic("the first lesson's new cards weren't picked")
+    @news = "Nothing is due until {date}."
+  } else {
+    @start_drill(round.cards, :as_written, round.more_due)
+  }
+}
+
+pub fn App.start_drill(edit self, take round: List<Size>, order: Order, more_due: Size = 0) {
   if order is :shuffled {
     var rng = random.new(u64(Random.below(1 << 62)))
     rng.shuffle(edit round)
   }
 
   session = Session { learner: @learner, started: Clock.now() }
-  @screen = :drill(Drill.new(course.new_session_name(session.started), session, round))
+  @screen = :drill(Drill.new(course.new_session_name(session.started), session, round, more_due))
 }
 
 // Call this after each attempt, so that it's saved before its mark is shown.
@@ -186,6 +200,6 @@ fn App.warn_of_unread(edit self, saved: SavedSessions) {
 
 // Runs an action, and has the screen say so if it fails.
 pub fn App.perform(edit self, action: fn(edit App) fails course.Problem) {
-  @warning = none
+  (@warning, @news) = (none, none)
   action(edit self) catch problem { @warning = problem.message }
 }

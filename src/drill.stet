@@ -17,16 +17,24 @@ pub type Drill {
   // This round's cards, as positions in the deck, and how many of them are behind the learner.
   pub readonly round: List<Size>,
   pub readonly done: Size = 0,
+
+  // In a practice, the number of due cards that didn't fit.
+  pub readonly more_due: Size,
 }
   // Each save replaces the session's file, so a drill may only ever add to its session.
   claim every method {
     @file_name == old @file_name and (old @session.attempts).is_prefix_of(@session.attempts)
   }
 
-pub fn Drill.new(file_name: Str, take session: Session, take round: List<Size>) -> Drill {
+pub fn Drill.new(
+  file_name: Str,
+  take session: Session,
+  take round: List<Size>,
+  more_due: Size,
+) -> Drill {
   require not round.is_empty()
 
-  Drill { file_name, session, round }
+  Drill { file_name, session, round, more_due }
 }
 
 // The position in the deck of the card that's being asked or shown.
@@ -88,4 +96,6 @@ pub fn Drill.missed(self) -> List<Size> {
   missed
 }
 
-pub fn Drill.repeat_missed(edit self) { self = Drill.new(@file_name, @session, @missed()) }
+pub fn Drill.repeat_missed(edit self) {
+  self = Drill.new(@file_name, @session, @missed(), @more_due)
+}

@@ -1,6 +1,6 @@
 // Works out when each card is due for one learner. Like the marks that it goes by, this is never
 // saved, so it can't go stale.
-import time { DayNumber }
+import time { Date, DayNumber }
 import unicode
 import zone { Zone }
 import ./deck { Card, Deck }
@@ -26,6 +26,12 @@ pub fn Schedule.new(deck: Deck, files: [SessionFile], learner: Learner) -> Sched
 pub fn Schedule.is_new(self, card: Size) -> Bool { @cards[card] is none }
 
 pub fn Schedule.is_due(self, card: Size) -> Bool { @cards[card] is some(due) and due.day <= @today }
+
+// Returns none if every card is new.
+pub fn Schedule.first_due_date(self) -> Date? {
+  days = @cards.filter_map(due => due?.day)
+  Date.from_day_number(try days.min())
+}
 
 pub fn Learner.day_of(self, moment: Moment) -> DayNumber {
   @time_zone.to_local(moment).date.day_number()

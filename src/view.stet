@@ -26,6 +26,10 @@ fn show_menu(edit app: App) {
   ui.panel("Many Right Translations", height: :fill, padding: (2, 1), () => {
     ui.label("{app.deck.cards.size.with_noun("sentence", "sentences")} to translate")
     ui.label("")
+    if menu_item('p', "Practice", "what's due today, and then what's new") {
+      app.perform(state => state.start_practice())
+    }
+
     if menu_item('d', "Drill", "in the teacher's order") {
       app.perform(state => state.choose_lesson(:as_written))
     }
@@ -43,6 +47,7 @@ fn show_menu(edit app: App) {
     }
   })
 
+  if app.news is some(news) { ui.text(news, style: Style { color: :green, bold: true }) }
   if ui.is_pressed(:char('q'), help: "quit") { ui.quit() }
 }
 

@@ -158,7 +158,7 @@ test "a damaged session is named, and doesn't hide the others" {
 test "a mistake that's made in the file meanwhile is shown on the menu" {
   var screen = open()
   write_file("sentences.txt", "? Hello\n= (Hola")
-  shown = screen.press(each("d", "m", "s", "r"))
+  shown = screen.press(each("p", "d", "m", "s", "r"))
   expect shown.contains("Mixed drill") and shown.contains("sentences.txt, line 2: a ( has no )")
 }
 
@@ -406,6 +406,7 @@ test "every word can be scrolled to, however long the sentence is" {
 }
 
 table Move | keys: Str {
+  practice | "p"
   drill    | "d"
   mixed    | "m"
   history  | "s"
@@ -423,9 +424,14 @@ test "no keys break a screen of any size, or the course's files" (
   moves: List<Move>,
   columns: u8,
   rows: u8,
+  has_lessons: Bool,
 ) {
   var screen = open()
   screen.drill_as("Ana", ["el auto es rojo", "estoy aqui"])
+  if has_lessons {
+    write_file("sentences.txt", sentences.replace("? I'm", "* Me\n? I'm"))
+  }
+
   screen.session.resize((columns, rows / 4))
   for move in moves.first_items(30) { _ = screen.press(move.keys) }
   expect screen.app.warning is none and screen.app.unsaved.is_empty()

@@ -61,6 +61,10 @@ fn show_round(edit drill: Drill) {
   ui.panel("Round over", height: :fill, gap: 1, padding: (2, 1), () => {
     attempts = drill.round_attempts()
     ui.styled_text(parts.tally_runs(marking.tally(attempts.map(attempt => attempt.mark))))
+    if drill.more_due > 0 {
+      ui.text("{drill.more_due.with_noun("more is", "more are")} due.")
+    }
+
     ui.scroll_list("attempts", attempts.size, at => {
       ui.styled_text(
         [parts.sign(attempts[at].mark), Run { text: attempts[at].prompt }],
