@@ -4,6 +4,7 @@ import exec
 import io
 import settings
 import tasks
+import time
 import extra/tui
 
 // `screen` is a terminal emulator, which the program's output is played on.
@@ -104,14 +105,19 @@ fn many_links() {
   user.quit()
 }
 
+// An attempt as it's saved. Each number gives another answer.
+fn wrong_attempt(prompt: Int, number: Int) -> Text {
+  mark = `{"word_changes":1,"accent_mistakes":0}`
+  "\{\"prompt\":\"{prompt}\",\"answer\":\"tengo un auto{number} rápido\",\"mark\":{mark}}"
+}
+
 // A year of a class: 1,000 sentences, and 60,000 attempts, of which 10,000 are different.
 fn school_year() {
   io.make_folders("year/sessions")
   for session in 0..2000 {
     attempts = List.filled_by(30, at => {
       number = (session * 30 + at) % 10_000
-      mark = `{"word_changes":1,"accent_mistakes":0}`
-      "\{\"prompt\":\"{number % 1000}\",\"answer\":\"tengo un auto{number} rápido\",\"mark\":{mark}}"
+      wrong_attempt(number % 1000, number)
     })
 
     head = `{"learner":"Ana","started":"2027-01-07T09:00:00Z","attempts":[`
@@ -127,10 +133,47 @@ fn school_year() {
   user.quit()
 }
 
+// 600 sentences in 30 lessons, and 60,000 wrong attempts in 2020, no two at one card on one day.
+// The learner has no name, and has their share of the sessions, which covers every card.
+fn practice_year(class_size: Size) {
+  name = "class-of-{class_size}"
+  io.make_folders("./{name}/sessions")
+  for session in 0..2000 {
+    attempts = List.filled_by(30, at => {
+      number = (session * 30 + at) % 9600
+      wrong_attempt(number % 600, number)
+    })
+
+    day = session / 20
+    learner = if day % class_size == 0 { "" } else { "Learner {day % class_size}" }
+    started = time.format(Moment.from_seconds(1_577_880_000) + 24h * day)
+    head = "\{\"learner\":\"{learner}\",\"started\":\"{started}\",\"attempts\":["
+    io.save("./{name}/sessions/{session}.json", "{head}{attempts.join(",")}]}", durable: false)
+  }
+
+  cards = List.filled_by(600, at => {
+    title = if at % 20 == 0 { "* Week {at / 20 + 1}\n" } else { "" }
+    "{title}? {at}\n= {car}\n"
+  })
+
+  var user = start(name, cards.join(""))
+  user.press("s", "Re-marked")
+  user.press("\x1b", "to translate")
+  user.press("d", "Week 1")
+  user.press("\x1b[F", "All lessons")
+  user.press("\r", "Sentence 1 of 600")
+  user.press("\x1b", "to translate")
+  user.press("p", "Sentence 1 of 20")
+  user.press("\t\r".repeat(20), "580 more are due.")
+  user.quit()
+}
+
 fn main() {
   lesson()
   long_sentences()
   long_word()
   many_links()
   school_year()
+  practice_year(25)
+  practice_year(1)
 }
