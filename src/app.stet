@@ -49,6 +49,8 @@ pub type Order = as_written | shuffled
 // Each screen starts from the files as they are now, since a teacher may be editing them. If they
 // can't be read, this fails and the screen stays as it was.
 pub fn App.choose_lesson(edit self, order: Order) {
+  claim never uses files except [files.read]
+
   @deck = @course.read_deck()
   if @deck.lesson_titles.size == 1 {
     return @start_drill(List.filled_by(@deck.cards.size, card => card), order)
@@ -59,6 +61,8 @@ pub fn App.choose_lesson(edit self, order: Order) {
 }
 
 pub fn App.start_practice(edit self) {
+  claim never uses files except [files.read]
+
   @deck = @course.read_deck()
   due = @read_schedule()
   round = practice.pick(@deck, due)
