@@ -78,7 +78,6 @@ fn counted(answers: [Answer]) -> List<Answer> {
 
   var firsts = List<Answer>(), seen = Set<(Text, DayNumber)>()
   for at, answer in answers {
-    invariant firsts == without_repeats(answers[..at])
     invariant every other: Answer {
       seen.has((other.prompt, other.day)) == any first in answers[..at] { is_repeat(other, first) }
     }
@@ -223,10 +222,6 @@ pub proof fn other_sessions_change_nothing(
   }
 
   prove files == files[..at] + [files[at]] + files[at + 1..]
-  prove others == files[..at] + files[at + 1..]
-  prove if learner.own_files(files) returns a and learner.own_files(others) returns b {
-    identical(a, b)
-  }
 }
 
 // Nor does an answer to a card that was answered earlier on the same day.

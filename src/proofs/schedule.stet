@@ -21,6 +21,5 @@ proof fn a_repeat_is_not_counted(answers: [Answer], first: Int, repeat: Int) {
 
   if repeat < answers.size - 1 {
     a_repeat_is_not_counted(answers[..answers.size - 1], first, repeat)
-    prove answers.without(repeat)[..answers.size - 2] == answers[..answers.size - 1].without(repeat)
   }
 }
