@@ -19,23 +19,62 @@ you toward the one that you were closest to writing.
 
 | Key | Screen | There |
 |-|-|-|
-| `d`, `m` | A drill, in order or mixed | Type an answer and press Enter, or Tab to be shown one. After the round, `a` asks the missed ones again. |
+| `p` | Today's practice | Up to 20 sentences that are due or new, asked as in a drill. |
+| `d`, `m` | A drill, in order or mixed | Choose a lesson, if there are several. Type an answer and press Enter, or Tab to be shown one. After the round, `a` asks the missed ones again. |
 | `s` | Saved sessions | Enter opens one. Every attempt has today's mark, and says if it had another at first. |
 | `r` | Unrecognized answers, for the teacher | `a` adds one, which you can edit first, and earlier attempts are marked again. `x` declines one, or takes that back. |
 
 Escape goes back, and `q` quits from the menu. Page Up and Page Down scroll whatever doesn't fit, and
 Tab moves between a list and the details below it.
 
+## Lessons and practice
+
+With two lessons or more, `d` and `m` first list them, and then "All lessons". Each row counts its
+sentences, your new ones and your due ones. Enter drills the whole row.
+
+`p` asks up to 20 cards from all the lessons, in this order:
+
+1. Due cards whose last counted answer wasn't right.
+2. Other due cards.
+3. New cards, from the first lesson and from any other in which some card isn't new.
+
+Within the first two, the earliest due date comes first. Ties and new cards go in the teacher's
+order. Afterwards the screen says how many more are due, and another `p` asks those. If there's
+nothing to ask, the menu gives the next due date.
+
+Only your first attempt at a card on each day counts, in any kind of drill, and it counts with today's
+mark. A card with no such attempt is new. Its run is your right answers since your last wrong one.
+
+| Your last counted answer | The card is due |
+|-|-|
+| Wrong, or Tab | The next day. The run ends. |
+| Only accent mistakes | The next day. The run stays as it was. |
+| Right, for a run of 1, 2, 3, 4 or more | 3, 7, 14, 30 or 60 days later. |
+
+It stays due until you answer it. All of this follows from the sessions that have your `--name`,
+ignoring capitals and outer spaces, or from the nameless ones if you give none. So in a class, each
+learner needs a name of their own. A session's day is the local date on which it started, and one
+that's dated after today is left out.
+
 ## Writing a course
 
 A course is a folder with a file `sentences.txt`. A `?` line is a sentence to translate, each `=`
-line below it is a pattern of right answers, and a `#` line is a comment.
+line below it is a pattern of right answers, and a `#` line is a comment. Together, a `?` line and its
+`=` lines are a card.
+
+    * At home
 
     ? The cat is black.
     = {g: El|La} gat{g: o|a} es negr{g: o|a}.
 
+    * Going out
+
     ? We're going to the cinema tomorrow.
     = {t: Mañana|} [nosotros|nosotras] vamos [a ir] al cine {t: |mañana}.
+
+A `*` line begins a lesson, which runs to the next one. Each needs a card, and a title of its own.
+Any cards above the first are a lesson that's shown as "(untitled)". A card keeps its learners'
+answers if you move it to another lesson, but is new again if you reword its `?` line.
 
 | Write | For |
 |-|-|
@@ -67,7 +106,8 @@ An answer that the teacher adds becomes a new `=` line.
 A pattern's sentences are never listed, so it can allow any number of them. But the work multiplies
 for links that all overlap at one spot, and for groups in one word. Twelve overlapping links of two
 options load in 0.1 s. Sixteen, or twenty groups in one word, take a few seconds and about 1 GB, and
-a line with more is refused. A year's 60,000 attempts are marked again in under half a second.
+a line with more is refused. A year's 60,000 attempts are marked again in under half a second, and
+the list of lessons and the practice open at least as quickly.
 
 ## Sharing a course with a class
 
@@ -137,10 +177,28 @@ These start from the sessions and the cards that were read, and end before the l
   under the right card is only tested.
 - Only saving a session, adding an answer and declining one write any file.
 
+**Due dates (10 and 11),** in src/schedule.stet. These start from the sessions and the cards that were
+read. Matching a name, finding a session's day, and listing a learner's answers in order are only
+tested.
+
+- From that list, only the first answer to each card on each day counts. A card is new just if it has
+  none, and otherwise is due as the table above says, by today's marks.
+- While each card keeps its `=` lines, adding others makes no card due sooner, and changes nothing
+  about which are new.
+- A session whose name doesn't match, or whose day is after today, changes no due date. Nor does an
+  answer that comes after another to the same card on the same day.
+
+**Practice (9),** in src/practice.stet. These start from the due dates, and end before the round is
+asked.
+
+- It picks at most 20 different cards, in the order above. Each is due, or is new in a lesson that's
+  begun. Any such card that's left out would come after all 20.
+- A due card is left out only when 20 other due ones were picked, and the count of those is right.
+
 ## What's checked at run time
 
-The program would stop if an added line held a line break, or if a pattern permitted no sentence
-at all. No input is known to cause either.
+The program would stop if an added line held a line break, if a pattern permitted no sentence at all,
+or if practice had neither a card to ask nor a due date to give. No input is known to cause these.
 
 ## What's only tested
 
@@ -153,8 +211,11 @@ at all. No input is known to cause either.
   with a stroke, a hook or a tail come from a list in src/accents.stet, and a sample is tried.
 - How many letters apart two words are, on every pair of up to four letters from a set of three.
 - Which answers the review lists as one, on every text of up to four characters from a set of nine.
-- Reading the teacher's file, and where an added line goes, on generated files with comments, odd
-  spaces and mixed line endings.
+- Reading the teacher's file, and where an added line goes, on generated files with lessons, comments,
+  odd spaces and mixed line endings.
+- Which sessions count for a learner, on which day and in what order, and the counts in the list of
+  lessons. A generated class's due dates, list and practice are compared with a plain model's. Unsaved
+  and unreadable sessions, and the next due date, are tried in examples.
 - Writing and reading sessions, with kills, failing disks and two users at once. A learner's
   permissions in a shared folder are tried on a simulated disk, and not with real accounts.
 - The screens, their keys and their scrolling. A generated class drills, adds and declines, and the
@@ -168,6 +229,7 @@ at all. No input is known to cause either.
 | words, accents, syntax, pattern, deck | Read the teacher's file. |
 | links, nearest, repair, marking | Find and count the cheapest repair. |
 | drill, sessions, gradebook, review | Record attempts, mark them again and gather them. |
+| schedule, lessons, practice | Work out what's due, count it by lesson and pick a round. |
 | proofs/ | The lemmas behind the claims. |
 | course | Reads and writes the folder. |
 | app, view, screens/, feedback, main | The interface. |
