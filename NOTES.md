@@ -1,9 +1,12 @@
 # Notes
 
 ## Open questions
-- An attempt has no time of its own. So if I have two drills open at once, my first attempt of the day
-  is the one in the drill that started first, even if I typed it second. And an answer after midnight
-  belongs to the day on which its drill started. Should rule 11 go by when I typed them instead?
+- Should a `~` that stands alone be punctuation? Case 7 of the ticket on accents calls `tengo ~ hambre`
+  right. But `~` is a word, as `+` is, so a session that holds that answer has 1 word change, and
+  rule 13 keeps it so. By rules 1 and 12 a new one gets the same mark. To make it right, either saved
+  marks have to change, or each attempt has to record which way it's read.
+- Do I need a way to type an apostrophe after a vowel, in a word that the card doesn't have? For
+  `= I am hungry.`, my `I'm hungry` reaches the teacher as `Ím hungry`, as the table of signs says.
 
 ## Rules that must always hold
 1. Every sentence that my teacher's pattern allows is accepted, and no other is.
@@ -21,8 +24,22 @@
 10. When the teacher adds an answer, none of my cards comes due sooner.
 11. Neither another learner's answers nor my own repeats on the same day change when a card is due
     for me.
+12. What's saved is what was marked: until the teacher changes the card, Sessions gives my answer the
+    mark that I was shown.
+13. Signs for accents change neither the text nor the mark of an answer that's already saved.
 
 ## Other rules
+Signs for accents:
+- They're read once, when I press Enter on an answer, and nowhere else.
+- For rule 8, a look-alike of a sign or of its letter works as the plain one does. So e’ and e\` are é.
+- For rules 1, 3 and 4, the signs that the card has at the same place in the same word stay as I typed
+  them, if my mark is better for it. They stay or go together, so one answer can't use `ne'` for both
+  ne' and né.
+- If my answer has a quotation mark that gives no accent, a `"` after one of the card's words counts as
+  the card's own too, unless that word ends in a diaeresis.
+- For rule 1, an answer that's right as I typed it is right. But a `\` or `"` that gives an accent isn't
+  passed over as punctuation if the card has none, so `il a\ faim` is an accent mistake.
+
 Marking:
 - Two words in the wrong order are two word changes.
 - The nearest spelling has the fewest letters added, dropped, replaced or swapped. Of sentences that
