@@ -169,7 +169,7 @@ fn is_letter_or_sign(written: Char) -> Bool {
 
 // Returns the text with each look-alike replaced by what it's read as. It's composed again, since a
 // plain letter may join the accent after it.
-fn plain_text(text: Str) -> Text {
+pub fn plain_text(text: Str) -> Text {
   var plain = ""
   for char in text.chars {
     if char is 'ﬀ'..='ﬄ' {
@@ -184,7 +184,7 @@ fn plain_text(text: Str) -> Text {
 
 // Word processors, phones and keyboards have other forms of the plain characters. The full-width
 // ones are in the same order as ASCII's.
-fn plain_form(char: Char) -> Char {
+pub fn plain_form(char: Char) -> Char {
   match char {
     '’' | '‘' | 'ʼ' | '´' | '`' | '\u{ff40}' => '\''
     '\u{2010}' | '\u{2011}' | '−' => '-'
