@@ -3,21 +3,21 @@
 import unicode
 import ./words
 
-table Sign   | key: Char | letters: Str | accent: Char {
-  acute      | '\''      | "aeiou"      | '\u{301}'
-  grave      | '\\'      | "aeiou"      | '\u{300}'
-  circumflex | '^'       | "aeiou"      | '\u{302}'
-  diaeresis  | '"'       | "aeiou"      | '\u{308}'
-  tilde      | '~'       | "nao"        | '\u{303}'
+pub table Sign | key: Char | letters: Str | accent: Char {
+  acute        | '\''      | "aeiou"      | '\u{301}'
+  grave        | '\\'      | "aeiou"      | '\u{300}'
+  circumflex   | '^'       | "aeiou"      | '\u{302}'
+  diaeresis    | '"'       | "aeiou"      | '\u{308}'
+  tilde        | '~'       | "nao"        | '\u{303}'
 }
 
-fn Sign.of(char: Char) -> Sign? {
+pub fn Sign.of(char: Char) -> Sign? {
   key = words.plain_form(char)
   Sign.all.first_where(sign => sign.key == key)
 }
 
 // Returns the sign at this position, if it's one that the letter before it takes.
-fn accent_at(keys: [Char], at: Size) -> Sign? {
+pub fn accent_at(keys: [Char], at: Size) -> Sign? {
   sign = try Sign.of(keys[at])
   letter = try words.plain_text("{try keys.get(at - 1)}").bytes.last()
   if sign.letters.bytes.has(letter.lower_ascii()) { sign } else { none }

@@ -1,0 +1,141 @@
+import random
+import ./syntax
+
+fn card_for(line: Str) -> Card { deck.parse("? A\n= {line}").cards[0] }
+
+// The answer, its word changes and its accent mistakes.
+fn marked(line: Str, typed: Str) -> (Text, Int, Int) {
+  card = card_for(line)
+  answer = answer_for(card, typed)
+  mark = card.mark(answer)
+  (answer, mark.word_changes, mark.accent_mistakes)
+}
+
+expect marked("Le père a une fenêtre.", `Le pe\re a une fene^tre`)
+  == ("Le père a une fenêtre", 0, 0)
+
+expect marked("Die Tür ist schön.", `Die Tu"r ist scho"n`) == ("Die Tür ist schön", 0, 0)
+expect marked("Não.", "Na~o") == ("Não", 0, 0)
+expect marked("Tengo hambre.", "tengo ha'mbre") == ("tengo hámbre", 0, 1)
+
+test "a sentence that the teacher allows is right as it's typed" {
+  (line, typed) = each(
+    ("I'm hungry.", "i'm hungry"),
+    ("I('m| am) hungry.", "I’m hungry"),
+    ("Il dit qu'il a été là.", "il dit qu'il a été là"),
+    ("Un po’ di pane.", "un po' di pane"),
+    ("Dijo 'hola'.", "dijo 'hola'"),
+    (`Dijo "hola".`, `dijo "hola"`),
+    ("Dijo «hola».", `dijo "hola"`),
+    ("Er sagt „ja“.", `er sagt „ja"`),
+    ("Tengo hambre.", `"Tengo hambre"`),
+    (`a^2 en data\\file`, `a^2 en data\file`),
+  )
+
+  expect marked(line, typed) == (typed, 0, 0)
+}
+
+test "the teacher's signs and my accents can share an answer, or a word" {
+  (line, typed) = each(
+    ("qu'il a été", "qu'il a e'te'"),
+    ("jusqu'à l'été", `jusqu'a\ l'e'te'`),
+    ("qu'Élise", "qu'E'lise"),
+    ("qu'est-ce qu'il préfère", `qu'est-ce qu'il pre'fe\re`),
+    ("un po' di caffè", `un po' di caffe\`),
+    ("pa' la página", "pa' la pa'gina"),
+    ("she's read José's résumé", "she's read Jose''s re'sume'"),
+    (`sag "ja" zur "Tür"`, `sag "ja" zur "Tu"r"`),
+    (`"hyvä poika" on "hyvä"`, `"hyva" poika" on "hyva""`),
+  )
+
+  expect marked(line, typed) == (line, 0, 0)
+}
+
+expect marked("Él dijo «hola».", `E'l dijo "hola"`) == (`Él dijo "hola"`, 0, 0)
+
+// A mistake elsewhere doesn't make one of the teacher's own signs.
+expect marked("I'm hungry.", "I'm hungy") == ("I'm hungy", 1, 0)
+expect marked("jusqu'à l'été", "jusqu'a l'e'te") == ("jusqu'a l'éte", 0, 2)
+expect marked(`Dijo "hola".`, `dije "hola"`) == (`dije "hola"`, 1, 0)
+
+test "that goes for doubled signs too, and those between words or beside a stray accent" {
+  sentence = each("''hola''", `aE\\`, `E\a`, `a"á`, "a'\u{301}a")
+  expect marked(syntax.escape(sentence), "{sentence} z") == ("{sentence} z", 1, 0)
+}
+
+// A wrong accent at the end of a word doesn't pass for punctuation.
+expect marked("Il a faim.", `il a\ faim`) == ("il à faim", 0, 1)
+expect marked("Tengo hambre.", `tengo hambre"`) == ("tengo hambrë", 0, 1)
+expect marked("qu'il a", `"qu'il a\"`) == (`"qu'il à"`, 0, 1)
+
+// Where the card gives no reason to keep a sign, it's an accent.
+expect marked("(perche'|perché)", "perche'") == ("perché", 0, 0)
+expect marked("I am hungry.", "I'm hungry") == ("Ím hungry", 2, 0)
+expect marked(`Él"habla"`, `él"habla" bien`) == (`él"hablä bien`, 1, 1)
+expect marked("(al casa|el cansar)", "el ca'sa'") == ("el cásá", 1, 1)
+
+// Each piece of a sentence, with its keys on a plain keyboard, and with look-alikes for those.
+const pieces: List<(Text, Text, Text)> = [
+  ("a", "a", "ａ"),
+  ("E", "E", "Ｅ"),
+  ("n", "n", "ｎ"),
+  ("fi", "fi", "ﬁ"),
+  ("fí", "fi'", "ﬁ´"),
+  ("á", "a'", "a`"),
+  ("È", `E\`, "E\u{ff3c}"),
+  ("â", "a^", "ａ＾"),
+  ("ä", `a"`, "a\u{ff02}"),
+  ("ñ", "n~", "n～"),
+  ("'", "'", "’"),
+  (`"`, `"`, "\u{ff02}"),
+  (`\`, `\`, "\u{ff3c}"),
+  ("^", "^", "＾"),
+  ("~", "~", "～"),
+  ("-", "-", "−"),
+  ("3", "3", "３"),
+  ("猫", "猫", "猫"),
+  ("\u{301}", "\u{301}", "\u{301}"),
+  ("\u{ad}", "\u{ad}", "\u{ad}"),
+  (" ", " ", " "),
+]
+
+// Returns a sentence that has a word, in those three ways.
+fn roll_sentence(edit rng: random.Rng) -> (Text, Text, Text) {
+  var rolled = List.filled_by(rng.below(9), _ => pieces[rng.below(pieces.size)])
+  rolled.insert(rng.below(rolled.size + 1), pieces[0])
+  (
+    rolled.map(piece => piece.0).join(""),
+    rolled.map(piece => piece.1).join(""),
+    rolled.map(piece => piece.2).join(""),
+  )
+}
+
+test "any sentence is right as the teacher wrote it, and one more word is one change" (seed: u64) {
+  var rng = random.new(seed)
+  for _ in 0..30 {
+    (sentence, _, _) = roll_sentence(edit rng)
+    card = card_for(syntax.escape(sentence))
+    expect card.mark(answer_for(card, sentence)).verdict() == :right
+    mark = card.mark(answer_for(card, "{sentence} z"))
+    expect mark.word_changes == 1
+
+    // Two words with only \ or " between them read as one, which isn't the card's own.
+    found = words.split(sentence)
+    is_joined = List.filled_by(found.size - 1, at => at).any(at => {
+      found[at + 1].is_attached and found[at].closing.chars.any(char => char is '\\' | '"')
+    })
+
+    if not is_joined { expect mark.accent_mistakes == 0 }
+  }
+}
+
+test "look-alikes never change a mark" (seed: u64) {
+  var rng = random.new(seed)
+  for _ in 0..30 {
+    (sentence, plain, alike) = roll_sentence(edit rng)
+    for allowed in [sentence, plain, roll_sentence(edit rng).0] {
+      card = card_for(syntax.escape(allowed))
+      expect card.mark(answer_for(card, alike)) == card.mark(answer_for(card, plain))
+    }
+  }
+}
