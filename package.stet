@@ -6,3 +6,7 @@ limits src/main.stet
   may read /etc/localtime, /usr/share/zoneinfo
   only src/course, test/run may use files except files.read
   only src/course, src/main, test/run may use files.read
+
+  // Signs are read as an answer is given, and never in what's saved.
+  only src/drill may use src/typing.answer_for
+  only src/typing may use src/signs.to_accents

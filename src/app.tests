@@ -1,4 +1,5 @@
-// Follows a learner through the list of lessons and the daily practice, on the screens.
+// Follows a learner through the list of lessons, the daily practice and the signs for accents, on
+// the screens.
 import system { FakeDisk }
 import tasks
 import extra/term_ui as ui
@@ -244,4 +245,112 @@ test "a practice is saved, repeated and reviewed like any drill" {
   expect ana.press("{escape}s").contains("2027-03-10 17:00 UTC Ana 20 0 1")
   expect ana.press("{escape}r").contains("1 claro 1")
   expect ana.round("{escape}p") == "21"
+}
+
+const example: Str = embed "../examples/spanish/sentences.txt"
+
+// Starts a drill of just this card, and returns the screen after these keys.
+fn User.answer(edit self, prompt: Str, keys: Str) -> Text {
+  @app.start_drill([@app.deck.find(prompt) else panic("there's no such card")], :as_written)
+  @press(keys)
+}
+
+fn saved_answers() -> List<Text> {
+  spanish.read_sessions().sessions().flat_map(saved => saved.attempts.map(one => one.answer))
+}
+
+test "the box shows my keys, and Enter marks, shows and saves their accents" {
+  set_up(example)
+  var ana = open()
+  expect ana.answer("I bought a new computer.", "compre' un ordenador nuevo")
+    .contains(`Answer compre' un ordenador nuevo Signs e' → é e\ → è e^ → ê u" → ü n~ → ñ`)
+
+  shown = ana.press("\r")
+  expect shown.contains("Answer compré un ordenador nuevo ✓ Right") and not shown.contains("Signs")
+  expect saved_answers() == ["compré un ordenador nuevo"]
+
+  _ = ana.press(escape)
+  _ = tasks.sleep(48h)
+  expect ana.list().contains("At home 4 3 0")
+  _ = tasks.sleep(24h)
+  expect ana.list().contains("At home 4 3 1")
+  expect ana.press("pcompre' un ordenador nuevo\r").contains("compré un ordenador nuevo ✓ Right")
+}
+
+const house = "The house is small."
+const coffee = "Could I have a coffee, please?"
+const hungry = "I'm hungry."
+
+test "Sessions gives an answer with signs the text and the mark that I was shown" {
+  (prompt, keys, saved, verdict) = each(
+    (house, "LA CASA ES PEQUEN~A", "LA CASA ES PEQUEÑA", "✓ Right"),
+    (house, "la casa es pequena", "la casa es pequena", "Right words, 1 accent mistake"),
+    (coffee, "Podri'a tomar un café, por favor", "Podría tomar un café, por favor", "✓ Right"),
+    (
+      coffee,
+      `Podri\a tomar un cafe, por favor`,
+      "Podrìa tomar un cafe, por favor",
+      "Right words, 2 accent mistakes Accents Podrìa → Podría, cafe → café",
+    ),
+    (hungry, "tengo ha'mbre", "tengo hámbre", "Right words, 1 accent mistake"),
+    (hungry, "tengo ' hambre", "tengo ' hambre", "✓ Right"),
+
+    // A ~ that stands alone is a word. NOTES.md asks whether it should be.
+    (hungry, "tengo ~ hambre", "tengo ~ hambre", "✗ 1 word change Words remove “~”"),
+  )
+
+  set_up(example)
+  var ana = open()
+  for shown in [ana.answer(prompt, "{keys}\r"), ana.press("{escape}s\r")] {
+    expect shown.contains("Answer {saved} ") and shown.contains(verdict)
+    expect not shown.contains("At first")
+  }
+
+  expect saved_answers() == [saved]
+}
+
+test "a drill accepts the teacher's own apostrophes" {
+  set_up("? A\n= Je sais qu'il a été là.")
+  keys = each("je sais qu'il a été là", `je sais qu'il a e'te' la\`)
+  expect open().press("d{keys}\r").contains("Answer je sais qu'il a été là ✓ Right")
+  expect saved_answers() == ["je sais qu'il a été là"]
+}
+
+test "a sign and a real accent are one row in the review" {
+  set_up(example)
+  cinema = "We're going to the cinema tomorrow."
+  _ = open("Ana").answer(cinema, "iremos al cine man~ana\r")
+  _ = open("Ben").answer(cinema, "iremos al cine mañana\r")
+
+  var teacher = open("")
+  shown = teacher.press("r")
+  expect shown.contains("1 waiting") and shown.contains("2 iremos al cine mañana")
+  expect teacher.press("a\r").contains("Added. 2 earlier attempts are now right.")
+  expect Fs.files["spanish/sentences.txt"].contains("\n= iremos al cine mañana\n")
+}
+
+test "signs in a session that's already saved stay as they are" {
+  set_up(example)
+  write_file(
+    "sessions/old.json",
+    `{"learner":"Ana","started":"2027-03-09T09:00:00Z","attempts":[{"prompt":"The house is small.",`
+      + `"answer":"la casa es pequen~a","mark":{"word_changes":1,"accent_mistakes":0}}]}`,
+  )
+
+  before = copy Fs.files
+  expect open().press("s").contains("Ana 0 0 1 0")
+  expect open()
+    .press(each("s\r", "r"))
+    .contains("Answer la casa es pequen~a Nearest La casa es pequeña. ✗ 1 word change Words")
+
+  expect open().list().contains("At home 4 3 1")
+  expect Fs.files == before
+}
+
+test "so do signs on the Add screen, and in the teacher's file" {
+  set_up("? A\n= sí")
+  _ = open().press("dno\r")
+  expect open("").press("ra\x15po'\r").contains("Added.")
+  expect Fs.files["spanish/sentences.txt"] == "? A\n= sí\n= po'".bytes
+  expect open().press("dpó\r").contains("✗ 1 word change")
 }

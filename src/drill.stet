@@ -4,6 +4,7 @@ import unicode
 import ./deck { Card }
 import ./marking { Correction }
 import ./sessions { Attempt, Session }
+import ./typing
 import ./words
 
 pub type Stage = asking | showing(Correction) | round_over
@@ -43,11 +44,11 @@ pub fn Drill.card(self) -> Size { @round[@done] }
 // Marks the draft, unless it has no words, so that a stray Enter doesn't cost a card.
 pub fn Drill.submit(edit self, card: Card) {
   claim if not words.split(unicode.trim(old @draft)).is_empty() {
-    has_recorded(old @session, @session, card, unicode.trim(old @draft))
+    has_recorded(old @session, @session, card, typing.answer_for(card, unicode.trim(old @draft)))
   }
 
-  answer = Text(unicode.trim(@draft))
-  if not words.split(answer).is_empty() { @record(card, answer) }
+  typed = unicode.trim(@draft)
+  if not words.split(typed).is_empty() { @record(card, typing.answer_for(card, typed)) }
 }
 
 pub fn Drill.give_up(edit self, card: Card) {

@@ -5,7 +5,7 @@ import ../app { App }
 import ../deck { Card }
 import ../drill { Drill }
 import ../marking
-import ./parts { bold, field }
+import ./parts { bold, field, muted }
 
 pub fn show(edit app: App) {
   :drill(drill) = edit app.screen else panic("there's no drill")
@@ -50,6 +50,7 @@ fn ask(edit drill: Drill, card: Card) {
     )
   })
 
+  field("Signs", () => ui.text(`e' → é   e\ → è   e^ → ê   u" → ü   n~ → ñ`, style: muted))
   if is_submitted {
     drill.submit(card)
   } else if ui.is_pressed(:tab, help: "show me") {
