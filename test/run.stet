@@ -81,6 +81,19 @@ fn long_sentences() {
   user.quit()
 }
 
+// Signs for accents beside the teacher's apostrophes: in a sentence, an essay and one huge word.
+fn many_signs() {
+  cards = List.filled_by(3, at => "? {at}\n= Jusqu'à l'été.\n")
+  keys = `jusqu'a\ l'e'te' `
+  var user = start("signs", cards.join(""))
+  user.press("d{keys}\r", "✓ Right")
+  user.press("\r", "Sentence 2")
+  user.press(pasted(keys.repeat(3000)), "Answer     jusqu'à l'été")
+  user.press("\r", "Sentence 3")
+  user.press(pasted("e'".repeat(25_000)), "Answer     ééé")
+  user.quit()
+}
+
 // Too many groups for one word, and then as many as it may have.
 fn long_word() {
   var user = start("word", "? A\n= a\n")
@@ -171,6 +184,7 @@ fn practice_year(class_size: Size) {
 fn main() {
   lesson()
   long_sentences()
+  many_signs()
   long_word()
   many_links()
   school_year()
