@@ -3,6 +3,7 @@
 import unicode
 import ./deck { Card }
 import ./marking { Correction }
+import ./repair
 import ./sessions { Attempt, Session }
 import ./typing
 import ./words
@@ -45,6 +46,14 @@ pub fn Drill.card(self) -> Size { @round[@done] }
 pub fn Drill.submit(edit self, card: Card) {
   claim if not words.split(unicode.trim(old @draft)).is_empty() {
     has_recorded(old @session, @session, card, typing.answer_for(card, unicode.trim(old @draft)))
+  }
+
+  // The correction on the screen is that of the answer as it's recorded.
+  claim if not words.split(unicode.trim(old @draft)).is_empty() {
+    @stage is :showing(shown)
+      and @session.attempts.last() is some(last)
+      and shown.mark == last.mark
+      and repair.source(shown.steps) == words.split(last.answer)
   }
 
   typed = unicode.trim(@draft)

@@ -11,6 +11,28 @@ import ./words
 // Every sign that can be an accent is one, unless the mark is better with the card's own signs left
 // as they were typed, or with all of them.
 pub fn answer_for(card: Card, typed: Str) -> Text {
+  // The answer is what was typed, with none, some or all of its signs as accents.
+  claim result == typed or any kept: Set<Size> {
+    signs.to_accents(typed.char_list(), kept) returns _
+      and signs.to_accents(typed.char_list(), kept) == result
+  }
+
+  // A sign is only left as it was typed for the sake of a better mark.
+  claim if signs.to_accents(typed.char_list()) returns accented
+      and result != accented
+      and card.mark(accented) returns was
+      and card.mark(result) returns now {
+    now.word_changes < was.word_changes
+      or (now.word_changes == was.word_changes and now.accent_mistakes < was.accent_mistakes)
+  }
+
+  // Reading ', ^ and ~ as accents never costs a word change, or spoils a right answer.
+  claim if typed.char_list().all(key => key is not '\\' | '"' | '\u{ff3c}' | '\u{ff02}')
+      and card.mark(typed) returns was
+      and card.mark(result) returns now {
+    marking.is_no_worse(now, was)
+  }
+
   keys = typed.char_list()
   var answer = signs.to_accents(keys)
   if answer == typed { return answer }
@@ -90,6 +112,8 @@ fn OwnSigns.positions_in(self, keys: [Char]) -> Set<Size> {
 
 // Left as they were typed, \ and " are punctuation, so `il a\ faim` would pass for "il a faim".
 fn OwnSigns.would_lose_accent(self, keys: [Char]) -> Bool {
+  claim if result { keys.any(key => key is '\\' | '"' | '\u{ff3c}' | '\u{ff02}') }
+
   for at in 0..keys.size {
     sign = signs.accent_at(keys, at) else continue
     if sign is :grave | :diaeresis and not @kinds.has(sign) { return true }
