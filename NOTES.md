@@ -37,8 +37,9 @@ Signs for accents:
   ne' and né.
 - If my answer has a quotation mark that gives no accent, a `"` after one of the card's words counts as
   the card's own too, unless that word ends in a diaeresis.
-- For rule 1, an answer that's right as I typed it is right. But a `\` or `"` that gives an accent isn't
-  passed over as punctuation if the card has none, so `il a\ faim` is an accent mistake.
+- Failing that, all my signs stay if that needs fewer word changes, or none and fewer accent mistakes.
+  But a `\` or `"` that gives an accent isn't passed over as punctuation if no word of the card has
+  one after it, so `il a\ faim` is an accent mistake.
 
 Marking:
 - Two words in the wrong order are two word changes.

@@ -27,6 +27,29 @@ you toward the one that you were closest to writing.
 Escape goes back, and `q` quits from the menu. Page Up and Page Down scroll whatever doesn't fit, and
 Tab moves between a list and the details below it.
 
+## Accents from a plain keyboard
+
+In any drill or practice, you can write an accent as a sign straight after its letter.
+
+| Sign | After | Gives |
+|-|-|-|
+| `'` | a e i o u | á é í ó ú |
+| `\` | a e i o u | à è ì ò ù |
+| `^` | a e i o u | â ê î ô û |
+| `"` | a e i o u | ä ë ï ö ü |
+| `~` | n a o | ñ ã õ |
+
+Capitals work too, and you can mix signs with real accented letters. Other letters, such as ç, œ and
+ß, have no sign. A letter takes one sign, and a sign after anything else stays as it is. The box shows
+your keys, and after Enter the answer is marked, shown and saved with its accents. Signs aren't read
+as accents in saved sessions, in the teacher's file or on the Add screen.
+
+- Type the teacher's own apostrophes and quotes as usual. They stay if your mark is better for it, so
+  `jusqu'a\ l'e'te'` is right for "jusqu'à l'été". In a word that the card doesn't have, the table
+  applies, and `I'm` becomes Ím.
+- A sign's look-alikes work as it does. So e’, e´ and e\` all give é, and è needs the backslash.
+- A `~` or `^` that stands alone counts as a word, as + does.
+
 ## Lessons and practice
 
 With two lessons or more, `d` and `m` first list them, and then "All lessons". Each row counts its
@@ -55,6 +78,10 @@ It stays due until you answer it. All of this follows from the sessions that hav
 ignoring capitals and outer spaces, or from the nameless ones if you give none. So in a class, each
 learner needs a name of their own. A session's day is the local date on which it started, and one
 that's dated after today is left out.
+
+Sessions go by when they started, and an attempt has no time of its own. So if two drills from the
+same day are open at once, and you answer a card in both, the one that started first counts, even if
+you typed that answer second. An answer after midnight belongs to the day on which its drill started.
 
 ## Writing a course
 
@@ -87,9 +114,10 @@ Groups can nest, and can be part of a word. Spaces in them count, apart from tho
 colon, so write `cansad(o|a)` without any.
 
 Look-alikes are read as their plain forms, in answers and in a pattern's words, but are shown and
-saved as they were written. ´, \` and curly single quotes are the apostrophe, and − and typeset
-hyphens are -. Full-width characters such as ３ are the ordinary ones, and ﬀ, ﬁ, ﬂ, ﬃ and ﬄ are their
-letters. Only the ordinary brackets, bar and backslash have a meaning in a pattern.
+saved as they were written, unless a sign and its letter are joined. ´, \` and curly single quotes are
+the apostrophe, and − and typeset hyphens are -. Full-width characters such as ３ are the ordinary
+ones, and ﬀ, ﬁ, ﬂ, ﬃ and ﬄ are their letters. Only the ordinary brackets, bar and backslash have a
+meaning in a pattern.
 
 An answer that the teacher adds becomes a new `=` line.
 
@@ -151,15 +179,27 @@ as mistaken or too large, is only tested.
 - Two answers whose words are read as the same letters, both with and without their accents, get the
   same mark, however they were written. That a look-alike is read as its plain form is only tested.
 
-**Keeping answers (5),** in src/drill.stet, src/app.stet and src/main.stet. These don't say that a
+**Signs for accents (1, 3 and 4),** in src/typing.stet. That signs are joined to their letters as the
+table says, and that nothing else changes, is only tested.
+
+- The answer is what was typed, with none, some or all of its signs joined. A sign that could be joined
+  is only left if that gives a better mark than joining them all.
+- An answer with no `\` or `"`, plain or full-width, needs no more word changes than it would as it was
+  typed. If it would need none, it gains no accent mistake. Answers with those two are only tested.
+
+**Keeping answers (5 and 12),** in src/drill.stet, src/app.stet and src/main.stet. These don't say that a
 screen asks for a save, or what goes into which file.
 
-- A drill records each answer that has a word, and never changes or drops an earlier attempt.
+- A drill records each answer that has a word, once its signs are read, and never changes or drops an
+  earlier attempt.
+- The mark that's recorded is the one that the card gives the recorded text. The correction that's
+  handed to the screen has the same words and the same mark.
 - Saving lets go of a session only once a durable write has succeeded, and otherwise notes a problem.
   It's run once more when the screen closes, even if the terminal failed.
 
-**Marking again and gathering (5 and 6),** in src/gradebook.stet, src/review.stet and src/deck.stet.
-These start from the sessions and the cards that were read, and end before the lists are drawn.
+**Marking again and gathering (5, 6, 12 and 13),** in src/gradebook.stet, src/review.stet and
+src/deck.stet. These start from the sessions and the cards that were read, and end before the lists
+are drawn.
 
 - Every attempt comes back, with the mark that its own card gives it today. It keeps its first mark
   only if no card has its `?` line.
@@ -207,6 +247,10 @@ or if practice had neither a card to ask nor a due date to give. No input is kno
   groups. The sentences, the marks and the correction as it's drawn all have to agree with that list.
 - That a look-alike gives the same words as its plain form (8). ´, \`, −, the ligatures and the
   full-width characters are each tried in every text of up to four characters from a set of eight.
+- The table of signs, against a plain model, on every pair of ASCII keys and on generated text. That a
+  teacher's sentence is right as it's written, and that look-alikes of signs change no mark, on
+  generated sentences. Signs beside the teacher's apostrophes, and older sessions (13), are tried in
+  examples. The limits in package.stet let only a drill read signs.
 - What's an accent. Each Latin, Greek and Cyrillic letter that Unicode takes apart is tried. Those
   with a stroke, a hook or a tail come from a list in src/accents.stet, and a sample is tried.
 - How many letters apart two words are, on every pair of up to four letters from a set of three.
@@ -228,6 +272,7 @@ or if practice had neither a card to ask nor a due date to give. No input is kno
 |-|-|
 | words, accents, syntax, pattern, deck | Read the teacher's file. |
 | links, nearest, repair, marking | Find and count the cheapest repair. |
+| signs, typing | Turn a learner's keys into an answer with accents. |
 | drill, sessions, gradebook, review | Record attempts, mark them again and gather them. |
 | schedule, lessons, practice | Work out what's due, count it by lesson and pick a round. |
 | proofs/ | The lemmas behind the claims. |
