@@ -159,12 +159,13 @@ answers. Everyone can read the patterns and the sessions.
 
 ## What's proved
 
-The numbers are those of the rules in NOTES.md. The proofs cover the runs that finish, and say
-nothing of time or memory.
+The numbers are those of the rules in NOTES.md. The proofs start once the files have been read, and
+once a pattern and an answer have been split into words. They end before anything is drawn, and don't
+say that a key does what it should. They cover the runs that finish, and say nothing of time or memory.
 
-**Marking (1 to 4, and 8),** in src/marking.stet and src/deck.stet. These start once a pattern and an
-answer have been read into words, and end before the correction is drawn. Which patterns are refused,
-as mistaken or too large, is only tested.
+**Marking (1 to 4, and 8),** in src/marking.stet and src/deck.stet. These are about an answer after its
+signs have been read. What counts as a word, and which patterns are refused as mistaken or too large,
+is only tested. Quotation marks after an apostrophe are known to split a word wrongly (REVIEWS.md).
 
 - A card permits just what its `=` lines do, and never an answer with no words.
 - Every sentence that it permits, with its linked choices agreeing, is marked right, and nothing
@@ -173,67 +174,65 @@ as mistaken or too large, is only tested.
   replacing fewer words. The mark gives that number.
 - No repair with so few word changes is nearer in spelling, accents aside. Counting the letters by
   which two words differ is only tested.
-- Accent mistakes are counted apart, and no repair that ties in word changes and spelling has fewer
-  of them. An answer that has no other mistakes needs no word change, and no repair that changes no
-  word has fewer accent mistakes.
-- Two answers whose words are read as the same letters, both with and without their accents, get the
-  same mark, however they were written. That a look-alike is read as its plain form is only tested.
+- Accent mistakes are counted apart. Of the repairs that tie in word changes and spelling, the one
+  that's chosen has the fewest. An answer that differs from a permitted sentence only in its accents
+  needs no word change.
+- Two answers that are read as the same letters and accents get the same mark, however they were
+  written. That a look-alike is read as its plain form is only tested.
 
-**Signs for accents (1, 3 and 4),** in src/typing.stet. That signs are joined to their letters as the
-table says, and that nothing else changes, is only tested.
+**Signs for accents (part of 1, 3 and 4),** in src/typing.stet. It isn't proved that a permitted
+sentence is right when it's typed with signs. The table of signs is only tested, and so is keeping the
+teacher's apostrophes and quotes beside your accents. REVIEWS.md has cases in which they aren't kept.
 
-- The answer is what was typed, with none, some or all of its signs joined. A sign that could be joined
-  is only left if that gives a better mark than joining them all.
-- An answer with no `\` or `"`, plain or full-width, needs no more word changes than it would as it was
-  typed. If it would need none, it gains no accent mistake. Answers with those two are only tested.
+- The answer is what you typed, with none, some or all of its signs turned into accents. They're all
+  turned, unless leaving some gives a better mark.
+- Turning `'`, `^` and `~` into accents never costs a word change, or spoils an answer that's right as
+  it was typed. This is only proved for an answer with no `\` or `"` in it, plain or full-width.
 
-**Keeping answers (5 and 12),** in src/drill.stet, src/app.stet and src/main.stet. These don't say that a
-screen asks for a save, or what goes into which file.
+**Keeping answers (5 and 12),** in src/drill.stet, src/app.stet and src/main.stet. That each answer is
+followed by a save, and that the right text goes into the right file, is only tested.
 
 - A drill records each answer that has a word, once its signs are read, and never changes or drops an
   earlier attempt.
-- The mark that's recorded is the one that the card gives the recorded text. The correction that's
-  handed to the screen has the same words and the same mark.
-- Saving lets go of a session only once a durable write has succeeded, and otherwise notes a problem.
-  It's run once more when the screen closes, even if the terminal failed.
+- The recorded mark is the one that the card gives the recorded answer. The screen is handed that
+  same answer and mark.
+- A session that needs saving is kept until a write to disk has succeeded, and until then a problem is
+  noted. Saving is tried once more when the screen closes, even if the terminal failed.
 
 **Marking again and gathering (5, 6, 12 and 13),** in src/gradebook.stet, src/review.stet and
-src/deck.stet. These start from the sessions and the cards that were read, and end before the lists
-are drawn.
+src/deck.stet.
 
-- Every attempt comes back, with the mark that its own card gives it today. It keeps its first mark
-  only if no card has its `?` line.
+- Every attempt comes back with its text unchanged, and with the mark that its own card gives it
+  today. It keeps its first mark only if no card has its `?` line. That answers from before there were
+  signs still get their old marks (13) is only tested.
 - Each answer that has a word and isn't right, and whose card is still there, is in the review once,
   with the number of times that it was given. Nothing else is. It's shown as declined just if the
   teacher declined it. Which answers have a word, and which count as one, is only tested.
-- While a card keeps its `=` lines, adding others gives no answer more word changes, and one that
-  needed none no more accent mistakes. That a card still has its lines when the changed file is read
-  again is only tested.
+- Adding `=` lines to a card gives no saved answer more word changes. One that needed none gains no
+  accent mistake. This doesn't cover typing the same keys again, since a new line can change how their
+  signs are read. That the card still has its old lines when the file is read again is only tested.
 
 **Adding an answer (7),** in src/deck.stet and src/course.stet.
 
-- The text that's written back is the one that was read, or that with one `=` line put in at the end
-  of a line. Every other byte is kept. That the line is added, says what the teacher typed and is
-  under the right card is only tested.
+- The teacher's file is written back as it was, or with one more `=` line. Every other byte is kept.
+  That the line is added, says what the teacher typed and is under the right card is only tested.
 - Only saving a session, adding an answer and declining one write any file.
 
-**Due dates (10 and 11),** in src/schedule.stet. These start from the sessions and the cards that were
-read. Matching a name, finding a session's day, and listing a learner's answers in order are only
-tested.
+**Due dates (10 and 11),** in src/schedule.stet. Matching a name, finding a session's day, and putting a
+learner's answers in order are only tested.
 
-- From that list, only the first answer to each card on each day counts. A card is new just if it has
+- Of those answers, only the first to each card on each day counts. A card is new just if it has
   none, and otherwise is due as the table above says, by today's marks.
-- While each card keeps its `=` lines, adding others makes no card due sooner, and changes nothing
-  about which are new.
+- Adding `=` lines makes no card due sooner, and changes nothing about which are new.
 - A session whose name doesn't match, or whose day is after today, changes no due date. Nor does an
   answer that comes after another to the same card on the same day.
 
-**Practice (9),** in src/practice.stet. These start from the due dates, and end before the round is
-asked.
+**Practice (9),** in src/practice.stet.
 
-- It picks at most 20 different cards, in the order above. Each is due, or is new in a lesson that's
-  begun. Any such card that's left out would come after all 20.
-- A due card is left out only when 20 other due ones were picked, and the count of those is right.
+- It picks at most 20 different cards, in the order above. Each is due, or is new in the first lesson
+  or one that you've begun. Such a card is left out only if 20 others come before it.
+- A due card is left out only when 20 other due ones were picked. The number of due cards that were
+  left out is right.
 
 ## What's checked at run time
 
