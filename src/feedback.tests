@@ -78,6 +78,21 @@ test "a look-alike is read as its ordinary form, and shown as it was written" {
   expect told(text, answer) == "{text} | {repairs}"
 }
 
+test "a number's leading point is marked, and so is a minus before that or a currency sign" {
+  (text, answer, repairs) = each(
+    ("Add .5 litres.", "Add 5 litres", "1 word change | change “5” to “.5”"),
+    ("Add 5 litres.", "Add .5 litres", "1 word change | change “.5” to “5”"),
+    ("Add 0.5 litres.", "Add .5 litres", "1 word change | change “.5” to “0.5”"),
+    ("It is -.5 today.", "It is .5 today", "1 word change | change “.5” to “-.5”"),
+    ("My balance is -$5.", "My balance is $5", "1 word change | change “$5” to “-$5”"),
+    ("Wait, 5 more.", "Wait...5 more", "Right"),
+    ("Wait, 5 more.", "Wait.5 more", "Right"),
+    ("Wait, 5 more.", "Wait—5 more", "Right"),
+  )
+
+  expect told(text, answer) == "{text} | {repairs}"
+}
+
 table Piece | text: Str {
   word      | "él"
   han       | "猫"
