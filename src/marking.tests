@@ -44,6 +44,7 @@ table Atom          | notation: Str | text: Str {
   capital           | "A"           | "A"
   accented_capital  | "Á"           | "Á"
   digit             | "3"           | "3"
+  dollar            | "$"           | "$"
   han               | "猫"          | "猫"
   apostrophe        | "'"           | "'"
   curly_apostrophe  | "’"           | "’"
@@ -154,8 +155,10 @@ fn model_words(text: Str) -> Text {
     (before, char, after) = (chars[at - 1], chars[at], chars[at + 1])
     is_kept = match char {
       '\'' => is_model_letter(before) or is_model_letter(after)
-      '-' => (is_model_letter(before) and is_model_letter(after)) or after == '3'
-      ',' | '.' | ':' => before == '3' and after == '3'
+      '-' => (is_model_letter(before) and is_model_letter(after))
+        or ["3", ".3", "$3", "$.3"].any(number => chars[at + 1..].starts_with(number.char_list()))
+      '.' => after == '3' and before is not 'a' | 'á' | 'b' | 'f' | '猫' | '.'
+      ',' | ':' => before == '3' and after == '3'
       else => is_model_letter(char)
     }
 
@@ -165,7 +168,7 @@ fn model_words(text: Str) -> Text {
   kept.words().list().join(" ")
 }
 
-fn is_model_letter(char: Char) -> Bool { char is 'a' | 'á' | 'b' | 'f' | '3' | '|' }
+fn is_model_letter(char: Char) -> Bool { char is 'a' | 'á' | 'b' | 'f' | '3' | '$' | '|' }
 
 // Word changes come first, then letters, and then accent mistakes, which cost 1. No text here is
 // long enough for those of one kind to add up to one of the kind before.

@@ -9,6 +9,36 @@ expect texts("私はTVとコーヒーが。") == ["私", "は", "TV", "と", "�
 expect texts("か\u{3099}き") == ["が", "き"]
 expect texts("¡ … !\u{200b}").is_empty()
 
+// No two of these are the same amount.
+fn amounts() -> List<Text> {
+  var found = List<Text>()
+  for minus in ["", "-"] {
+    for currency in ["", "$", "€", "£", "￥"] {
+      for digits in ["5", ".5", ".05", "5.5", "55", "-5.25", "५", ".५"] {
+        if minus.is_empty() or not digits.starts_with("-") {
+          found.push("{minus}{currency}{digits}")
+        }
+      }
+    }
+  }
+
+  found
+}
+
+test "an amount is one whole word, so none can pass for another" {
+  (before, after) = (each("", "is ", "is (", "is: ", "is—", "“", "3 "), each("", ".", ", so", "-"))
+  for amount in amounts() {
+    expect texts("{before}{amount}{after}") == texts(before) + [amount] + texts(after)
+  }
+}
+
+test "a point that ends a word or an ellipsis isn't part of the number after it" {
+  before = each("wait", "café", "q\u{303}", "है", "猫", "wait..", "5.")
+  expect texts("{before}.5") == texts(before) + ["5"]
+}
+
+expect texts("a -. 5 -$ 5 -$a -..5") == ["a", "5", "$", "5", "$a", "5"]
+
 test "a character that can't be seen doesn't cut a word in two" {
   expect spelling("l'\u{200b}eau") == "l'eau"
   expect spelling("vas-\u{2060}tu") == "vas-tu"
