@@ -48,7 +48,9 @@ Marking:
 - A mark counts the accent mistakes of the correction that's shown. So an attempt that needed a word
   change may gain some when an answer is added.
 - An apostrophe that touches a word is part of it. So is a hyphen inside a word, and the sign or
-  separator of a number.
+  separator of a number. A point straight before a digit belongs to the number, unless a letter or
+  another point is straight before it. So does a minus straight before that point, or before a currency
+  sign that begins a number.
 - Look-alikes are read as their plain forms before words are found. So １，２ is one number, as 1,2 is,
   and a ´ or − that stands alone is punctuation. A pattern that allows just that allows no words.
 - A stroke, a hook or a tail is an accent too, as in ł, đ and қ. But æ and ð are letters of their own,

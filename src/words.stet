@@ -145,12 +145,31 @@ fn is_in_word(chars: [Char], at: Size) -> Bool {
   is_inside = can_join(before) and can_join(after)
   is_in_number = unicode.is_digit(before) and unicode.is_digit(after)
   match plain_form(char) {
-    '\'' => can_join(before) or can_join(after)  // l'eau, po' and 's
-    '-' => is_inside or unicode.is_digit(after)  // vas-tu and -5
-    '.' | ',' | ':' | '/' => is_in_number        // 3,5 and 10:30
-    '·' => is_inside                             // col·legi
+    '\'' => can_join(before) or can_join(after)       // l'eau, po' and 's
+    '-' => is_inside or begins_amount(chars, at + 1)  // vas-tu, -5 and -$5
+    '.' => is_decimal_point(chars, at)                // 3.5 and .5
+    ',' | ':' | '/' => is_in_number                   // 3,5 and 10:30
+    '·' => is_inside                                  // col·legi
     else => false
   }
+}
+
+// A number begins here, or a currency sign and then a number.
+fn begins_amount(chars: [Char], at: Size) -> Bool {
+  char = chars.get(at) else return false
+  start = if unicode.category(char) is :currency_symbol { at + 1 } else { at }
+  first = chars.get(start) else return false
+  unicode.is_digit(first) or (plain_form(first) == '.' and is_decimal_point(chars, start))
+}
+
+// A point after a letter ends a sentence, and one after another point ends an ellipsis.
+fn is_decimal_point(chars: [Char], at: Size) -> Bool {
+  if not unicode.is_digit(chars.get(at + 1) else ' ') { return false }
+
+  // A mark is part of the letter that it's on.
+  before = chars[..at].last_where(char => not unicode.category(char).label.starts_with("M"))
+  plain = plain_form(before else ' ')
+  not unicode.is_letter(plain) and plain != '.'
 }
 
 fn can_join(char: Char) -> Bool { is_letter_or_sign(char) and not stands_alone(char) }
