@@ -1,5 +1,6 @@
 // Follows a learner through the list of lessons, the daily practice and the signs for accents, on
 // the screens.
+import json
 import system { FakeDisk }
 import tasks
 import extra/term_ui as ui
@@ -353,4 +354,22 @@ test "so do signs on the Add screen, and in the teacher's file" {
   expect open("").press("ra\x15po'\r").contains("Added.")
   expect Fs.files["spanish/sentences.txt"] == "? A\n= sí\n= po'".bytes
   expect open().press("dpó\r").contains("✗ 1 word change")
+}
+
+// Saves a session of Ben's as the program did before it kept keys, with one answer to card A.
+fn save_old(answer: Str, word_changes: Size) {
+  write_file(
+    "sessions/old.json",
+    `{"learner":"Ben","started":"2027-03-09T09:00:00Z","attempts":[{"prompt":"A","answer":`
+      + "{json.quote(answer)},\"mark\":\{\"word_changes\":{word_changes},\"accent_mistakes\":0}}]}",
+  )
+}
+
+test "an answer that passed without its minus is re-marked, and its file stays as it was" {
+  set_up("? A\n= Es sind –5 Grad.")
+  save_old("Es sind 5 Grad", word_changes: 0)
+  before = copy Fs.files
+  expect open().press("s").contains("Ben 0 0 1 1")
+  expect open().press("s\r").contains("✗ 1 word change Words change “5” to “–5” At first Right")
+  expect Fs.files == before
 }

@@ -93,6 +93,18 @@ test "a number's leading point is marked, and so is a minus before that or a cur
   expect told(text, answer) == "{text} | {repairs}"
 }
 
+test "an en dash is a minus or a hyphen wherever - would be" {
+  (text, answer, repairs) = each(
+    ("Es sind –5 Grad.", "Es sind -5 Grad", "Right"),
+    ("Es sind –5 Grad.", "Es sind 5 Grad", "1 word change | change “5” to “–5”"),
+    ("Lies die Seiten 10–12.", "lies die seiten 10-12", "Right"),
+    ("Er kam – 5 Minuten zu spät.", "er kam 5 Minuten zu spät", "Right"),
+    ("Er kam—5 Minuten zu spät.", "er kam 5 Minuten zu spät", "Right"),
+  )
+
+  expect told(text, answer) == "{text} | {repairs}"
+}
+
 table Piece | text: Str {
   word      | "él"
   han       | "猫"
