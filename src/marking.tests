@@ -51,6 +51,7 @@ table Atom          | notation: Str | text: Str {
   acute             | "´"           | "´"
   hyphen            | "-"           | "-"
   minus             | "−"           | "−"
+  en_dash           | "–"           | "–"
   ligature          | "ﬀ"           | "ﬀ"
   wide_capital      | "Ａ"          | "Ａ"
   wide_separator    | "，"          | "，"
@@ -144,7 +145,7 @@ fn model_texts(shapes: [Shape]) -> List<Text> {
 
 fn plain(text: Str) -> Text {
   apostrophes = text.replace("’", "'").replace("´", "'")
-  unicode.lower(unicode.nfkc(apostrophes)).replace("−", "-")
+  unicode.lower(unicode.nfkc(apostrophes)).replace("−", "-").replace("–", "-")
 }
 
 // Returns the words with a space between each two, by the rules in NOTES.md.

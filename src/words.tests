@@ -173,9 +173,10 @@ test "two texts have the same spelling just if they're the same words" {
   }
 }
 
-// Each look-alike, and what it's read as. Unicode says what that is for all but three.
+// Each look-alike, and what it's read as. Unicode says what that is for those in the ranges.
 fn look_alikes() -> List<(Text, Text)> {
-  var found: List<(Text, Text)> = [("´", "'"), ("`", "'"), ("−", "-")]
+  var found: List<(Text, Text)> = [("´", "'"), ("`", "'")]
+  for dash in "−–\u{2010}\u{2011}".chars { found.push(("{dash}", "-")) }
   for (first, last) in [('ﬀ', 'ﬄ'), ('\u{ff01}', '\u{ff5e}')] {
     for code in Int(first)..=Int(last) {
       written = "{Char.of(u32(code)) else panic("it's a character")}"
@@ -192,6 +193,12 @@ test "a text has the same words with any look-alike, whatever is around it" {
   for text in small_texts(["X", "a", "3", "猫", " ", "-", "'", "\u{307}"], 4) {
     if not text.has('X') { continue }
     expect spelling(text.replace("X", written)) == spelling(text.replace("X", plain))
+  }
+}
+
+test "an amount is the same with any look-alike in it" {
+  for (written, plain) in look_alikes() {
+    for amount in amounts() { expect spelling(amount.replace(plain, written)) == amount }
   }
 }
 
