@@ -53,6 +53,7 @@ Marking:
   sign that begins a number.
 - Look-alikes are read as their plain forms before words are found. So １，２ is one number, as 1,2 is,
   and a ´ or − that stands alone is punctuation. A pattern that allows just that allows no words.
+- – is a look-alike of -, everywhere. The longer — is punctuation.
 - A stroke, a hook or a tail is an accent too, as in ł, đ and қ. But æ and ð are letters of their own,
   and so are the marks of scripts other than Latin, Greek and Cyrillic.
 - Both I and Turkish İ are capitals of i.

@@ -115,9 +115,9 @@ colon, so write `cansad(o|a)` without any.
 
 Look-alikes are read as their plain forms, in answers and in a pattern's words, but are shown and
 saved as they were written, unless a sign and its letter are joined. ´, \` and curly single quotes are
-the apostrophe, and − and typeset hyphens are -. Full-width characters such as ３ are the ordinary
-ones, and ﬀ, ﬁ, ﬂ, ﬃ and ﬄ are their letters. Only the ordinary brackets, bar and backslash have a
-meaning in a pattern.
+the apostrophe, and −, – and typeset hyphens are -, but the longer — is punctuation. Full-width
+characters such as ３ are the ordinary ones, and ﬀ, ﬁ, ﬂ, ﬃ and ﬄ are their letters. Only the ordinary
+brackets, bar and backslash have a meaning in a pattern.
 
 An answer that the teacher adds becomes a new `=` line.
 

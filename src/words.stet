@@ -206,7 +206,7 @@ pub fn plain_text(text: Str) -> Text {
 pub fn plain_form(char: Char) -> Char {
   match char {
     '’' | '‘' | 'ʼ' | '´' | '`' | '\u{ff40}' => '\''
-    '\u{2010}' | '\u{2011}' | '−' => '-'
+    '\u{2010}' | '\u{2011}' | '−' | '–' => '-'
     '！'..='～' => Char(u8(Int(char) - Int('！') + Int('!')))
     else => char
   }
