@@ -105,6 +105,17 @@ test "an en dash is a minus or a hyphen wherever - would be" {
   expect told(text, answer) == "{text} | {repairs}"
 }
 
+test "a quotation mark after an apostrophe isn't marked, and is shown as it was written" {
+  book = "J'ai lu l'« (Odyssée|Iliade) »."
+  expect told(book, "J'ai lu l'Iliade") == "J'ai lu l'« Iliade ». | Right"
+  expect told(book, "J'ai lu l'Odyssee")
+    == "J'ai lu l'« Odyssée ». | Right words, 1 accent mistake | l'Odyssee → l'« Odyssée"
+  expect told(`"Un po'" di pane.`, "un po' di pane") == `"Un po'" di pane. | Right`
+
+  quoted = `J'ai lu l'"Odyssée"`
+  expect starred(answer_runs(corrected("J'ai lu l'Odyssée.", quoted).steps)) == quoted
+}
+
 table Piece | text: Str {
   word      | "él"
   han       | "猫"
