@@ -53,6 +53,22 @@ test "the teacher's signs and my accents can share an answer, or a word" {
 
 expect marked("Él dijo «hola».", `E'l dijo "hola"`) == (`Él dijo "hola"`, 0, 0)
 
+test "so can a quotation mark that has a word straight before it and after it" {
+  (line, typed, answer) = each(
+    (
+      `Il a répondu qu'"il viendrait".`,
+      `Il a re'pondu qu'"il viendrait"`,
+      `Il a répondu qu'"il viendrait"`,
+    ),
+    (`C'è l'"amica" di Anna.`, `C'e\ l'"amica" di Anna`, `C'è l'"amica" di Anna`),
+    ("C'è l'«amica» di Anna.", `C'e\ l'"amica" di Anna`, `C'è l'"amica" di Anna`),
+    ("J'ai lu l'Odyssée.", `J'ai lu l'"Odysse'e"`, `J'ai lu l'"Odyssée"`),
+    (`Él"habla"`, `e'l"habla"`, `él"habla"`),
+  )
+
+  expect marked(line, typed) == (answer, 0, 0)
+}
+
 // A mistake elsewhere doesn't make one of the teacher's own signs.
 expect marked("I'm hungry.", "I'm hungy") == ("I'm hungy", 1, 0)
 expect marked("jusqu'à l'été", "jusqu'a l'e'te") == ("jusqu'a l'éte", 0, 2)
