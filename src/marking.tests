@@ -62,6 +62,11 @@ table Atom          | notation: Str | text: Str {
   stop              | "."           | "."
   colon             | ":"           | ":"
   opening           | "¿"           | "¿"
+  quote             | "\""          | "\""
+  low_quote         | "„"           | "„"
+  guillemet         | "«"           | "«"
+  closing_guillemet | "»"           | "»"
+  elision           | "a'«"         | "a'«"
   question          | "?"           | "?"
   escaped_bar       | `\|`          | "|"
   escaped_bracket   | `\(`          | "("
@@ -148,9 +153,28 @@ fn plain(text: Str) -> Text {
   unicode.lower(unicode.nfkc(apostrophes)).replace("−", "-").replace("–", "-")
 }
 
+// Leaves out each quotation mark that's between a word's apostrophe and a letter.
+fn without_inner_quotes(text: Str) -> Text {
+  var joined = text.words().list().join(" ")
+  for quote in [`"`, "„", "«", "« "] {
+    if not joined.contains("'{quote}") { continue }
+    for before in "aábf3$|".chars {
+      for after in "aábf".chars {
+        inner = "{before}'{quote}{after}"
+        while joined.contains(inner) { joined = joined.replace(inner, "{before}'{after}") }
+      }
+    }
+  }
+
+  joined
+}
+
+// Returns a reading's words as they're compared.
+fn plain_words(reading: [Token]) -> Text { without_inner_quotes(plain(bare_text(reading))) }
+
 // Returns the words with a space between each two, by the rules in NOTES.md.
 fn model_words(text: Str) -> Text {
-  chars = " {plain(text)} ".char_list()
+  chars = " {without_inner_quotes(plain(text))} ".char_list()
   var kept = ""
   for at in 1..chars.size - 1 {
     (before, char, after) = (chars[at - 1], chars[at], chars[at + 1])
@@ -233,7 +257,7 @@ fn roll_pattern(edit rng: random.Rng, atoms: [Atom]) -> List<Shape> {
 fn check_against_model(shapes: [Shape], answers: [Text]) {
   (key, texts) = (key_for(notation(shapes)), model_texts(shapes))
   permitted = Set.of(texts.map(text => model_words(text)))
-  expect Set.of(readings(key.resolved).map(reading => plain(bare_text(reading)))) == permitted
+  expect Set.of(readings(key.resolved).map(reading => plain_words(reading))) == permitted
   for text in texts.first_items(20) {
     expect key.correct(words.split(text)).mark.verdict() == :right
   }
@@ -247,7 +271,7 @@ fn check_against_model(shapes: [Shape], answers: [Text]) {
 
     // This is the sentence as the learner sees it.
     shown = model_words(feedback.sentence_runs(steps).map(run => run.text).join(""))
-    expect shown == plain(bare_text(repair.reading(steps)))
+    expect shown == plain_words(repair.reading(steps))
     expect permitted.has(shown) and model_distance(typed, shown) == cost
   }
 }
@@ -292,6 +316,20 @@ test "any two atoms are read alike on either side of a group's edge" {
         second,
         :optional([word]),
       ])
+    }
+  }
+}
+
+test "a quotation after an apostrophe is read alike wherever the groups' edges are" {
+  quote = Shape.atom(each(Atom.guillemet, :quote))
+  space = Shape.atom(each(Atom.space, :escaped_space))
+  shapes: List<Shape> = [:atom(:b), :atom(:apostrophe), quote, space, space, :atom(:a), :atom(:b)]
+  for start in 0..shapes.size {
+    for end in start..=shapes.size {
+      (before, inner, after) = (shapes[..start], shapes[start..end], shapes[end..])
+      check_each_sentence(before + [:optional(inner)] + after)
+      check_each_sentence(before + [:alternatives(inner, [space, :atom(:b)])] + after)
+      check_each_sentence(before + inner.map(shape => Shape.optional([shape])) + after)
     }
   }
 }

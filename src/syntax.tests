@@ -59,6 +59,14 @@ test "groups of whole words don't multiply, whichever kinds touch" {
   expect pattern.token_count(parse_within(text, 100_000)) <= text.char_count()
 }
 
+test "nor do the optional words of a quotation that follows an apostrophe" {
+  expect error_in("l'« {"[a] ".repeat(30)}b »") == "none"
+  expect error_in("l'« (a|b) » ".repeat(30)) == "none"
+}
+
+// What can't be seen doesn't part the word there either.
+expect readings(parse("l'\u{200b}«\u{ad} (eau|or)")).all(reading => reading.size == 1)
+
 test "groups that would multiply without end are refused" {
   text = each(":&/[]'".repeat(300), "(ดีใจ|ยินดี)".repeat(40))
   expect error_in(text) == "too many groups touch each other, so put a space between some"

@@ -39,6 +39,29 @@ test "a point that ends a word or an ellipsis isn't part of the number after it"
 
 expect texts("a -. 5 -$ 5 -$a -..5") == ["a", "5", "$", "5", "$a", "5"]
 
+test "quotation marks around a word change no word, whatever it follows" {
+  before = each("", "de ", "l'", "qu’", "jusqu´", "aujourd'hui l'", "po' ", "dit : ")
+  (opening, closing) = each(
+    (`"`, `"`),
+    ("\u{ff02}", "\u{ff02}"),
+    ("“", "”"),
+    ("„", "“"),
+    ("«", "»"),
+    ("« \u{202f}", " »"),
+  )
+  for word in ["eau", "Été", "ﬁn", "ώρα", "d'or"] {
+    quoted = "{before}{opening}{word}{closing}"
+    expect spelling(quoted) == spelling(before + word)
+    expect split(quoted).last() is some(last) and quoted.ends_with(last.text + last.closing)
+  }
+}
+
+test "any other quotation mark parts two words" {
+  text =
+    each(`po'" di`, "l'“ eau", `l'""eau`, "l' «eau", "l'»eau", `5'"3`, "l'«猫", `l"eau`, `l"'«eau`)
+  expect texts(text).size == 2
+}
+
 test "a character that can't be seen doesn't cut a word in two" {
   expect spelling("l'\u{200b}eau") == "l'eau"
   expect spelling("vas-\u{2060}tu") == "vas-tu"
