@@ -107,6 +107,9 @@ const pieces: List<(Text, Text, Text)> = [
   (`\`, `\`, "\u{ff3c}"),
   ("^", "^", "＾"),
   ("~", "~", "～"),
+  ("«", "«", "«"),
+  ("'“", "'“", "’“"),
+  ("'« ", "'« ", "´«\u{a0}"),
   ("-", "-", "−"),
   ("3", "3", "３"),
   ("猫", "猫", "猫"),
@@ -132,16 +135,26 @@ test "any sentence is right as the teacher wrote it, and one more word is one ch
     (sentence, _, _) = roll_sentence(edit rng)
     card = card_for(syntax.escape(sentence))
     expect card.mark(answer_for(card, sentence)).verdict() == :right
-    mark = card.mark(answer_for(card, "{sentence} z"))
-    expect mark.word_changes == 1
+    expect card.mark(answer_for(card, "{sentence} z"))
+      == Mark { word_changes: 1, accent_mistakes: 0 }
+  }
+}
 
-    // Two words with only \ or " between them read as one, which isn't the card's own.
-    found = words.split(sentence)
-    is_joined = List.filled_by(found.size - 1, at => at).any(at => {
-      found[at + 1].is_attached and found[at].closing.chars.any(char => char is '\\' | '"')
-    })
+// A line's own signs stay or go together, so here no two words have the same letters.
+test "any sentence is right with signs for any of its accents" (seed: u64) {
+  var rng = random.new(seed)
+  for _ in 0..100 {
+    // Two signs seldom meet, unless a sentence keeps to a few kinds of piece.
+    kinds = List.filled_by(5, _ => rng.below(pieces.size))
+    var sentence = "é ", typed = "e' "
+    for consonant in "bcdghjklm".chars {
+      (written, keys, _) = pieces[kinds[rng.below(kinds.size)]]
+      start = if written.chars.any(unicode.is_letter) { "{consonant}" } else { "" }
+      sentence.add(start + written)
+      typed.add(start + if rng.below(4) == 0 { written } else { keys })
+    }
 
-    if not is_joined { expect mark.accent_mistakes == 0 }
+    expect marked(syntax.escape(sentence), typed) == (sentence, 0, 0)
   }
 }
 
