@@ -51,6 +51,8 @@ Marking:
   separator of a number. A point straight before a digit belongs to the number, unless a letter or
   another point is straight before it. So does a minus straight before that point, or before a currency
   sign that begins a number.
+- One of " “ „ « between a word's apostrophe and a letter doesn't part the word, and nor do spaces after
+  that «. So l'« eau is the word l'eau, in answers and in patterns, and is shown as it was written.
 - Look-alikes are read as their plain forms before words are found. So １，２ is one number, as 1,2 is,
   and a ´ or − that stands alone is punctuation. A pattern that allows just that allows no words.
 - – is a look-alike of -, everywhere. The longer — is punctuation.

@@ -136,12 +136,16 @@ fn to_pattern(parts: [Part], edit copies_left: Int) -> Pattern {
 }
 
 // Cuts the parts wherever a word is sure to end: at a space, and before a group that begins with
-// one whichever option is taken, as a group of Chinese words does.
+// one whichever option is taken, as a group of Chinese words does. But a word goes on past the
+// space of l'« eau.
 fn runs_in(parts: [Part]) -> List<[Part]> {
+  var endings: List<Ending> = [Ending {}]
+  for at, part in parts { endings.push(endings[at].after(part)) }
+
   var runs = List<[Part]>(), end = parts.size, is_apart = true
   for at, part in reverse parts {
     is_apart = begins_apart(part, is_apart)
-    if not is_apart and at > 0 { continue }
+    if (not is_apart or endings[at].has_open_quote) and at > 0 { continue }
     start = if part is :space { at + 1 } else { at }
     if start < end { runs.push(parts[start..end]) }
     end = at
@@ -161,14 +165,46 @@ fn begins_apart(part: Part, is_next_apart: Bool) -> Bool {
   })
 }
 
-// A run has no spaces but those inside its groups. Whatever touches a group is moved into each of
-// its options, so `cansad(o|a).` becomes `(cansado.|cansada.)`.
+// Whether the parts so far may end in an apostrophe, and whether in '« and any spaces.
+data Ending { has_apostrophe: Bool = false, has_open_quote: Bool = false }
+
+fn Ending.after(self, part: Part) -> Ending {
+  match part {
+    :space => Ending { has_open_quote: @has_open_quote }
+    :text(piece) => {
+      char = piece.chars.first() else panic("a piece is one character")
+      if unicode.is_default_ignorable(char) { return self }
+      Ending {
+        has_apostrophe: words.plain_form(char) == '\'',
+        has_open_quote: if char.is_space() {
+          @has_open_quote
+        } else {
+          @has_apostrophe and char == '«'
+        },
+      }
+    }
+    :choice(choice) => {
+      var merged = Ending {}
+      for option in choice.options {
+        var ending = self
+        for inner in option { ending = ending.after(inner) }
+        merged.has_apostrophe = merged.has_apostrophe or ending.has_apostrophe
+        merged.has_open_quote = merged.has_open_quote or ending.has_open_quote
+      }
+
+      merged
+    }
+  }
+}
+
+// A run has no spaces but those inside its groups, or after '«. Whatever touches a group is moved
+// into each of its options, so `cansad(o|a).` becomes `(cansado.|cansada.)`.
 fn run_to_pattern(run: [Part], edit copies_left: Int) -> Pattern {
   var text = ""
   for at, part in run {
     match part {
       :text(piece) => text.add(piece)
-      :space => panic("a run has no spaces")
+      :space => text.push(' ')
       :choice(choice) => {
         return pattern.any_of(List.filled_by(choice.options.size, option => {
           parts = run[..at] + choice.options[option] + run[at + 1..]

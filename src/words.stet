@@ -73,7 +73,12 @@ pub fn split(text: Str) -> List<Word> {
 
     start = offsets[at]
     at += 1
-    while continues_word(chars, at) { at += 1 }
+    loop {
+      next = past_inner_quote(chars, at)
+      if not continues_word(chars, next) { break }
+      at = next + 1
+    }
+
     written = composed[start..offsets[at]]
 
     // Punctuation after the last space opens this word, and the rest closes the one before.
@@ -120,7 +125,9 @@ pub fn spelling(text: Str) -> Text {
 fn new_word(opening: Str, text: Str, is_attached: Bool) -> Word {
   // Turkish İ is the capital of i, so its dot isn't an accent.
   decomposed = unicode.nfd(plain_text(text).replace("İ", "i")).char_list()
-  visible = decomposed.filter(c => not unicode.is_default_ignorable(c))
+
+  // A quotation mark inside the word isn't compared, and nor are the spaces after it.
+  visible = decomposed.filter(c => not (is_gap(c) or is_opening_quote(c)))
 
   // Folding would turn the mark under Greek ᾳ into the letter ι.
   letters = visible.map(c => if accents.is_mark(c) { c } else { unicode.fold_char(c) })
@@ -136,6 +143,23 @@ fn continues_word(chars: [Char], at: Size) -> Bool {
   char = chars.get(at) else return false
   is_in_word(chars, at) and not stands_alone(char) and not stands_alone(chars[at - 1])
 }
+
+// The « of l'« eau doesn't part the word. If such a quotation mark is at this position in a word,
+// returns that of the letter after it, and otherwise `at`.
+fn past_inner_quote(chars: [Char], at: Size) -> Size {
+  quote = chars.get(at) else return at
+  if not is_opening_quote(quote) or plain_form(chars[at - 1]) != '\'' { return at }
+  if not can_join(chars.get(at - 2) else ' ') { return at }
+
+  var next = at + 1
+  while quote == '«' and chars.get(next) is some(char) and char.is_space() { next += 1 }
+  if unicode.is_letter(plain_form(chars.get(next) else ' ')) { next } else { at }
+}
+
+pub fn is_opening_quote(char: Char) -> Bool { plain_form(char) is '"' | '“' | '„' | '«' }
+
+// A space, or a character that can't be seen.
+pub fn is_gap(char: Char) -> Bool { char.is_space() or unicode.is_default_ignorable(char) }
 
 fn is_in_word(chars: [Char], at: Size) -> Bool {
   char = chars[at]
