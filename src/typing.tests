@@ -45,6 +45,10 @@ test "the teacher's signs and my accents can share an answer, or a word" {
     ("pa' la página", "pa' la pa'gina"),
     ("she's read José's résumé", "she's read Jose''s re'sume'"),
     (`sag "ja" zur "Tür"`, `sag "ja" zur "Tu"r"`),
+    ("''café''", "''cafe'''"),
+    ("qu'il jâ\u{301}^", "qu'il ja^\u{301}^"),
+    ("“qu'il lü\u{301}”", "“qu'il lu\"\u{301}”"),
+    ("“ha\"kä\"\u{301}", "“ha\"ka\"\"\u{301}"),
     (`"hyvä poika" on "hyvä"`, `"hyva" poika" on "hyva""`),
   )
 
@@ -64,6 +68,9 @@ test "so can a quotation mark that has a word straight before it and after it" {
     ("C'è l'«amica» di Anna.", `C'e\ l'"amica" di Anna`, `C'è l'"amica" di Anna`),
     ("J'ai lu l'Odyssée.", `J'ai lu l'"Odysse'e"`, `J'ai lu l'"Odyssée"`),
     (`Él"habla"`, `e'l"habla"`, `él"habla"`),
+    ("é qu'« il »", "e' qu'« il »", "é qu'« il »"),
+    ("répété« qu'il »", "re'pe'te'« qu'il »", "répété« qu'il »"),
+    (`qu'« jä""^`, `qu'« ja"""^`, `qu'« jä""^`),
   )
 
   expect marked(line, typed) == (answer, 0, 0)
@@ -73,6 +80,7 @@ test "so can a quotation mark that has a word straight before it and after it" {
 expect marked("I'm hungry.", "I'm hungy") == ("I'm hungy", 1, 0)
 expect marked("jusqu'à l'été", "jusqu'a l'e'te") == ("jusqu'a l'éte", 0, 2)
 expect marked(`Dijo "hola".`, `dije "hola"`) == (`dije "hola"`, 1, 0)
+expect marked(`Él"habla"`, `él"habla" bien`) == (`él"habla" bien`, 1, 0)
 
 test "that goes for doubled signs too, and those between words or beside a stray accent" {
   sentence = each("''hola''", `aE\\`, `E\a`, `a"á`, "a'\u{301}a")
@@ -87,7 +95,6 @@ expect marked("qu'il a", `"qu'il a\"`) == (`"qu'il à"`, 0, 1)
 // Where the card gives no reason to keep a sign, it's an accent.
 expect marked("(perche'|perché)", "perche'") == ("perché", 0, 0)
 expect marked("I am hungry.", "I'm hungry") == ("Ím hungry", 2, 0)
-expect marked(`Él"habla"`, `él"habla" bien`) == (`él"hablä bien`, 1, 1)
 expect marked("(al casa|el cansar)", "el ca'sa'") == ("el cásá", 1, 1)
 
 // Each piece of a sentence, with its keys on a plain keyboard, and with look-alikes for those.
