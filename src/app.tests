@@ -373,3 +373,65 @@ test "an answer that passed without its minus is re-marked, and its file stays a
   expect open().press("s\r").contains("✗ 1 word change Words change “5” to “–5” At first Right")
   expect Fs.files == before
 }
+
+fn session_files() -> List<List<u8>> {
+  Fs.files.keys().filter(name => name.contains("/sessions/")).map(name => copy Fs.files[name])
+}
+
+test "my keys reach the teacher, and are right once they're added" {
+  set_up("? A\n= I am hungry.")
+  save_old("Ím hungry", word_changes: 2)
+  expect open().press("dI'm hungry\r").contains("Answer Ím hungry Nearest I am hungry. ✗ 2 word")
+  before = session_files()
+
+  var teacher = open("")
+  expect teacher.press("s\r").contains("Typed I'm hungry Answer Ím hungry")
+  shown = teacher.press("{escape}{escape}r")
+  expect shown.contains("1 waiting") and shown.contains("2 Ím hungry A")
+  expect shown.contains("Typed I'm hungry")
+  expect teacher.press("a").contains("Typed I'm hungry Add Ím hungry")
+
+  after = teacher.press("\x15I'm hungry\r")
+  expect after.contains("Added. 1 earlier attempt is now right.")
+  expect after.contains("1 Ím hungry A") and after.contains("✗ 1 word change")
+  expect not after.contains("Typed")
+
+  listed = teacher.press("{escape}s")
+  expect listed.contains("Ana 1 0 0 1") and listed.contains("Ben 0 0 1 0")
+  expect teacher.press("\r").contains("Typed I'm hungry Answer Ím hungry ✓ Right At first 2 word")
+  expect open().press("p").contains("Nothing is due until 2027-03-13.")
+  expect session_files() == before
+}
+
+test "of two attempts at an added answer, only the one with its accents is right" {
+  set_up("? A\n= Je pense que Marie est là.")
+  _ = open("Ana").press("dje pense qu'elle est la\\\r")
+  _ = open("Ben").press("dje pense qu'elle est la\r")
+  expect open("").press("ra\x15Je pense qu'elle est là\r").contains("Added. 1 earlier attempt is")
+  listed = open("").press("s")
+  expect listed.contains("Ana 1 0 0 1") and listed.contains("Ben 0 0 1 0")
+}
+
+test "a wrong accent doesn't pass for punctuation when my keys are marked again" {
+  set_up("? A\n= Il a faim.")
+  expect open().press("dil a\\ faim\r").contains("Right words, 1 accent mistake")
+  expect open().press("s\r").contains("Right words, 1 accent mistake")
+}
+
+test "a sign that the card has stays, though my mark is no better for it" {
+  set_up("? A\n= If you come, I'll go.")
+  var ana = open()
+  for keys in ["dI'll go if you come\r", "{escape}s\r", "{escape}{escape}r"] {
+    shown = ana.press(keys)
+    expect shown.contains("Answer I'll go if you come") and shown.contains("✗ 4 word changes")
+    expect not shown.contains("Typed")
+  }
+
+  expect not ana.press("a").contains("Typed")
+}
+
+test "keys that are right for one line are right for its card" {
+  set_up("? A\n= Un po' di pane, perché no?\n= Perche' no? Un po' di pane.")
+  expect open().press("dun po' di pane perche' no\r").contains("✓ Right")
+  expect saved_answers() == ["un po' di pane perché no"]
+}
