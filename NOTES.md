@@ -33,7 +33,7 @@ Signs for accents:
 - They're read once, when I press Enter on an answer, and nowhere else.
 - For rule 8, a look-alike of a sign or of its letter works as the plain one does. So e’ and e\` are é.
 - For rules 1, 3 and 4, the signs that the card has at the same place in the same word stay as I typed
-  them, if my mark is better for it. They stay or go together, so one answer can't use `ne'` for both
+  them, unless my mark is worse for it. They stay or go together, so one answer can't use `ne'` for both
   ne' and né.
 - If my answer has a quotation mark that gives no accent, a `"` after one of the card's words counts as
   the card's own too, unless that word ends in a diaeresis.

@@ -8,8 +8,8 @@ import ./pattern { Pattern }
 import ./signs { Sign }
 import ./words { Word }
 
-// Every sign that can be an accent is one, unless the mark is better with the card's own signs left
-// as they were typed, or with all of them.
+// The card's own signs stay as they were typed, unless the mark is worse for it. Every other sign
+// that can be an accent is one, unless the mark is better with all of them left.
 pub fn answer_for(card: Card, typed: Str) -> Text {
   // The answer is what was typed, with none, some or all of its signs as accents.
   claim result == typed or any kept: Set<Size> {
@@ -17,13 +17,13 @@ pub fn answer_for(card: Card, typed: Str) -> Text {
       and signs.to_accents(typed.char_list(), kept) == result
   }
 
-  // A sign is only left as it was typed for the sake of a better mark.
+  // No sign is left as it was typed if the mark is worse for it.
   claim if signs.to_accents(typed.char_list()) returns accented
       and result != accented
       and card.mark(accented) returns was
       and card.mark(result) returns now {
     now.word_changes < was.word_changes
-      or (now.word_changes == was.word_changes and now.accent_mistakes < was.accent_mistakes)
+      or (now.word_changes == was.word_changes and now.accent_mistakes <= was.accent_mistakes)
   }
 
   // Reading ', ^ and ~ as accents never costs a word change, or spoils a right answer.
@@ -38,13 +38,11 @@ pub fn answer_for(card: Card, typed: Str) -> Text {
   if answer == typed { return answer }
 
   var mark = card.mark(answer)
-  if mark.verdict() is :right { return answer }
-
   own = OwnSigns(card.key.written, is_quoted: has_quotation_mark(keys))
   mixed = signs.to_accents(keys, kept: own.positions_in(keys))
   if mixed != answer {
     mixed_mark = card.mark(mixed)
-    if is_better(mixed_mark, mark) { (answer, mark) = (mixed, mixed_mark) }
+    if not is_better(mark, mixed_mark) { (answer, mark) = (mixed, mixed_mark) }
   }
 
   if answer == typed or own.would_lose_accent(keys) { return answer }

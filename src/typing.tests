@@ -87,13 +87,21 @@ test "that goes for doubled signs too, and those between words or beside a stray
   expect marked(syntax.escape(sentence), "{sentence} z") == ("{sentence} z", 1, 0)
 }
 
+// Nor need the mark be better for it.
+expect marked("(perche'|perché)", "perche'") == ("perche'", 0, 0)
+
+expect marked("Si tu viens, j'ai qu'à rire.", `qu'a\ rire si tu viens`)
+  == ("qu'à rire si tu viens", 5, 0)
+
+// But it mustn't be worse.
+expect marked("(po' di pane|pó)", "po'") == ("pó", 0, 0)
+
 // A wrong accent at the end of a word doesn't pass for punctuation.
 expect marked("Il a faim.", `il a\ faim`) == ("il à faim", 0, 1)
 expect marked("Tengo hambre.", `tengo hambre"`) == ("tengo hambrë", 0, 1)
 expect marked("qu'il a", `"qu'il a\"`) == (`"qu'il à"`, 0, 1)
 
 // Where the card gives no reason to keep a sign, it's an accent.
-expect marked("(perche'|perché)", "perche'") == ("perché", 0, 0)
 expect marked("I am hungry.", "I'm hungry") == ("Ím hungry", 2, 0)
 expect marked("(al casa|el cansar)", "el ca'sa'") == ("el cásá", 1, 1)
 
