@@ -33,8 +33,10 @@ Signs for accents:
 - They're read once, when I press Enter on an answer, and nowhere else.
 - For rule 8, a look-alike of a sign or of its letter works as the plain one does. So e’ and e\` are é.
 - For rules 1, 3 and 4, the signs that the card has at the same place in the same word stay as I typed
-  them, unless my mark is worse for it. They stay or go together, so one answer can't use `ne'` for both
-  ne' and né.
+  them, unless my mark is worse for it. A line's own signs stay or go together, so one answer can't use
+  `ne'` for both ne' and né.
+- My keys are read for the whole card, and for each `=` line alone. The reading with the best mark is my
+  answer, and of those that tie, the one with the most signs left.
 - If my answer has a quotation mark that gives no accent, a `"` after one of the card's words counts as
   the card's own too, unless that word ends in a diaeresis.
 - Failing that, all my signs stay if that needs fewer word changes, or none and fewer accent mistakes.

@@ -10,8 +10,9 @@ pub type Card {
   pub readonly prompt: Text,
   pub readonly key: Key,
 
-  // The card's patterns as the teacher wrote them.
+  // The card's patterns as the teacher wrote them, and a key for each alone.
   pub readonly patterns: List<Text>,
+  pub readonly line_keys: List<Key>,
 
   // The position of its lesson in the deck.
   pub readonly lesson: Size,
@@ -26,7 +27,7 @@ pub type Card {
     if permits(@key.written, tokens) { marking.sentence(tokens).size > 0 }
   }
 
-pub fn Card.mark(self, answer: Str) -> Mark { @key.correct(words.split(answer)).mark }
+pub fn Card.mark(self, answer: Str) -> Mark { @key.mark(answer) }
 
 pub spec fn line_permits(line: Str, tokens: [Token]) -> Bool {
   syntax.parse(line) returns tree and permits(tree, tokens)
@@ -202,9 +203,9 @@ fn read_card(entry: Entry, lesson: Size) -> Card {
     fail Mistake { line, message: "this sentence has no = line" }
   }
 
-  key = marking.any_of(entry.patterns.map(read_key))
+  line_keys = entry.patterns.map(read_key)
   patterns = entry.patterns.map(each_line => each_line.text)
-  Card { prompt: entry.prompt.text, key, patterns, lesson }
+  Card { prompt: entry.prompt.text, key: marking.any_of(line_keys), patterns, line_keys, lesson }
 }
 
 fn read_key(line: Line) -> Key {

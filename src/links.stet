@@ -110,7 +110,7 @@ fn one_of(take a: Pattern?, take b: Pattern?) -> Pattern? {
 
   first = a else return b
   second = b else return first
-  Pattern.either(first, second)
+  Pattern.either(Frozen.of(first), Frozen.of(second))
 }
 
 fn both(take a: Pattern?, take b: Pattern?) -> Pattern? {
@@ -118,5 +118,5 @@ fn both(take a: Pattern?, take b: Pattern?) -> Pattern? {
     has_reading(result, tokens) == follow_on(old a, old b, tokens)
   }
 
-  Pattern.then(try a, try b)
+  Pattern.then(Frozen.of(try a), Frozen.of(try b))
 }

@@ -36,8 +36,8 @@ pub fn any_of(take keys: List<Key>) -> Key {
   rest = keys.split_off(keys.size / 2)
   (first, last) = (any_of(keys), any_of(rest))
   Key {
-    written: :either(first.written, last.written),
-    resolved: :either(first.resolved, last.resolved),
+    written: :either(Frozen.of(first.written), Frozen.of(last.written)),
+    resolved: :either(Frozen.of(first.resolved), Frozen.of(last.resolved)),
   }
 }
 
@@ -45,6 +45,8 @@ pub fn Mark.verdict(self) -> Verdict {
   if @word_changes > 0 { return :wrong }
   if @accent_mistakes > 0 { :accents_only } else { :right }
 }
+
+pub fn Key.mark(self, answer: Str) -> Mark { @correct(words.split(answer)).mark }
 
 pub fn Key.correct(self, answer: [Word]) -> Correction {
   // The steps turn this answer into a sentence that the pattern permits, whose links agree.

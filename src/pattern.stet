@@ -8,7 +8,11 @@ pub type Token = word(Word) | punctuation(Text) | blank | pick(Pick)
 // Each option of a linked choice begins with a pick, which says that the reading took that option.
 pub data Pick { link: Text, option: Size }
 
-pub type Pattern = token(Token) | then(Pattern, Pattern) | either(Pattern, Pattern)
+// The parts are shared, so that a card can keep each of its lines as well as the whole.
+pub type Pattern =
+  | token(Token)
+  | then(Frozen<Pattern>, Frozen<Pattern>)
+  | either(Frozen<Pattern>, Frozen<Pattern>)
 
 pub spec fn is_reading(tree: Pattern, tokens: [Token]) -> Bool {
   match tree {
@@ -89,7 +93,7 @@ pub fn token_count(tree: Pattern) -> Int {
 pub fn sequence(take parts: List<Pattern>) -> Pattern {
   if parts.size <= 1 { return parts.pop() else :token(:blank) }
   rest = parts.split_off(best_cut(parts))
-  :then(sequence(parts), sequence(rest))
+  :then(Frozen.of(sequence(parts)), Frozen.of(sequence(rest)))
 }
 
 // Any cut gives the same readings. But a link that crosses it makes `links.resolve` repeat all of
@@ -118,5 +122,5 @@ pub fn any_of(take options: List<Pattern>) -> Pattern {
 
   if options.size == 1 { return options.remove(0) }
   rest = options.split_off(options.size / 2)
-  :either(any_of(options), any_of(rest))
+  :either(Frozen.of(any_of(options)), Frozen.of(any_of(rest)))
 }

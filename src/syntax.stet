@@ -211,7 +211,7 @@ fn run_to_pattern(run: [Part], edit copies_left: Int) -> Pattern {
           spend(edit copies_left, size_of(parts))
           body = to_pattern(parts, edit copies_left)
           link = choice.link else return body
-          :then(:token(:pick(Pick { link, option })), body)
+          :then(Frozen.of(Pattern.token(:pick(Pick { link, option }))), Frozen.of(body))
         }))
       }
     }

@@ -3,13 +3,13 @@
 import unicode
 import ./accents
 import ./deck { Card }
-import ./marking { Mark }
+import ./marking { Key, Mark }
 import ./pattern { Pattern }
 import ./signs { Sign }
 import ./words { Word }
 
-// The card's own signs stay as they were typed, unless the mark is worse for it. Every other sign
-// that can be an accent is one, unless the mark is better with all of them left.
+// The keys are read for the whole card, and for each of its lines alone, so that one line's signs
+// can't spoil an answer to another. The answer is the one of those with the best mark.
 pub fn answer_for(card: Card, typed: Str) -> Text {
   // The answer is what was typed, with none, some or all of its signs as accents.
   claim result == typed or any kept: Set<Size> {
@@ -33,22 +33,41 @@ pub fn answer_for(card: Card, typed: Str) -> Text {
     marking.is_no_worse(now, was)
   }
 
+  var answer = answer_by(card.key, typed)
+  for line in card.line_keys {
+    other = answer_by(line, typed)
+    if other == answer { continue }
+
+    // The longer has more of its signs left.
+    (mark, other_mark) = (card.mark(answer), card.mark(other))
+    if is_better(other_mark, mark)
+        or (other_mark == mark and other.char_count() > answer.char_count()) {
+      answer = other
+    }
+  }
+
+  answer
+}
+
+// The key's own signs stay as they were typed, unless the mark is worse for it. Every other sign
+// that can be an accent is one, unless the mark is better with all of them left.
+fn answer_by(key: Key, typed: Str) -> Text {
   keys = typed.char_list()
   var answer = signs.to_accents(keys)
   if answer == typed { return answer }
 
-  var mark = card.mark(answer)
-  own = OwnSigns(card.key.written, is_quoted: has_quotation_mark(keys))
+  var mark = key.mark(answer)
+  own = OwnSigns(key.written, is_quoted: has_quotation_mark(keys))
   mixed = signs.to_accents(keys, kept: own.positions_in(keys))
   if mixed != answer {
-    mixed_mark = card.mark(mixed)
+    mixed_mark = key.mark(mixed)
     if not is_better(mark, mixed_mark) { (answer, mark) = (mixed, mixed_mark) }
   }
 
   if answer == typed or own.would_lose_accent(keys) { return answer }
 
   // With as many word changes, it could only have fewer accent mistakes by spoiling a word.
-  typed_mark = card.mark(typed)
+  typed_mark = key.mark(typed)
   if 0 < typed_mark.word_changes == mark.word_changes { return answer }
   if is_better(typed_mark, mark) { typed } else { answer }
 }

@@ -96,6 +96,10 @@ expect marked("Si tu viens, j'ai qu'à rire.", `qu'a\ rire si tu viens`)
 // But it mustn't be worse.
 expect marked("(po' di pane|pó)", "po'") == ("pó", 0, 0)
 
+// Another line's signs don't have to stay with them, even in an answer that isn't right.
+expect marked("Po' perché no, perché?\n= Perche' no?", "po' perche' no perche' z")
+  == ("po' perché no perché z", 1, 0)
+
 // A wrong accent at the end of a word doesn't pass for punctuation.
 expect marked("Il a faim.", `il a\ faim`) == ("il à faim", 0, 1)
 expect marked("Tengo hambre.", `tengo hambre"`) == ("tengo hambrë", 0, 1)
