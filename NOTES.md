@@ -1,12 +1,9 @@
 # Notes
 
 ## Open questions
-- Should a `~` that stands alone be punctuation? Case 7 of the ticket on accents calls `tengo ~ hambre`
-  right. But `~` is a word, as `+` is, so a session that holds that answer has 1 word change, and
-  rule 13 keeps it so. By rules 1 and 12 a new one gets the same mark. To make it right, either saved
-  marks have to change, or each attempt has to record which way it's read.
-- Do I need a way to type an apostrophe after a vowel, in a word that the card doesn't have? For
-  `= I am hungry.`, my `I'm hungry` reaches the teacher as `Ím hungry`, as the table of signs says.
+- Should a declined answer stay declined when the rules for words change? It's kept by its words. So one
+  that was declined as `10–12` or `l'"eau"` while those were two words is waiting again, once. The list
+  doesn't hold the answer as it was written, and showing it again seemed safer than hiding another.
 
 ## Rules that must always hold
 1. Every sentence that my teacher's pattern allows is accepted, and no other is.
@@ -16,7 +13,8 @@
 4. An accent mistake is reported by itself, and never counted as a word change.
 5. No answer that I gave is lost, and each unrecognized one reaches the teacher.
 6. Once the teacher adds an answer, earlier attempts are marked again, and none gets worse: none
-   gains a word change, and one that needed none gains no accent mistake.
+   gains a word change, and one that needed none gains no accent mistake. "Earlier attempts are now
+   right" counts exactly those that became right.
 7. Adding an answer changes nothing else that the teacher wrote.
 8. Writing a look-alike in my answer, in place of what it's read as, never changes my mark.
 9. Practice picks only cards that are due or new, and leaves out a due card only when it has picked
@@ -25,12 +23,18 @@
 11. Neither another learner's answers nor my own repeats on the same day change when a card is due
     for me.
 12. What's saved is what was marked: until the teacher changes the card, Sessions gives my answer the
-    mark that I was shown.
-13. Signs for accents change neither the text nor the mark of an answer that's already saved.
+    mark that I was shown. The one exception is an answer from before today's rules for numbers, – and
+    quotation marks after an apostrophe. It's marked by those, and is re-marked if its verdict changes.
+13. Signs for accents never change the text of a saved answer, nor the mark of one that has no keys.
+14. If my keys would be right for one of a card's `=` lines, my attempt with those keys is right, whether
+    the teacher wrote that line before or after I answered.
 
 ## Other rules
 Signs for accents:
-- They're read once, when I press Enter on an answer, and nowhere else.
+- They're read in my keys, when I press Enter and whenever the attempt is marked again, and nowhere else.
+  If the keys aren't right for any one line, the saved answer is marked.
+- My keys are saved if they have a sign that can be an accent. For rule 14, that holds even if they're the
+  same as my answer, but then they aren't shown. Older attempts have no keys.
 - For rule 8, a look-alike of a sign or of its letter works as the plain one does. So e’ and e\` are é.
 - For rules 1, 3 and 4, the signs that the card has at the same place in the same word stay as I typed
   them, unless my mark is worse for it. A line's own signs stay or go together, so one answer can't use

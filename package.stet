@@ -7,6 +7,6 @@ limits src/main.stet
   only src/course, test/run may use files except files.read
   only src/course, src/main, test/run may use files.read
 
-  // Signs are read as an answer is given, and never in what's saved.
+  // Signs are read in a learner's keys, and never in a saved answer.
   only src/drill may use src/typing.answer_for
   only src/typing may use src/signs.to_accents

@@ -57,13 +57,15 @@ pub fn Drill.submit(edit self, card: Card) {
   }
 
   typed = unicode.trim(@draft)
-  if not words.split(typed).is_empty() { @record(card, typing.answer_for(card, typed)) }
+  if not words.split(typed).is_empty() {
+    @record(card, typing.answer_for(card, typed), typing.keys_to_save(typed))
+  }
 }
 
 pub fn Drill.give_up(edit self, card: Card) {
   claim has_recorded(old @session, @session, card, "")
 
-  @record(card, "")
+  @record(card, "", keys: none)
 }
 
 pub spec fn has_recorded(before: Session, after: Session, card: Card, answer: Str) -> Bool {
@@ -74,11 +76,11 @@ pub spec fn has_recorded(before: Session, after: Session, card: Card, answer: St
     and last.mark == card.mark(answer)
 }
 
-fn Drill.record(edit self, card: Card, answer: Str) {
+fn Drill.record(edit self, card: Card, answer: Str, keys: Text?) {
   require @stage is :asking
 
   correction = card.key.correct(words.split(answer))
-  @session.attempts.push(Attempt { prompt: card.prompt, answer, mark: correction.mark })
+  @session.attempts.push(Attempt { prompt: card.prompt, answer, mark: correction.mark, keys })
   @stage = :showing(correction)
   @draft.clear()
 }

@@ -42,6 +42,17 @@ fn days_to_wait(course: Deck, session: Session) -> Int {
   (found.cards[0]?.day else panic("the card is new")) - found.today
 }
 
+test "keys that were saved as their own answer are right for a line that has the accent" {
+  session = drilled(["perche' no"], "perche' si")
+  expect session.attempts[0].answer == "perche' si"
+  graded = gradebook.grade(deck_of(["perche' no", "perché si"]), [session])[0].attempts[0]
+  expect graded.mark.verdict() == :right
+}
+
+test "an answer with no sign is saved as it was before there were keys" {
+  expect not json.encode(drilled(["sí"], "l'eau sí")).contains("keys")
+}
+
 test "keys that are right for a line alone are right, whenever it was written" (
   spellings: Spellings,
   choices: Lines,

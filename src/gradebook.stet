@@ -2,6 +2,7 @@
 import ./deck { Deck }
 import ./marking { Mark }
 import ./sessions { Attempt, Session }
+import ./typing
 
 pub data Graded {
   attempt: Attempt,
@@ -15,8 +16,8 @@ pub data GradedSession { learner: Text, started: Moment, attempts: List<Graded> 
 
 pub fn Graded.has_new_verdict(self) -> Bool { @mark.verdict() != @attempt.mark.verdict() }
 
-// The marks that have been worked out, by the card's position and the answer.
-type Known = Map<(Size, Text), Mark>
+// The marks that have been worked out, by the card's position, the answer and its keys.
+type Known = Map<(Size, Text, Text?), Mark>
 
 // Returns the newest session first.
 pub fn grade(deck: Deck, saved: [Session]) -> List<GradedSession> {
@@ -62,8 +63,10 @@ pub fn grade(deck: Deck, saved: [Session]) -> List<GradedSession> {
         continue
       }
 
-      mark =
-        known.get_or_insert_by((card, attempt.answer), () => deck.cards[card].mark(attempt.answer))
+      mark = known.get_or_insert_by((card, attempt.answer, attempt.keys), () => {
+        typing.mark_again(deck.cards[card], attempt.answer, attempt.keys)
+      })
+
       attempts.push(Graded { attempt, card, mark })
     }
 
@@ -79,19 +82,21 @@ pub spec fn is_grading_of(graded: GradedSession, session: Session) -> Bool {
     and graded.attempts.map(one => one.attempt) == session.attempts
 }
 
-// The mark is the one that the attempt's own card gives its answer today. Only if no card has its
+// The mark is the one that the attempt's own card gives it today. Only if no card has its
 // prompt is it the first mark.
 pub spec fn is_current(deck: Deck, graded: Graded) -> Bool {
   attempt = graded.attempt
   if graded.card is some(at) {
     at < deck.cards.size
       and deck.cards[at].prompt == attempt.prompt
-      and graded.mark == deck.cards[at].mark(attempt.answer)
+      and graded.mark == typing.mark_again(deck.cards[at], attempt.answer, attempt.keys)
   } else {
     graded.mark == attempt.mark and every card in deck.cards { card.prompt != attempt.prompt }
   }
 }
 
 spec fn are_current(deck: Deck, known: Known) -> Bool {
-  every (at, answer), mark in known { at < deck.cards.size and mark == deck.cards[at].mark(answer) }
+  every (at, answer, keys), mark in known {
+    at < deck.cards.size and mark == typing.mark_again(deck.cards[at], answer, keys)
+  }
 }

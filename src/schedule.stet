@@ -8,12 +8,13 @@ import zone { Zone }
 import ./deck { Card, Deck }
 import ./marking { Verdict }
 import ./sessions { Session, SessionFile }
+import ./typing { mark_again }
 
 // Who is asking, and where and when.
 pub data Learner { name: Text, time_zone: Zone, now: Moment }
 
 // `day` is that of the answer's session.
-pub data Answer { prompt: Text, day: DayNumber, text: Text }
+pub data Answer { prompt: Text, day: DayNumber, text: Text, keys: Text? }
 
 // The day on which a card comes due, and whether its last counted answer was right.
 pub data Due { day: Int, was_right: Bool }
@@ -53,7 +54,12 @@ fn Learner.own_files(self, files: [SessionFile]) -> List<SessionFile> {
 }
 
 fn answers_in(session: Session, day: DayNumber) -> List<Answer> {
-  session.attempts.map(attempt => Answer { prompt: attempt.prompt, day, text: attempt.answer })
+  session.attempts.map(attempt => Answer {
+    prompt: attempt.prompt,
+    day,
+    text: attempt.answer,
+    keys: attempt.keys,
+  })
 }
 
 pub fn is_same_name(a: Str, b: Str) -> Bool { name_key(a) == name_key(b) }
@@ -94,17 +100,20 @@ fn due_date(card: Card, answers: [Answer]) -> Due {
   claim follows_from(result, card, answers)
 
   // A learner gives the same few answers over and over.
-  var known = Map<Text, Verdict>(), run = 0, was_right = false
+  var known = Map<(Text, Text?), Verdict>(), run = 0, was_right = false
   for at, answer in answers {
-    invariant every text, found in known {
-      card.mark(text) returns _ and card.mark(text).verdict() == found
+    invariant every (text, keys), found in known {
+      mark_again(card, text, keys) returns _ and mark_again(card, text, keys).verdict() == found
     }
 
     invariant are_marked(card, answers[..at])
     invariant run == run_of(card, answers[..at])
     invariant if at > 0 { was_right == has_verdict(card, answers[at - 1], :right) }
 
-    verdict = known.get_or_insert_by(answer.text, () => card.mark(answer.text).verdict())
+    verdict = known.get_or_insert_by((answer.text, answer.keys), () => {
+      mark_again(card, answer.text, answer.keys).verdict()
+    })
+
     was_right = verdict is :right
     match verdict {
       :right => run += 1
@@ -150,11 +159,12 @@ pub spec fn run_of(card: Card, answers: [Answer]) -> Int {
 }
 
 pub spec fn has_verdict(card: Card, answer: Answer, verdict: Verdict) -> Bool {
-  card.mark(answer.text) returns _ and card.mark(answer.text).verdict() == verdict
+  mark_again(card, answer.text, answer.keys) returns _
+    and mark_again(card, answer.text, answer.keys).verdict() == verdict
 }
 
 pub spec fn are_marked(card: Card, answers: [Answer]) -> Bool {
-  every answer in answers { card.mark(answer.text) returns _ }
+  every answer in answers { mark_again(card, answer.text, answer.keys) returns _ }
 }
 
 pub spec fn counted_for(card: Card, answers: [Answer]) -> [Answer] {

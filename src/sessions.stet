@@ -3,7 +3,8 @@ import json { Json }
 import ./marking { Mark }
 
 // `mark` is the one that the learner was shown at the time. An answer is empty if they gave up.
-pub data Attempt { prompt: Text, answer: Text, mark: Mark }
+// `keys` is what they typed, if it has a sign that can be an accent. Older attempts have none.
+pub data Attempt { prompt: Text, answer: Text, mark: Mark, keys: Text? = none }
 
 pub data Session { learner: Text, started: Moment, attempts: List<Attempt> = [] }
 

@@ -49,6 +49,26 @@ pub fn answer_for(card: Card, typed: Str) -> Text {
   answer
 }
 
+// Even keys that are the same as their answer are worth saving if they have such a sign, since a
+// later line may take it for an accent.
+pub fn keys_to_save(typed: Str) -> Text? {
+  if signs.to_accents(typed.char_list()) == typed { none } else { typed }
+}
+
+// A saved attempt is right if its keys are right for one line alone. Otherwise its answer is
+// marked.
+pub fn mark_again(card: Card, answer: Str, keys: Text?) -> Mark {
+  mark = card.mark(answer)
+  if mark.verdict() is :right { return mark }
+  typed = keys else return mark
+  for line in card.line_keys {
+    line_mark = line.mark(answer_by(line, typed))
+    if line_mark.verdict() is :right { return line_mark }
+  }
+
+  mark
+}
+
 // The key's own signs stay as they were typed, unless the mark is worse for it. Every other sign
 // that can be an accent is one, unless the mark is better with all of them left.
 fn answer_by(key: Key, typed: Str) -> Text {

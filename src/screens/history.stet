@@ -86,7 +86,14 @@ fn show_attempt(deck: Deck, graded: Graded) {
   attempt = graded.attempt
   field("Translate", () => ui.text(attempt.prompt, style: bold))
   if graded.card is some(card) {
-    parts.correction_fields(deck.cards[card].key.correct(words.split(attempt.answer)))
+    correction = deck.cards[card].key.correct(words.split(attempt.answer))
+    if correction.mark == graded.mark {
+      parts.correction_fields(correction)
+    } else {
+      // It's right by its keys, so there's nothing to correct.
+      field("Answer", () => ui.text(attempt.answer))
+      parts.mark_field(graded.mark)
+    }
   } else {
     field("Answer", () => ui.text(attempt.answer))
     field("", () => ui.text("This sentence has left the course, so its mark stands.", style: muted))

@@ -60,9 +60,7 @@ pub fn correction_fields(correction: Correction) {
     field("Nearest", () => ui.styled_text(feedback.sentence_runs(steps)))
   }
 
-  ui.label("")
-  summary = Run { text: feedback.summary(mark), style: feedback.verdict_style(mark.verdict()) }
-  field("", () => ui.styled_text([sign(mark), summary]))
+  mark_field(mark)
   if mark.word_changes > 0 {
     field("Words", () => ui.text(feedback.word_repairs(steps).join(", ")))
   }
@@ -70,4 +68,10 @@ pub fn correction_fields(correction: Correction) {
   if mark.accent_mistakes > 0 {
     field("Accents", () => ui.text(feedback.accent_repairs(steps).join(", ")))
   }
+}
+
+pub fn mark_field(mark: Mark) {
+  ui.label("")
+  summary = Run { text: feedback.summary(mark), style: feedback.verdict_style(mark.verdict()) }
+  field("", () => ui.styled_text([sign(mark), summary]))
 }
