@@ -140,35 +140,42 @@ pub fn App.open_history(edit self) {
   @deck = deck
 }
 
+pub fn App.open_review(edit self) { _ = @read_review() }
+
 // If the review is open already, the selection stays in its row, where the next answer now is.
-pub fn App.open_review(edit self) {
+// Returns the sessions that the rows came from.
+fn App.read_review(edit self) -> List<GradedSession> {
   deck = @course.read_deck()
-  items = review.gather(@graded_sessions(deck), @course.read_declined())
+  sessions = @graded_sessions(deck)
+  items = review.gather(sessions, @course.read_declined())
   selected = if @screen is :review(open) { open.selected } else { 0 }
   @screen = :review(Review { items, selected })
   @deck = deck
+  sessions
 }
 
 pub fn App.set_declined(edit self, id: AnswerId, is_declined: Bool) {
   @course.set_declined(id, is_declined)
-  @reopen_review(if is_declined { "Declined" } else { "Taken back" })
+  _ = @reopen_review(if is_declined { "Declined" } else { "Taken back" })
 }
 
 pub fn App.add_pattern(edit self, prompt: Str, pattern: Str) {
-  :review(before) = copy @screen else panic("the review isn't open")
+  // What was added since the review opened isn't this line's doing. A mistake on another card
+  // doesn't stop the line from being added, and is reported afterwards.
+  before = @course.read_deck() catch _ { copy @deck }
   @course.add_pattern(prompt, pattern)
-  @reopen_review("Added")
+  sessions = @reopen_review("Added")
 
-  // Someone may have removed the card in the same instant.
-  card = @deck.find(prompt) else return
-  count = review.attempts_now_right(before.items, @deck.cards[card])
+  // Someone may have written the card in the same instant.
+  card = before.find(prompt) else return
+  count = gradebook.attempts_now_right(sessions, before.cards[card])
   :review(after) = edit @screen else panic("the review was just opened")
   after.news = "Added. {count.with_noun("earlier attempt is", "earlier attempts are")} now right."
 }
 
 // The change has been made, so a failure here mustn't look like a refusal.
-fn App.reopen_review(edit self, change: Str) {
-  @open_review() catch problem {
+fn App.reopen_review(edit self, change: Str) -> List<GradedSession> {
+  @read_review() catch problem {
     @screen = :home
     fail course.Problem { message: "{change}, but the review can't go on: {problem.message}" }
   }

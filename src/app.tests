@@ -435,3 +435,15 @@ test "keys that are right for one line are right for its card" {
   expect open().press("dun po' di pane perche' no\r").contains("✓ Right")
   expect saved_answers() == ["un po' di pane perché no"]
 }
+
+test "the count has attempts from while the review was open, and none that another line made right" {
+  set_up("? A\n= I am hungry.")
+  _ = open("Ana").press("dI'm hungry\r")
+  _ = open("Ben").press("dI'm starving\r")
+  var teacher = open("")
+  _ = teacher.press("ra")
+
+  _ = open("Cy").press("dI’m hungry!\r")
+  expect open("").press("ra\x15I'm starving\r").contains("Added. 1 earlier attempt is")
+  expect teacher.press("\x15I'm hungry\r").contains("Added. 2 earlier attempts are")
+}

@@ -1,5 +1,5 @@
 // Marks saved attempts by the deck as it is now. These marks are never saved, so none can go stale.
-import ./deck { Deck }
+import ./deck { Card, Deck }
 import ./marking { Mark }
 import ./sessions { Attempt, Session }
 import ./typing
@@ -74,6 +74,25 @@ pub fn grade(deck: Deck, saved: [Session]) -> List<GradedSession> {
   }
 
   graded.sorted_by(session => -session.started.micros())
+}
+
+// Counts the attempts at this card that are right now, and weren't as it was before. Attempts with
+// the same answer may have other keys, so the review's rows can't be counted in their place.
+pub fn attempts_now_right(sessions: [GradedSession], before: Card) -> Int {
+  var known = Map<(Text, Text?), Mark>(), count = 0
+  for session in sessions {
+    for graded in session.attempts {
+      attempt = graded.attempt
+      if attempt.prompt != before.prompt or graded.mark.verdict() is not :right { continue }
+      was = known.get_or_insert_by((attempt.answer, attempt.keys), () => {
+        typing.mark_again(before, attempt.answer, attempt.keys)
+      })
+
+      if was.verdict() is not :right { count += 1 }
+    }
+  }
+
+  count
 }
 
 pub spec fn is_grading_of(graded: GradedSession, session: Session) -> Bool {

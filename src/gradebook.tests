@@ -25,3 +25,18 @@ test "the same answer is marked by each card that it was given to" {
   expect grade(course, saved).map(session => counts(session))
     == [[(1, 0), (0, 0), (1, 0)], [], [(0, 1), (0, 0), (1, 0), (7, 7), (0, 0)]]
 }
+
+test "only a card's own attempts count as now right, and not those that were already" {
+  sentences = "? Why\n= por qué\n? Because\n= pues"
+  saved = session_at(1, [
+    ("Why", "porque"),
+    ("Why", "por qué"),
+    ("Because", "porque"),
+    ("Because", "¡Porque!"),
+    ("Because", "así"),
+    ("Because", "pues"),
+  ])
+
+  graded = grade(deck.parse("{sentences}\n= porque"), [saved])
+  expect attempts_now_right(graded, deck.parse(sentences).cards[1]) == 2
+}

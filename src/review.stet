@@ -2,7 +2,6 @@
 part proofs/review
 
 import json { Json }
-import ./deck { Card }
 import ./gradebook { Graded, GradedSession }
 import ./marking { Mark }
 import ./words
@@ -114,14 +113,6 @@ pub spec fn is_example(item: Unrecognized, graded: Graded) -> Bool {
 
 pub spec fn times_in(sessions: [GradedSession], id: AnswerId) -> Int {
   sessions.sum(session => session.attempts.count(graded => is_answer(id, graded)))
-}
-
-// Counts the attempts behind these answers that the card now accepts.
-pub fn attempts_now_right(items: [Unrecognized], card: Card) -> Int {
-  items.sum(item => {
-    is_right = item.id.prompt == card.prompt and card.mark(item.answer).verdict() is :right
-    if is_right { item.times_given } else { 0 }
-  })
 }
 
 pub fn Declined.set(edit self, id: AnswerId, is_declined: Bool) {

@@ -44,13 +44,3 @@ test "declining an answer for one card leaves it waiting for another" {
   items = gathered([("Why", "Porque"), ("Because", "porque")], declined)
   expect items.map(item => (item.card, item.is_declined)) == [(1, false), (0, true)]
 }
-
-test "only a card's own attempts count as now right" {
-  items = gathered([
-    ("Why", "porque"),
-    ("Because", "porque"),
-    ("Because", "¡Porque!"),
-    ("Because", "así"),
-  ])
-  expect attempts_now_right(items, deck.parse("{sentences}\n= porque").cards[1]) == 2
-}
