@@ -111,6 +111,8 @@ Lessons and practice:
 
 The review:
 - Answers that differ only in capitals, punctuation or look-alikes are listed as one.
+- A row shows the keys of one of its attempts, if any has them. The Add screen begins with the row's
+  answer, and not with those.
 - The commonest come first, but those with only accent mistakes follow the rest, and declined ones are
   last. Those are kept in `declined.json`.
 - If a file can't be read after an answer was added or declined, the change stands, and the menu says so.

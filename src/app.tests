@@ -447,3 +447,22 @@ test "the count has attempts from while the review was open, and none that anoth
   expect open("").press("ra\x15I'm starving\r").contains("Added. 1 earlier attempt is")
   expect teacher.press("\x15I'm hungry\r").contains("Added. 2 earlier attempts are")
 }
+
+test "a row shows the keys of whichever attempt has them" {
+  set_up("? A\n= Tengo hambre.")
+  with_signs = each(0..3)
+  for at in 0..3 {
+    _ = open().press(if at == with_signs { "dse'\r" } else { "dsé\r" })
+    _ = tasks.sleep(1s)
+  }
+
+  shown = open("").press("r")
+  expect shown.contains("1 waiting") and shown.contains("Typed se' Answer sé")
+}
+
+test "Sessions shows my keys when their card has left the course" {
+  set_up("? A\n= sí")
+  _ = open().press("dsi'\r")
+  write_file("sentences.txt", "? B\n= no")
+  expect open().press("s\r").contains("Typed si' Answer sí This sentence has left")
+}

@@ -22,6 +22,9 @@ pub data Unrecognized {
   times_given: Size = 0,
   learners: List<Text> = [],
   is_declined: Bool,
+
+  // Those of one of its attempts, if any has keys that differ from its answer.
+  keys: Text? = none,
 }
 
 pub fn gather(sessions: [GradedSession], declined: Declined) -> List<Unrecognized> {
@@ -81,6 +84,7 @@ pub fn gather(sessions: [GradedSession], declined: Declined) -> List<Unrecognize
       })
 
       item.times_given += 1
+      if item.keys is none { item.keys = graded.attempt.keys_to_show() }
       if not session.learner.is_empty() { _ = item.learners.push_unique(session.learner) }
     }
   }

@@ -6,6 +6,10 @@ import ./marking { Mark }
 // `keys` is what they typed, if it has a sign that can be an accent. Older attempts have none.
 pub data Attempt { prompt: Text, answer: Text, mark: Mark, keys: Text? = none }
 
+pub fn Attempt.keys_to_show(self) -> Text? {
+  if @keys == @answer { none } else { @keys }
+}
+
 pub data Session { learner: Text, started: Moment, attempts: List<Attempt> = [] }
 
 pub Session is Json { is_saved = true }

@@ -85,6 +85,7 @@ fn show_session(deck: Deck, session: GradedSession, edit selected: Size) {
 fn show_attempt(deck: Deck, graded: Graded) {
   attempt = graded.attempt
   field("Translate", () => ui.text(attempt.prompt, style: bold))
+  parts.keys_field(attempt.keys_to_show())
   if graded.card is some(card) {
     correction = deck.cards[card].key.correct(words.split(attempt.answer))
     if correction.mark == graded.mark {

@@ -48,6 +48,10 @@ pub fn tally_runs(tally: Tally) -> List<Run> {
   ]
 }
 
+pub fn keys_field(keys: Text?) {
+  if keys is some(typed) { field("Typed", () => ui.text(typed)) }
+}
+
 pub fn correction_fields(correction: Correction) {
   Correction { steps, mark } = correction
   answer = feedback.answer_runs(steps)

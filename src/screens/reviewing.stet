@@ -35,11 +35,13 @@ pub fn show(edit app: App) {
 fn show_draft(edit app: App) {
   :review(state) = edit app.screen else panic("the review isn't open")
   edit draft = state.draft else panic("there's no draft")
-  card = app.deck.cards[state.items[state.selected].card]
+  item = state.items[state.selected]
+  card = app.deck.cards[item.card]
   var is_confirmed = false
   ui.panel("Add a right answer", height: :fill, padding: (2, 1), () => {
     parts.form("draft", () => {
       field("Translate", () => ui.text(card.prompt, style: bold))
+      parts.keys_field(item.keys)
       field("Add", () => is_confirmed = ui.text_input("pattern", edit draft, max_rows: 5))
       field("", () => {
         ui.text("Press Enter to add it, or first widen it with", style: muted)
@@ -94,6 +96,7 @@ fn cell_text(item: Unrecognized, column: Size) -> Text {
 fn show_item(card: Card, item: Unrecognized) {
   parts.details("{item.id}", () => {
     field("Translate", () => ui.text(card.prompt, style: bold))
+    parts.keys_field(item.keys)
     parts.correction_fields(card.key.correct(words.split(item.answer)))
     if not item.learners.is_empty() { field("From", () => ui.label(item.learners.join(", "))) }
   })
