@@ -162,13 +162,13 @@ pub fn App.set_declined(edit self, id: AnswerId, is_declined: Bool) {
 pub fn App.add_pattern(edit self, prompt: Str, pattern: Str) {
   // What was added since the review opened isn't this line's doing. A mistake on another card
   // doesn't stop the line from being added, and is reported afterwards.
-  before = @course.read_deck() catch _ { copy @deck }
+  before = @course.read_deck().card_for(prompt) catch _ { @deck.card_for(prompt) }
   @course.add_pattern(prompt, pattern)
   sessions = @reopen_review("Added")
 
   // Someone may have written the card in the same instant.
-  card = before.find(prompt) else return
-  count = gradebook.attempts_now_right(sessions, before.cards[card])
+  card = before else return
+  count = gradebook.attempts_now_right(sessions, card)
   :review(after) = edit @screen else panic("the review was just opened")
   after.news = "Added. {count.with_noun("earlier attempt is", "earlier attempts are")} now right."
 }

@@ -84,6 +84,8 @@ pub fn parse(text: Str) -> Deck {
 
 pub fn Deck.find(self, prompt: Str) -> Size? { @cards.find_where(card => card.prompt == prompt) }
 
+pub fn Deck.card_for(self, prompt: Str) -> Card? { @cards[try @find(prompt)] }
+
 // Why a pattern can't be added.
 pub data Refusal { message: Text }
 

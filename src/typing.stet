@@ -61,12 +61,49 @@ pub fn mark_again(card: Card, answer: Str, keys: Text?) -> Mark {
   mark = card.mark(answer)
   if mark.verdict() is :right { return mark }
   typed = keys else return mark
+  letters = bare_letters(typed)
   for line in card.line_keys {
+    if not has_letters(line.written, letters) { continue }
     line_mark = line.mark(answer_by(line, typed))
     if line_mark.verdict() is :right { return line_mark }
   }
 
   mark
+}
+
+// These are the same however the signs are read.
+fn bare_letters(typed: Str) -> List<Char> {
+  words.split(typed).flat_map(word => word.unaccented.filter(unicode.is_letter))
+}
+
+// Whether some way through the pattern has just these letters. Keys can't be right for a line that
+// hasn't, and this is much quicker to find than a mark.
+fn has_letters(tree: Pattern, letters: [Char]) -> Bool {
+  letters_ends(tree, letters, [0]).has(letters.size)
+}
+
+// Where in `letters` the pattern can end, if it begins at one of `starts`.
+fn letters_ends(tree: Pattern, letters: [Char], starts: [Size]) -> List<Size> {
+  if starts.is_empty() { return [] }
+  match tree {
+    :token(:word(word)) => starts.filter_map(start => {
+      var at = start
+      for char in word.unaccented {
+        if not unicode.is_letter(char) { continue }
+        if letters.get(at) != char { return none }
+        at += 1
+      }
+
+      some(at)
+    })
+    :token(_) => copy starts
+    :then(a, b) => letters_ends(b, letters, letters_ends(a, letters, starts))
+    :either(a, b) => {
+      var ends = letters_ends(a, letters, starts)
+      for end in letters_ends(b, letters, starts) { _ = ends.push_unique(end) }
+      ends
+    }
+  }
 }
 
 // The key's own signs stay as they were typed, unless the mark is worse for it. Every other sign

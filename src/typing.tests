@@ -187,3 +187,22 @@ test "look-alikes never change a mark" (seed: u64) {
     }
   }
 }
+
+test "keys are right when they're marked again just if they are in a drill" (seed: u64) {
+  var rng = random.new(seed)
+  for _ in 0..30 {
+    (sentence, plain, alike) = roll_sentence(edit rng)
+    (other, _, _) = roll_sentence(edit rng)
+    (first, second) = (syntax.escape(sentence), syntax.escape(other))
+    card = card_for(["{first}", "[{second} ]{first}[ z]", "({second}|{first})"][rng.below(3)])
+    for typed in [sentence, plain, alike, "{other} {plain}", "{plain} z"] {
+      is_right = card.mark(answer_for(card, typed)).verdict() is :right
+      expect (mark_again(card, "", typed).verdict() is :right) == is_right
+    }
+  }
+}
+
+test "no way of reading signs changes the letters" (typed: Text, signed: List<u8>) {
+  keys = typed.char_list() + signed.flat_map(at => pieces[Int(at) % pieces.size].2.char_list())
+  expect bare_letters(signs.to_accents(keys)) == bare_letters(keys.map(key => "{key}").join(""))
+}

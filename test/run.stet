@@ -81,9 +81,10 @@ fn long_sentences() {
   user.quit()
 }
 
-// Signs for accents beside the teacher's apostrophes: in a sentence, an essay and one huge word.
+// Signs for accents beside the teacher's apostrophes: in a sentence, an essay, one huge word and
+// a chain of quotations.
 fn many_signs() {
-  cards = List.filled_by(3, at => "? {at}\n= Jusqu'à l'été.\n")
+  cards = List.filled_by(4, at => "? {at}\n= Jusqu'à l'été.\n")
   keys = `jusqu'a\ l'e'te' `
   var user = start("signs", cards.join(""))
   user.press("d{keys}\r", "✓ Right")
@@ -91,6 +92,12 @@ fn many_signs() {
   user.press(pasted(keys.repeat(3000)), "Answer     jusqu'à l'été")
   user.press("\r", "Sentence 3")
   user.press(pasted("e'".repeat(25_000)), "Answer     ééé")
+  user.press("\r", "Sentence 4")
+  user.press("{pasted("qu'« ".repeat(10_000))}\r", "Round over")
+  user.press("\x1b", "to translate")
+
+  // Left as it was typed, the chain is one word, which needs the fewest changes.
+  user.press("r", "1 qu'« qu'« qu'«")
   user.quit()
 }
 
@@ -146,6 +153,31 @@ fn school_year() {
   user.quit()
 }
 
+// The same year with keys: each card has ten more lines, and every attempt has an apostrophe that
+// was taken for an accent.
+fn year_of_keys() {
+  io.make_folders("keys/sessions")
+  mark = `"mark":{"word_changes":2,"accent_mistakes":0}`
+  for session in 0..2000 {
+    attempts = List.filled_by(30, at => {
+      number = (session * 30 + at) % 10_000
+      texts = "\"answer\":\"Ím hungry {number}\",\"keys\":\"I'm hungry {number}\""
+      "\{\"prompt\":\"{number % 1000}\",{texts},{mark}}"
+    })
+
+    head = `{"learner":"Ana","started":"2027-01-07T09:00:00Z","attempts":[`
+    io.save("keys/sessions/{session}.json", "{head}{attempts.join(",")}]}", durable: false)
+  }
+
+  lines = List.filled_by(10, at => "= I('m| am) [very] famished {at}.\n").join("")
+  var user = start("keys", List.filled_by(1000, at => "? {at}\n= {car}\n{lines}").join(""))
+  user.press("s", "Re-marked")
+  user.press("\x1b", "to translate")
+  user.press("r", "Typed      I'm hungry")
+  user.press("a\x15I'm hungry (0|1000)\r", "12 earlier attempts are now right")
+  user.quit()
+}
+
 // 600 sentences in 30 lessons, and 60,000 wrong attempts in 2020, no two at one card on one day.
 // The learner has no name, and has their share of the sessions, which covers every card.
 fn practice_year(class_size: Size) {
@@ -188,6 +220,7 @@ fn main() {
   long_word()
   many_links()
   school_year()
+  year_of_keys()
   practice_year(25)
   practice_year(1)
 }
