@@ -22,6 +22,15 @@ pub type Card {
     permits(@key.written, tokens) == any line in @patterns { line_permits(line, tokens) }
   }
 
+  // Each line's key follows from its text, and the card permits whatever that does.
+  claim @line_keys.size == @patterns.size
+  claim every at, line in @patterns { is_key_of(@line_keys[at], line) }
+  claim every line in @line_keys {
+    every tokens: [Token] {
+      if permits(line.written, tokens) { permits(@key.written, tokens) }
+    }
+  }
+
   // So a learner who gives up is never right.
   claim every tokens: [Token] {
     if permits(@key.written, tokens) { marking.sentence(tokens).size > 0 }
@@ -31,6 +40,21 @@ pub fn Card.mark(self, answer: Str) -> Mark { @key.mark(answer) }
 
 pub spec fn line_permits(line: Str, tokens: [Token]) -> Bool {
   syntax.parse(line) returns tree and permits(tree, tokens)
+}
+
+pub spec fn is_key_of(key: Key, line: Str) -> Bool {
+  syntax.parse(line) returns tree and Key.new(tree) returns found and found == key
+}
+
+pub proof fn right_for_a_line(card: Card, line: Key, answer: Str) {
+  require card.line_keys.has(line)
+  claim if line.mark(answer) returns alone
+      and card.mark(answer) returns mark
+      and alone.verdict() is :right {
+    mark.verdict() is :right
+  }
+
+  if words.split(answer) returns typed { marking.more_sentences_never_hurt(line, card.key, typed) }
 }
 
 // While a card keeps its lines, no others that are added to it can make an answer's mark worse.
@@ -196,6 +220,8 @@ fn read_title(lesson: Lesson, edit title_lines: Map<Text, Int>) -> Text {
 }
 
 fn read_card(entry: Entry, lesson: Size) -> Card {
+  claim if succeeds { result.prompt == entry.prompt.text }
+
   line = entry.prompt.number
   if entry.prompt.text.is_empty() {
     fail Mistake { line, message: "there's nothing after the ?" }
@@ -212,7 +238,7 @@ fn read_card(entry: Entry, lesson: Size) -> Card {
 
 fn read_key(line: Line) -> Key {
   claim if succeeds {
-    syntax.parse(line.text) returns tree and tree == result.written
+    syntax.parse(line.text) returns tree and tree == result.written and is_key_of(result, line.text)
   }
 
   claim every tokens: [Token] {

@@ -48,6 +48,11 @@ pub fn Drill.submit(edit self, card: Card) {
     has_recorded(old @session, @session, card, typing.answer_for(card, unicode.trim(old @draft)))
   }
 
+  claim if not words.split(unicode.trim(old @draft)).is_empty() {
+    @session.attempts.last() is some(last)
+      and last.keys == typing.keys_to_save(unicode.trim(old @draft))
+  }
+
   // The correction on the screen is that of the answer as it's recorded.
   claim if not words.split(unicode.trim(old @draft)).is_empty() {
     @stage is :showing(shown)

@@ -79,9 +79,19 @@ pub fn grade(deck: Deck, saved: [Session]) -> List<GradedSession> {
 // Counts the attempts at this card that are right now, and weren't as it was before. Attempts with
 // the same answer may have other keys, so the review's rows can't be counted in their place.
 pub fn attempts_now_right(sessions: [GradedSession], before: Card) -> Int {
+  claim result == times_made_right(sessions, before)
+
   var known = Map<(Text, Text?), Mark>(), count = 0
-  for session in sessions {
-    for graded in session.attempts {
+  for done, session in sessions {
+    invariant are_marks_of(before, known)
+    invariant count == times_made_right(sessions[..done], before)
+
+    for at, graded in session.attempts {
+      invariant are_marks_of(before, known)
+      invariant count
+        == times_made_right(sessions[..done], before)
+          + session.attempts[..at].count(one => is_made_right(one, before))
+
       attempt = graded.attempt
       if attempt.prompt != before.prompt or graded.mark.verdict() is not :right { continue }
       was = known.get_or_insert_by((attempt.answer, attempt.keys), () => {
@@ -93,6 +103,25 @@ pub fn attempts_now_right(sessions: [GradedSession], before: Card) -> Int {
   }
 
   count
+}
+
+pub spec fn times_made_right(sessions: [GradedSession], before: Card) -> Int {
+  sessions.sum(session => session.attempts.count(graded => is_made_right(graded, before)))
+}
+
+pub spec fn is_made_right(graded: Graded, before: Card) -> Bool {
+  graded.attempt.prompt == before.prompt
+    and graded.mark.verdict() is :right
+    and typing.mark_again(before, graded.attempt.answer, graded.attempt.keys) returns _
+    and typing.mark_again(before, graded.attempt.answer, graded.attempt.keys).verdict()
+      is not :right
+}
+
+spec fn are_marks_of(card: Card, known: Map<(Text, Text?), Mark>) -> Bool {
+  every (answer, keys), mark in known {
+    typing.mark_again(card, answer, keys) returns _
+      and typing.mark_again(card, answer, keys) == mark
+  }
 }
 
 pub spec fn is_grading_of(graded: GradedSession, session: Session) -> Bool {

@@ -33,9 +33,21 @@ pub fn answer_for(card: Card, typed: Str) -> Text {
     marking.is_no_worse(now, was)
   }
 
+  // Keys that are right for one line alone are right for its card.
+  claim every line in card.line_keys {
+    if is_right_for(line, typed) and card.mark(result) returns mark { mark.verdict() is :right }
+  }
+
   var answer = answer_by(card.key, typed)
-  for line in card.line_keys {
+  for at, line in card.line_keys {
+    invariant every earlier in card.line_keys[..at] {
+      if is_right_for(earlier, typed) and card.mark(answer) returns mark {
+        mark.verdict() is :right
+      }
+    }
+
     other = answer_by(line, typed)
+    proof deck.right_for_a_line(card, line, other)
     if other == answer { continue }
 
     // The longer has more of its signs left.
@@ -58,6 +70,14 @@ pub fn keys_to_save(typed: Str) -> Text? {
 // A saved attempt is right if its keys are right for one line alone. Otherwise its answer is
 // marked.
 pub fn mark_again(card: Card, answer: Str, keys: Text?) -> Mark {
+  claim card.mark(answer) returns _
+    and result
+      == if has_right_keys(card, keys) {
+        Mark { word_changes: 0, accent_mistakes: 0 }
+      } else {
+        card.mark(answer)
+      }
+
   mark = card.mark(answer)
   if mark.verdict() is :right { return mark }
   typed = keys else return mark
@@ -69,6 +89,42 @@ pub fn mark_again(card: Card, answer: Str, keys: Text?) -> Mark {
   }
 
   mark
+}
+
+// A card with just this line would mark the keys right.
+pub spec fn is_right_for(line: Key, typed: Str) -> Bool {
+  answer_by(line, typed) returns _
+    and line.mark(answer_by(line, typed)) returns _
+    and line.mark(answer_by(line, typed)).verdict() is :right
+}
+
+pub spec fn has_right_keys(card: Card, keys: Text?) -> Bool {
+  keys is some(typed) and bare_letters(typed) returns _ and any line in card.line_keys {
+    has_letters(line.written, bare_letters(typed)) returns _
+      and has_letters(line.written, bare_letters(typed))
+      and is_right_for(line, typed)
+  }
+}
+
+// An attempt that's marked again by the same card gets the mark that it got in the drill.
+pub proof fn same_card_same_mark(card: Card, typed: Str) {
+  claim if answer_for(card, typed) returns answer
+      and keys_to_save(typed) returns keys
+      and mark_again(card, answer, keys) returns mark {
+    mark == card.mark(answer)
+  }
+}
+
+// While a card keeps its lines, no others that are added to it can make an attempt's mark worse.
+pub proof fn more_lines_never_hurt(before: Card, after: Card, answer: Str, keys: Text?) {
+  require every line in before.patterns { after.patterns.has(line) }
+  claim if mark_again(before, answer, keys) returns was
+      and mark_again(after, answer, keys) returns now {
+    marking.is_no_worse(now, was)
+  }
+
+  deck.more_lines_never_hurt(before, after, answer)
+  prove every line in before.line_keys { after.line_keys.has(line) }
 }
 
 // These are the same however the signs are read.
