@@ -42,13 +42,23 @@ In any drill or practice, you can write an accent as a sign straight after its l
 Capitals work too, and you can mix signs with real accented letters. Other letters, such as ç, œ and
 ß, have no sign. A letter takes one sign, and a sign after anything else stays as it is. The box shows
 your keys, and after Enter the answer is marked, shown and saved with its accents. Signs aren't read
-as accents in saved sessions, in the teacher's file or on the Add screen.
+as accents in a saved answer, in the teacher's file or on the Add screen.
 
-- Type the teacher's own apostrophes and quotes as usual. They stay if your mark is better for it, so
-  `jusqu'a\ l'e'te'` is right for "jusqu'à l'été". In a word that the card doesn't have, the table
-  applies, and `I'm` becomes Ím.
+- Type the teacher's own apostrophes and quotes as usual. A sign that the card has at the same place in
+  the same word stays unless your mark is worse for it, so `jusqu'a\ l'e'te'` is right for
+  "jusqu'à l'été".
+- Your keys are saved too. If they differ from the answer, Sessions, the review and the Add screen show
+  them on a line "Typed". Keys that would be right for one `=` line alone are right for its card, even if
+  the teacher adds that line later. Otherwise the saved answer is marked. Older attempts have no keys.
 - A sign's look-alikes work as it does. So e’, e´ and e\` all give é, and è needs the backslash.
 - A `~` or `^` that stands alone counts as a word, as + does.
+
+No rule can always tell an apostrophe from an accent, so two limits remain.
+
+- A word that the card lacks follows the table of signs. For "I am hungry", `I'm hungry` is saved as
+  "Ím hungry". The teacher sees your keys beside it, and if they add `I'm hungry`, your attempt is right.
+- A line's own signs stay or go together. If one line has both ne' and né, an answer can't use `ne'` for
+  both. Type a real é for the second.
 
 ## Lessons and practice
 
@@ -126,6 +136,8 @@ An answer that the teacher adds becomes a new `=` line.
 - An answer with only accent mistakes is neither right nor wrong, and is counted apart. Any mark on a
   Latin, Greek or Cyrillic letter is an accent, even in ñ and ø.
 - Capitals and punctuation aren't marked. Single quotes are apostrophes, so ‘hola’ isn't hola.
+  A quotation mark after an apostrophe doesn't part a word, so l'« eau » is l'eau.
+- A number's point and minus are marked, so .5 isn't 5 or 0.5, and -$5 isn't $5.
 - ß isn't ss, œ isn't oe, and 50% isn't 50 %. To allow both, write `(Straße|Strasse)` or `50[ ]%`.
 - A course names no language, so Turkish ı doesn't match its capital I, and a correction that begins
   with i is shown with I. Write `(I|ı)lık` to allow both.
@@ -133,9 +145,10 @@ An answer that the teacher adds becomes a new `=` line.
 
 A pattern's sentences are never listed, so it can allow any number of them. But the work multiplies
 for links that all overlap at one spot, and for groups in one word. Twelve overlapping links of two
-options load in 0.1 s. Sixteen, or twenty groups in one word, take a few seconds and about 1 GB, and
-a line with more is refused. A year's 60,000 attempts are marked again in under half a second, and
-the list of lessons and the practice open at least as quickly.
+options load in 0.1 s. Sixteen, or twenty groups in one word, take a few seconds and about 2 GB, and
+a line with more is refused. A year's 60,000 attempts are marked again in about half a second, or in
+about 5 s if each card has 30 more `=` lines. The list of lessons and the practice open at least as
+quickly.
 
 ## Sharing a course with a class
 
@@ -165,7 +178,7 @@ say that a key does what it should. They cover the runs that finish, and say not
 
 **Marking (1 to 4, and 8),** in src/marking.stet and src/deck.stet. These are about an answer after its
 signs have been read. What counts as a word, and which patterns are refused as mistaken or too large,
-is only tested. Quotation marks after an apostrophe are known to split a word wrongly (REVIEWS.md).
+is only tested.
 
 - A card permits just what its `=` lines do, and never an answer with no words.
 - Every sentence that it permits, with its linked choices agreeing, is marked right, and nothing
@@ -180,20 +193,25 @@ is only tested. Quotation marks after an apostrophe are known to split a word wr
 - Two answers that are read as the same letters and accents get the same mark, however they were
   written. That a look-alike is read as its plain form is only tested.
 
-**Signs for accents (part of 1, 3 and 4),** in src/typing.stet. It isn't proved that a permitted
+**Signs for accents (14, and part of 1, 3 and 4),** in src/typing.stet. It isn't proved that a permitted
 sentence is right when it's typed with signs. The table of signs is only tested, and so is keeping the
-teacher's apostrophes and quotes beside your accents. REVIEWS.md has cases in which they aren't kept.
+teacher's apostrophes and quotes beside your accents.
 
-- The answer is what you typed, with none, some or all of its signs turned into accents. They're all
-  turned, unless leaving some gives a better mark.
+- The answer is what you typed, with none, some or all of its signs turned into accents. Its mark
+  is no worse than if they'd all been turned.
 - Turning `'`, `^` and `~` into accents never costs a word change, or spoils an answer that's right as
   it was typed. This is only proved for an answer with no `\` or `"` in it, plain or full-width.
+- In a drill, keys that are right for one `=` line alone are right for its card.
+- When an attempt is marked again, it's right if its keys are right for a line that has their letters,
+  and otherwise it gets its answer's mark. That keys are never right for a line that lacks their letters
+  is only tested.
+- Marked again by the same card, an attempt gets the mark that it got in the drill.
 
 **Keeping answers (5 and 12),** in src/drill.stet, src/app.stet and src/main.stet. That each answer is
 followed by a save, and that the right text goes into the right file, is only tested.
 
 - A drill records each answer that has a word, once its signs are read, and never changes or drops an
-  earlier attempt.
+  earlier attempt. It records the keys too, if the table of signs would change them.
 - The recorded mark is the one that the card gives the recorded answer. The screen is handed that
   same answer and mark.
 - A session that needs saving is kept until a write to disk has succeeded, and until then a problem is
@@ -207,10 +225,14 @@ src/deck.stet.
   signs still get their old marks (13) is only tested.
 - Each answer that has a word and isn't right, and whose card is still there, is in the review once,
   with the number of times that it was given. Nothing else is. It's shown as declined just if the
-  teacher declined it. Which answers have a word, and which count as one, is only tested.
-- Adding `=` lines to a card gives no saved answer more word changes. One that needed none gains no
-  accent mistake. This doesn't cover typing the same keys again, since a new line can change how their
-  signs are read. That the card still has its old lines when the file is read again is only tested.
+  teacher declined it. Which answers have a word, which count as one, and whose keys a row shows, is
+  only tested.
+- Adding `=` lines to a card gives no saved attempt more word changes, with keys or without. One that
+  needed none gains no accent mistake. This doesn't cover typing the same keys again, since a new line
+  can change how their signs are read. That the card still has its old lines when the file is read
+  again is only tested.
+- The count of attempts that are now right is of just those that are right, and weren't by the card as it
+  was. That it's given the card from just before the line was added is only tested.
 
 **Adding an answer (7),** in src/deck.stet and src/course.stet.
 
@@ -242,14 +264,19 @@ or if practice had neither a card to ask nor a due date to give. No input is kno
 ## What's only tested
 
 - Reading a pattern and splitting text into words. A model lists every sentence of a generated
-  pattern, with apostrophes, hyphens, digits, capitals, look-alikes and escapes at the edges of its
-  groups. The sentences, the marks and the correction as it's drawn all have to agree with that list.
-- That a look-alike gives the same words as its plain form (8). ´, \`, −, the ligatures and the
-  full-width characters are each tried in every text of up to four characters from a set of eight.
+  pattern, with apostrophes, quotation marks, hyphens, numbers, capitals, look-alikes and escapes at the
+  edges of its groups. The sentences, the marks and the correction as it's drawn all have to agree with
+  that list.
+- That an amount is one word, for each mix of a minus, a currency sign and a point.
+- That a look-alike gives the same words as its plain form (8). ´, \`, −, –, the typeset hyphens, the
+  ligatures and the full-width characters are each tried in every text of up to four characters from a
+  set of eight.
 - The table of signs, against a plain model, on every pair of ASCII keys and on generated text. That a
-  teacher's sentence is right as it's written, and that look-alikes of signs change no mark, on
-  generated sentences. Signs beside the teacher's apostrophes, and older sessions (13), are tried in
-  examples. The limits in package.stet let only a drill read signs.
+  teacher's sentence is right as it's written, or with signs for its accents if no word is in it twice,
+  and that look-alikes of signs change no mark, on generated sentences. Older sessions (13) are tried in
+  examples. The limits in package.stet let only src/typing.stet turn signs into accents.
+- Keys on their way from a drill through a session's JSON to today's mark and the due date, on generated
+  cards that gain a line at a time (14).
 - What's an accent. Each Latin, Greek and Cyrillic letter that Unicode takes apart is tried. Those
   with a stroke, a hook or a tail come from a list in src/accents.stet, and a sample is tried.
 - How many letters apart two words are, on every pair of up to four letters from a set of three.
@@ -271,7 +298,7 @@ or if practice had neither a card to ask nor a due date to give. No input is kno
 |-|-|
 | words, accents, syntax, pattern, deck | Read the teacher's file. |
 | links, nearest, repair, marking | Find and count the cheapest repair. |
-| signs, typing | Turn a learner's keys into an answer with accents. |
+| signs, typing | Turn a learner's keys into an answer with accents, and mark an attempt again by them. |
 | drill, sessions, gradebook, review | Record attempts, mark them again and gather them. |
 | schedule, lessons, practice | Work out what's due, count it by lesson and pick a round. |
 | proofs/ | The lemmas behind the claims. |
