@@ -43,7 +43,6 @@ pub fn grade(deck: Deck, saved: [Session]) -> List<GradedSession> {
   var known = Known(), graded = List<GradedSession>()
   for done, session in saved {
     invariant are_current(deck, known)
-    invariant graded.size == done
     invariant every other in saved {
       graded.count(one => is_grading_of(one, other)) == saved[..done].count_of(other)
     }

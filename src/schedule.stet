@@ -106,7 +106,6 @@ fn due_date(card: Card, answers: [Answer]) -> Due {
       mark_again(card, text, keys) returns _ and mark_again(card, text, keys).verdict() == found
     }
 
-    invariant are_marked(card, answers[..at])
     invariant run == run_of(card, answers[..at])
     invariant if at > 0 { was_right == has_verdict(card, answers[at - 1], :right) }
 

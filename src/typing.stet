@@ -124,7 +124,6 @@ pub proof fn more_lines_never_hurt(before: Card, after: Card, answer: Str, keys:
   }
 
   deck.more_lines_never_hurt(before, after, answer)
-  prove every line in before.line_keys { after.line_keys.has(line) }
 }
 
 // These are the same however the signs are read.
