@@ -296,7 +296,7 @@ test "Sessions gives an answer with signs the text and the mark that I was shown
     (hungry, "tengo ha'mbre", "tengo hámbre", "Right words, 1 accent mistake"),
     (hungry, "tengo ' hambre", "tengo ' hambre", "✓ Right"),
 
-    // A ~ that stands alone is a word. NOTES.md asks whether it should be.
+    // A ~ that stands alone is a word.
     (hungry, "tengo ~ hambre", "tengo ~ hambre", "✗ 1 word change Words remove “~”"),
   )
 
