@@ -1,10 +1,5 @@
 # Notes
 
-## Open questions
-- Should a declined answer stay declined when the rules for words change? It's kept by its words. So one
-  that was declined as `10–12` or `l'"eau"` while those were two words is waiting again, once. The list
-  doesn't hold the answer as it was written, and showing it again seemed safer than hiding another.
-
 ## Rules that must always hold
 1. Every sentence that my teacher's pattern allows is accepted, and no other is.
 2. Linked choices agree, both in what's accepted and in what I'm shown.
@@ -61,7 +56,7 @@ Marking:
   that «. So l'« eau is the word l'eau, in answers and in patterns, and is shown as it was written.
 - Look-alikes are read as their plain forms before words are found. So １，２ is one number, as 1,2 is,
   and a ´ or − that stands alone is punctuation. A pattern that allows just that allows no words.
-- – is a look-alike of -, everywhere. The longer — is punctuation.
+- – is a look-alike of -, everywhere. The longer — and the figure dash ‒ are punctuation.
 - A stroke, a hook or a tail is an accent too, as in ł, đ and қ. But æ and ð are letters of their own,
   and so are the marks of scripts other than Latin, Greek and Cyrillic.
 - Both I and Turkish İ are capitals of i.
@@ -114,5 +109,5 @@ The review:
 - A row shows the keys of one of its attempts, if any has them. The Add screen begins with the row's
   answer, and not with those.
 - The commonest come first, but those with only accent mistakes follow the rest, and declined ones are
-  last. Those are kept in `declined.json`.
+  last. Those are kept in `declined.json` by their words, so one waits again if its words change.
 - If a file can't be read after an answer was added or declined, the change stands, and the menu says so.
