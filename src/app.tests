@@ -466,3 +466,85 @@ test "Sessions shows my keys when their card has left the course" {
   write_file("sentences.txt", "? B\n= no")
   expect open().press("s\r").contains("Typed si' Answer sí This sentence has left")
 }
+
+test "each .json file that's directly in sessions/ counts, even a copy, and no other does" {
+  set_up("? A\n= sí")
+  saved = json.encode(session_of("Ana", "2027-03-10 09:00", [("A", "claro")]))
+  for name in ["x.json", "x (1).json", "y.JSON", "z.json.txt", "ana/x.json"] {
+    write_file("sessions/{name}", saved)
+  }
+
+  listed = open().press("s")
+  expect listed.count("UTC Ana") == 2 and not listed.contains("can't be read")
+  var teacher = open("")
+  shown = teacher.press("r")
+  expect shown.contains(": 1 waiting") and shown.contains(" 2 claro A")
+  expect teacher.press("a\r").contains("Added. 2 earlier attempts are now right.")
+
+  // The copy is a repeat on the same day, so the run is 1.
+  expect open().press("p").contains("Nothing is due until 2027-03-13.")
+}
+
+test "Tab discards what I've typed, and counts as wrong" {
+  set_up("? A\n= sí")
+  expect open().press("dsi'\t").contains("One way sí")
+  [attempt] = spanish.read_sessions().sessions()[0].attempts else panic("there's one attempt")
+  expect attempt.answer == "" and attempt.keys is none
+
+  shown = open().press("s\r")
+  expect shown.contains("✗ (no answer)") and not shown.contains("Typed")
+  expect open().press("r").contains(": 0 waiting")
+  expect open().press("p").contains("Nothing is due until 2027-03-11.")
+}
+
+test "adding a line that the card has already changes nothing" {
+  set_up("? A\n= sí")
+  _ = open().press("dclaro\r")
+  shown = open("").press("ra\x15sí\r")
+  expect shown.contains("Added. 0 earlier attempts are now right.")
+    and shown.contains(": 1 waiting")
+  expect Fs.files["spanish/sentences.txt"] == "? A\n= sí".bytes
+}
+
+test "a declined answer waits again if its words have changed, and can be declined anew" {
+  set_up("? A\n= Seite 9")
+  save("2027-03-10 09:00", [("A", "Seiten 10–12")])
+  write_file("declined.json", `{"answers":[{"prompt":"A","spelling":"seiten 10 12"}]}`)
+  var teacher = open("")
+  expect teacher.press("r").contains(": 1 waiting")
+  _ = teacher.press("x")
+
+  shown = open("").press("r")
+  expect shown.contains(": 0 waiting") and shown.contains("Seiten 10–12 A declined")
+}
+
+test "a lesson may be called (untitled) or All lessons" {
+  set_up("? A\n= sí\n* (untitled)\n? B\n= sí\n* All lessons\n? C\n= sí")
+  var ana = open()
+  expect ana.list()
+    .contains("(untitled) 1 1 0 (untitled) 1 1 0 All lessons 1 1 0 All lessons 3 3 0")
+  expect ana.round("d{down}{down}\r") == "C"
+}
+
+test "a line's own signs stay or go together, and a word that it lacks follows the table" {
+  albanian = `Më tha: "eja me ne".`
+  (line, keys, answer, verdict) = each(
+    (
+      albanian,
+      `Me" tha: "eja me ne"`,
+      `Me" tha: "eja me ne"`,
+      "words, 1 accent mistake Accents Me → Më",
+    ),
+    (albanian, `Më tha: "eja me ne"`, `Më tha: "eja me ne"`, "✓ Right"),
+    ("We were late.", "We we're late", "We wére late", "Right words, 1 accent mistake"),
+  )
+
+  set_up("? A\n= {line}")
+  shown = open().press("d{keys}\r")
+  expect shown.contains("Answer {answer} ") and shown.contains(verdict)
+}
+
+test "a # after a pattern doesn't begin a comment" {
+  set_up("? A\n= Tengo hambre. # informal")
+  expect open().press("dtengo hambre\r").contains("✗ 2 word changes Words add “#”, add “informal”")
+}

@@ -116,6 +116,17 @@ test "a quotation mark after an apostrophe isn't marked, and is shown as it was 
   expect starred(answer_runs(corrected("J'ai lu l'Odyssée.", quoted).steps)) == quoted
 }
 
+test "‰, § and the figure dash are punctuation" {
+  (text, answer) =
+    each(("Son 5‰.", "son 5"), ("Lies § 5.", "lies 5"), ("Seiten 10\u{2012}12", "seiten 10 12"))
+  expect told(text, answer) == "{text} | Right"
+}
+
+test "a correction that begins with a ligature gets no capital" {
+  expect told("fin de l'été.", "de l'été") == "Fin de l'été. | 1 word change | add “fin”"
+  expect told("ﬁn de l'été.", "de l'été") == "ﬁn de l'été. | 1 word change | add “ﬁn”"
+}
+
 table Piece | text: Str {
   word      | "él"
   han       | "猫"

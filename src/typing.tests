@@ -109,6 +109,9 @@ expect marked("qu'il a", `"qu'il a\"`) == (`"qu'il à"`, 0, 1)
 expect marked("I am hungry.", "I'm hungry") == ("Ím hungry", 2, 0)
 expect marked("(al casa|el cansar)", "el ca'sa'") == ("el cásá", 1, 1)
 
+// Uzbek's ʻ is a letter, and not an apostrophe.
+expect marked("o\u{2bb}zbek tili", "o'zbek tili") == ("ózbek tili", 1, 0)
+
 // Each piece of a sentence, with its keys on a plain keyboard, and with look-alikes for those.
 const pieces: List<(Text, Text, Text)> = [
   ("a", "a", "ａ"),
