@@ -9,4 +9,5 @@ limits src/main.stet
 
   // Signs are read in a learner's keys, and never in a saved answer.
   only src/drill may use src/typing.answer_for
+  only src/remarking may use src/typing.mark_by_line
   only src/typing may use src/signs.to_accents

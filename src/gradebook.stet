@@ -1,8 +1,8 @@
 // Marks saved attempts by the deck as it is now. These marks are never saved, so none can go stale.
 import ./deck { Card, Deck }
 import ./marking { Mark }
+import ./remarking { mark_again }
 import ./sessions { Attempt, Session }
-import ./typing
 
 pub data Graded {
   attempt: Attempt,
@@ -63,7 +63,7 @@ pub fn grade(deck: Deck, saved: [Session]) -> List<GradedSession> {
       }
 
       mark = known.get_or_insert_by((card, attempt.answer, attempt.keys), () => {
-        typing.mark_again(deck.cards[card], attempt.answer, attempt.keys)
+        mark_again(deck.cards[card], attempt.answer, attempt.keys)
       })
 
       attempts.push(Graded { attempt, card, mark })
@@ -94,7 +94,7 @@ pub fn attempts_now_right(sessions: [GradedSession], before: Card) -> Int {
       attempt = graded.attempt
       if attempt.prompt != before.prompt or graded.mark.verdict() is not :right { continue }
       was = known.get_or_insert_by((attempt.answer, attempt.keys), () => {
-        typing.mark_again(before, attempt.answer, attempt.keys)
+        mark_again(before, attempt.answer, attempt.keys)
       })
 
       if was.verdict() is not :right { count += 1 }
@@ -111,15 +111,13 @@ pub spec fn times_made_right(sessions: [GradedSession], before: Card) -> Int {
 pub spec fn is_made_right(graded: Graded, before: Card) -> Bool {
   graded.attempt.prompt == before.prompt
     and graded.mark.verdict() is :right
-    and typing.mark_again(before, graded.attempt.answer, graded.attempt.keys) returns _
-    and typing.mark_again(before, graded.attempt.answer, graded.attempt.keys).verdict()
-      is not :right
+    and mark_again(before, graded.attempt.answer, graded.attempt.keys) returns _
+    and mark_again(before, graded.attempt.answer, graded.attempt.keys).verdict() is not :right
 }
 
 spec fn are_marks_of(card: Card, known: Map<(Text, Text?), Mark>) -> Bool {
   every (answer, keys), mark in known {
-    typing.mark_again(card, answer, keys) returns _
-      and typing.mark_again(card, answer, keys) == mark
+    mark_again(card, answer, keys) returns _ and mark_again(card, answer, keys) == mark
   }
 }
 
@@ -136,7 +134,7 @@ pub spec fn is_current(deck: Deck, graded: Graded) -> Bool {
   if graded.card is some(at) {
     at < deck.cards.size
       and deck.cards[at].prompt == attempt.prompt
-      and graded.mark == typing.mark_again(deck.cards[at], attempt.answer, attempt.keys)
+      and graded.mark == mark_again(deck.cards[at], attempt.answer, attempt.keys)
   } else {
     graded.mark == attempt.mark and every card in deck.cards { card.prompt != attempt.prompt }
   }
@@ -144,6 +142,6 @@ pub spec fn is_current(deck: Deck, graded: Graded) -> Bool {
 
 spec fn are_current(deck: Deck, known: Known) -> Bool {
   every (at, answer, keys), mark in known {
-    at < deck.cards.size and mark == typing.mark_again(deck.cards[at], answer, keys)
+    at < deck.cards.size and mark == mark_again(deck.cards[at], answer, keys)
   }
 }

@@ -1,4 +1,6 @@
+import random
 import time
+import ./deck { Card }
 import ./marking { Mark }
 import ./pattern { Pattern, Token }
 import ./repair { Step }
@@ -67,4 +69,45 @@ pub fn session_of(learner: Str, started: Str, attempts: [(Str, Str)]) -> Session
     started: moment(started),
     attempts: attempts.map(((prompt, answer)) => Attempt { prompt, answer, mark }),
   }
+}
+
+pub fn card_for(line: Str) -> Card { deck.parse("? A\n= {line}").cards[0] }
+
+// Each piece of a sentence, with its keys on a plain keyboard, and with look-alikes for those.
+pub const pieces: List<(Text, Text, Text)> = [
+  ("a", "a", "ａ"),
+  ("E", "E", "Ｅ"),
+  ("n", "n", "ｎ"),
+  ("fi", "fi", "ﬁ"),
+  ("fí", "fi'", "ﬁ´"),
+  ("á", "a'", "a`"),
+  ("È", `E\`, "E\u{ff3c}"),
+  ("â", "a^", "ａ＾"),
+  ("ä", `a"`, "a\u{ff02}"),
+  ("ñ", "n~", "n～"),
+  ("'", "'", "’"),
+  (`"`, `"`, "\u{ff02}"),
+  (`\`, `\`, "\u{ff3c}"),
+  ("^", "^", "＾"),
+  ("~", "~", "～"),
+  ("«", "«", "«"),
+  ("'“", "'“", "’“"),
+  ("'« ", "'« ", "´«\u{a0}"),
+  ("-", "-", "−"),
+  ("3", "3", "３"),
+  ("猫", "猫", "猫"),
+  ("\u{301}", "\u{301}", "\u{301}"),
+  ("\u{ad}", "\u{ad}", "\u{ad}"),
+  (" ", " ", " "),
+]
+
+// Returns a sentence that has a word, in those three ways.
+pub fn roll_sentence(edit rng: random.Rng) -> (Text, Text, Text) {
+  var rolled = List.filled_by(rng.below(9), _ => pieces[rng.below(pieces.size)])
+  rolled.insert(rng.below(rolled.size + 1), pieces[0])
+  (
+    rolled.map(piece => piece.0).join(""),
+    rolled.map(piece => piece.1).join(""),
+    rolled.map(piece => piece.2).join(""),
+  )
 }

@@ -7,8 +7,8 @@ import unicode
 import zone { Zone }
 import ./deck { Card, Deck }
 import ./marking { Verdict }
+import ./remarking { mark_again }
 import ./sessions { Session, SessionFile }
-import ./typing { mark_again }
 
 // Who is asking, and where and when.
 pub data Learner { name: Text, time_zone: Zone, now: Moment }

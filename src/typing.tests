@@ -1,7 +1,7 @@
 import random
+import unicode
+import ./helpers { card_for, pieces, roll_sentence }
 import ./syntax
-
-fn card_for(line: Str) -> Card { deck.parse("? A\n= {line}").cards[0] }
 
 // The answer, its word changes and its accent mistakes.
 fn marked(line: Str, typed: Str) -> (Text, Int, Int) {
@@ -112,45 +112,6 @@ expect marked("(al casa|el cansar)", "el ca'sa'") == ("el cásá", 1, 1)
 // Uzbek's ʻ is a letter, and not an apostrophe.
 expect marked("o\u{2bb}zbek tili", "o'zbek tili") == ("ózbek tili", 1, 0)
 
-// Each piece of a sentence, with its keys on a plain keyboard, and with look-alikes for those.
-const pieces: List<(Text, Text, Text)> = [
-  ("a", "a", "ａ"),
-  ("E", "E", "Ｅ"),
-  ("n", "n", "ｎ"),
-  ("fi", "fi", "ﬁ"),
-  ("fí", "fi'", "ﬁ´"),
-  ("á", "a'", "a`"),
-  ("È", `E\`, "E\u{ff3c}"),
-  ("â", "a^", "ａ＾"),
-  ("ä", `a"`, "a\u{ff02}"),
-  ("ñ", "n~", "n～"),
-  ("'", "'", "’"),
-  (`"`, `"`, "\u{ff02}"),
-  (`\`, `\`, "\u{ff3c}"),
-  ("^", "^", "＾"),
-  ("~", "~", "～"),
-  ("«", "«", "«"),
-  ("'“", "'“", "’“"),
-  ("'« ", "'« ", "´«\u{a0}"),
-  ("-", "-", "−"),
-  ("3", "3", "３"),
-  ("猫", "猫", "猫"),
-  ("\u{301}", "\u{301}", "\u{301}"),
-  ("\u{ad}", "\u{ad}", "\u{ad}"),
-  (" ", " ", " "),
-]
-
-// Returns a sentence that has a word, in those three ways.
-fn roll_sentence(edit rng: random.Rng) -> (Text, Text, Text) {
-  var rolled = List.filled_by(rng.below(9), _ => pieces[rng.below(pieces.size)])
-  rolled.insert(rng.below(rolled.size + 1), pieces[0])
-  (
-    rolled.map(piece => piece.0).join(""),
-    rolled.map(piece => piece.1).join(""),
-    rolled.map(piece => piece.2).join(""),
-  )
-}
-
 test "any sentence is right as the teacher wrote it, and one more word is one change" (seed: u64) {
   var rng = random.new(seed)
   for _ in 0..30 {
@@ -189,23 +150,4 @@ test "look-alikes never change a mark" (seed: u64) {
       expect card.mark(answer_for(card, alike)) == card.mark(answer_for(card, plain))
     }
   }
-}
-
-test "keys are right when they're marked again just if they are in a drill" (seed: u64) {
-  var rng = random.new(seed)
-  for _ in 0..30 {
-    (sentence, plain, alike) = roll_sentence(edit rng)
-    (other, _, _) = roll_sentence(edit rng)
-    (first, second) = (syntax.escape(sentence), syntax.escape(other))
-    card = card_for(["{first}", "[{second} ]{first}[ z]", "({second}|{first})"][rng.below(3)])
-    for typed in [sentence, plain, alike, "{other} {plain}", "{plain} z"] {
-      is_right = card.mark(answer_for(card, typed)).verdict() is :right
-      expect (mark_again(card, "", typed).verdict() is :right) == is_right
-    }
-  }
-}
-
-test "no way of reading signs changes the letters" (typed: Text, signed: List<u8>) {
-  keys = typed.char_list() + signed.flat_map(at => pieces[Int(at) % pieces.size].2.char_list())
-  expect bare_letters(signs.to_accents(keys)) == bare_letters(keys.map(key => "{key}").join(""))
 }
