@@ -74,29 +74,40 @@ pub spec fn is_right_for(line: Key, typed: Str) -> Bool {
     and line.mark(answer_by(line, typed)).verdict() is :right
 }
 
-// The key's own signs stay as they were typed, unless the mark is worse for it. Every other sign
-// that can be an accent is one, unless the mark is better with all of them left.
+data Candidate { answer: Text, mark: Mark }
+
+fn Candidate.new(key: Key, take answer: Text) -> Candidate {
+  Candidate { mark: key.mark(answer), answer }
+}
+
+// The signs are read, unless the mark is clearly better with all of them left as they were typed.
 fn answer_by(key: Key, typed: Str) -> Text {
   keys = typed.char_list()
-  var answer = signs.to_accents(keys)
-  if answer == typed { return answer }
+  accented = signs.to_accents(keys)
+  if accented == typed { return accented }
 
-  var mark = key.mark(answer)
   own = OwnSigns(key.written, keys)
-  mixed = signs.to_accents(keys, kept: own.positions_in(keys))
-  if mixed != answer {
-    mixed_mark = key.mark(mixed)
-    if not is_better(mark, mixed_mark) { (answer, mark) = (mixed, mixed_mark) }
-  }
+  usual = prefer_own_signs(key, accented, signs.to_accents(keys, kept: own.positions_in(keys)))
+  may_leave_all = usual.answer != typed and not own.would_lose_accent(keys)
+  if may_leave_all and is_clearly_better(key.mark(typed), usual.mark) { return typed }
+  usual.answer
+}
 
-  if answer == typed or own.would_lose_accent(keys) { return answer }
-
-  // With as many word changes, it could only have fewer accent mistakes by spoiling a word.
-  typed_mark = key.mark(typed)
-  if 0 < typed_mark.word_changes == mark.word_changes { return answer }
-  if is_better(typed_mark, mark) { typed } else { answer }
+// Each sign that can be an accent is one in `accented`. In `mixed`, the pattern's own signs stay as
+// they were typed, and that's chosen unless the mark is worse for it.
+fn prefer_own_signs(key: Key, take accented: Text, take mixed: Text) -> Candidate {
+  preferred = Candidate(key, mixed)
+  if accented == preferred.answer { return preferred }
+  other = Candidate(key, accented)
+  if is_better(other.mark, preferred.mark) { other } else { preferred }
 }
 
 fn is_better(a: Mark, b: Mark) -> Bool {
   (a.word_changes, a.accent_mistakes) < (b.word_changes, b.accent_mistakes)
+}
+
+// Between answers that need word changes, accent mistakes don't decide, since a word that's spoiled
+// has none.
+fn is_clearly_better(a: Mark, b: Mark) -> Bool {
+  if a.word_changes == 0 { is_better(a, b) } else { a.word_changes < b.word_changes }
 }
