@@ -8,6 +8,6 @@ limits src/main.stet
   only src/course, src/main, test/run may use files.read
 
   // Signs are read in a learner's keys, and never in a saved answer.
-  only src/drill may use src/typing.answer_for
+  only src/drill may use src/typing.response_for, src/typing.answer_for
   only src/remarking may use src/typing.mark_by_line
   only src/typing may use src/signs.to_accents

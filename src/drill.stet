@@ -4,7 +4,7 @@ import unicode
 import ./deck { Card }
 import ./marking { Correction }
 import ./repair
-import ./sessions { Attempt, Session }
+import ./sessions { Attempt, Response, Session }
 import ./typing
 import ./words
 
@@ -62,15 +62,13 @@ pub fn Drill.submit(edit self, card: Card) {
   }
 
   typed = unicode.trim(@draft)
-  if not words.split(typed).is_empty() {
-    @record(card, typing.answer_for(card, typed), typing.keys_to_save(typed))
-  }
+  if not words.split(typed).is_empty() { @record(card, typing.response_for(card, typed)) }
 }
 
 pub fn Drill.give_up(edit self, card: Card) {
   claim has_recorded(old @session, @session, card, "")
 
-  @record(card, "", keys: none)
+  @record(card, Response { answer: "" })
 }
 
 pub spec fn has_recorded(before: Session, after: Session, card: Card, answer: Str) -> Bool {
@@ -81,11 +79,11 @@ pub spec fn has_recorded(before: Session, after: Session, card: Card, answer: St
     and last.mark == card.mark(answer)
 }
 
-fn Drill.record(edit self, card: Card, answer: Str, keys: Text?) {
+fn Drill.record(edit self, card: Card, take response: Response) {
   require @stage is :asking
 
-  correction = card.key.correct(words.split(answer))
-  @session.attempts.push(Attempt { prompt: card.prompt, answer, mark: correction.mark, keys })
+  correction = card.key.correct(words.split(response.answer))
+  @session.attempts.push(Attempt(card.prompt, response, correction.mark))
   @stage = :showing(correction)
   @draft.clear()
 }

@@ -1,7 +1,7 @@
 // Marks saved attempts by the deck as it is now. These marks are never saved, so none can go stale.
 import ./deck { Card, Deck }
 import ./marking { Mark }
-import ./remarking { mark_again }
+import ./remarking { Marker, mark_again }
 import ./sessions { Attempt, Session }
 
 pub data Graded {
@@ -15,9 +15,6 @@ pub data Graded {
 pub data GradedSession { learner: Text, started: Moment, attempts: List<Graded> }
 
 pub fn Graded.has_new_verdict(self) -> Bool { @mark.verdict() != @attempt.mark.verdict() }
-
-// The marks that have been worked out, by the card's position, the answer and its keys.
-type Known = Map<(Size, Text, Text?), Mark>
 
 // Returns the newest session first.
 pub fn grade(deck: Deck, saved: [Session]) -> List<GradedSession> {
@@ -39,10 +36,9 @@ pub fn grade(deck: Deck, saved: [Session]) -> List<GradedSession> {
     cards[card.prompt] = at
   }
 
-  // A class gives the same few answers over and over.
-  var known = Known(), graded = List<GradedSession>()
+  var markers = deck.cards.map(card => Marker(card)), graded = List<GradedSession>()
   for done, session in saved {
-    invariant are_current(deck, known)
+    invariant are_markers_of(deck, markers)
     invariant every other in saved {
       graded.count(one => is_grading_of(one, other)) == saved[..done].count_of(other)
     }
@@ -53,7 +49,7 @@ pub fn grade(deck: Deck, saved: [Session]) -> List<GradedSession> {
 
     var attempts = List<Graded>()
     for count, attempt in session.attempts {
-      invariant are_current(deck, known)
+      invariant are_markers_of(deck, markers)
       invariant attempts.map(one => one.attempt) == session.attempts[..count]
       invariant every one in attempts { is_current(deck, one) }
 
@@ -62,10 +58,7 @@ pub fn grade(deck: Deck, saved: [Session]) -> List<GradedSession> {
         continue
       }
 
-      mark = known.get_or_insert_by((card, attempt.answer, attempt.keys), () => {
-        mark_again(deck.cards[card], attempt.answer, attempt.keys)
-      })
-
+      mark = markers[card].mark_again(attempt.response())
       attempts.push(Graded { attempt, card, mark })
     }
 
@@ -80,24 +73,20 @@ pub fn grade(deck: Deck, saved: [Session]) -> List<GradedSession> {
 pub fn attempts_now_right(sessions: [GradedSession], before: Card) -> Int {
   claim result == times_made_right(sessions, before)
 
-  var known = Map<(Text, Text?), Mark>(), count = 0
+  var marker = Marker(before), count = 0
   for done, session in sessions {
-    invariant are_marks_of(before, known)
+    invariant marker.card == before
     invariant count == times_made_right(sessions[..done], before)
 
     for at, graded in session.attempts {
-      invariant are_marks_of(before, known)
+      invariant marker.card == before
       invariant count
         == times_made_right(sessions[..done], before)
           + session.attempts[..at].count(one => is_made_right(one, before))
 
       attempt = graded.attempt
       if attempt.prompt != before.prompt or graded.mark.verdict() is not :right { continue }
-      was = known.get_or_insert_by((attempt.answer, attempt.keys), () => {
-        mark_again(before, attempt.answer, attempt.keys)
-      })
-
-      if was.verdict() is not :right { count += 1 }
+      if marker.mark_again(attempt.response()).verdict() is not :right { count += 1 }
     }
   }
 
@@ -111,14 +100,8 @@ pub spec fn times_made_right(sessions: [GradedSession], before: Card) -> Int {
 pub spec fn is_made_right(graded: Graded, before: Card) -> Bool {
   graded.attempt.prompt == before.prompt
     and graded.mark.verdict() is :right
-    and mark_again(before, graded.attempt.answer, graded.attempt.keys) returns _
-    and mark_again(before, graded.attempt.answer, graded.attempt.keys).verdict() is not :right
-}
-
-spec fn are_marks_of(card: Card, known: Map<(Text, Text?), Mark>) -> Bool {
-  every (answer, keys), mark in known {
-    mark_again(card, answer, keys) returns _ and mark_again(card, answer, keys) == mark
-  }
+    and mark_again(before, graded.attempt.response()) returns _
+    and mark_again(before, graded.attempt.response()).verdict() is not :right
 }
 
 pub spec fn is_grading_of(graded: GradedSession, session: Session) -> Bool {
@@ -134,14 +117,12 @@ pub spec fn is_current(deck: Deck, graded: Graded) -> Bool {
   if graded.card is some(at) {
     at < deck.cards.size
       and deck.cards[at].prompt == attempt.prompt
-      and graded.mark == mark_again(deck.cards[at], attempt.answer, attempt.keys)
+      and graded.mark == mark_again(deck.cards[at], attempt.response())
   } else {
     graded.mark == attempt.mark and every card in deck.cards { card.prompt != attempt.prompt }
   }
 }
 
-spec fn are_current(deck: Deck, known: Known) -> Bool {
-  every (at, answer, keys), mark in known {
-    at < deck.cards.size and mark == mark_again(deck.cards[at], answer, keys)
-  }
+spec fn are_markers_of(deck: Deck, markers: [Marker]) -> Bool {
+  markers.size == deck.cards.size and every at, marker in markers { marker.card == deck.cards[at] }
 }

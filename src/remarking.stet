@@ -2,22 +2,23 @@
 import ./bare_letters
 import ./deck { Card }
 import ./marking { Mark }
+import ./sessions { Response }
 import ./typing
 
 // A saved attempt is right if its keys are right for one line alone. Otherwise its answer is
 // marked.
-pub fn mark_again(card: Card, answer: Str, keys: Text?) -> Mark {
-  claim card.mark(answer) returns _
+pub fn mark_again(card: Card, response: Response) -> Mark {
+  claim card.mark(response.answer) returns _
     and result
-      == if has_right_keys(card, keys) {
+      == if has_right_keys(card, response) {
         Mark { word_changes: 0, accent_mistakes: 0 }
       } else {
-        card.mark(answer)
+        card.mark(response.answer)
       }
 
-  mark = card.mark(answer)
+  mark = card.mark(response.answer)
   if mark.verdict() is :right { return mark }
-  typed = keys else return mark
+  typed = response.keys else return mark
   letters = bare_letters.of(typed)
   for line in card.line_keys {
     if not bare_letters.fit(line.written, letters) { continue }
@@ -28,8 +29,24 @@ pub fn mark_again(card: Card, answer: Str, keys: Text?) -> Mark {
   mark
 }
 
-pub spec fn has_right_keys(card: Card, keys: Text?) -> Bool {
-  keys is some(typed) and bare_letters.of(typed) returns _ and any line in card.line_keys {
+// Marks responses to one card again, and remembers them, since learners give the same few over and
+// over.
+pub type Marker { pub readonly card: read Card, known: Map<Response, Mark> = Map() }
+  claim every response, mark in @known {
+    mark_again(@card, response) returns _ and mark_again(@card, response) == mark
+  }
+
+pub fn Marker.new(card: Card) -> Marker { Marker { card } }
+
+pub fn Marker.mark_again(edit self, response: Response) -> Mark {
+  claim @card == old @card
+  claim mark_again(@card, response) returns _ and result == mark_again(@card, response)
+
+  @known.get_or_insert_by(response, () => mark_again(@card, response))
+}
+
+pub spec fn has_right_keys(card: Card, response: Response) -> Bool {
+  response.keys is some(typed) and bare_letters.of(typed) returns _ and any line in card.line_keys {
     bare_letters.fit(line.written, bare_letters.of(typed)) returns _
       and bare_letters.fit(line.written, bare_letters.of(typed))
       and typing.is_right_for(line, typed)
@@ -38,20 +55,18 @@ pub spec fn has_right_keys(card: Card, keys: Text?) -> Bool {
 
 // An attempt that's marked again by the same card gets the mark that it got in the drill.
 pub proof fn same_card_same_mark(card: Card, typed: Str) {
-  claim if typing.answer_for(card, typed) returns answer
-      and typing.keys_to_save(typed) returns keys
-      and mark_again(card, answer, keys) returns mark {
-    mark == card.mark(answer)
+  claim if typing.response_for(card, typed) returns response
+      and mark_again(card, response) returns mark {
+    mark == card.mark(response.answer)
   }
 }
 
 // While a card keeps its lines, no others that are added to it can make an attempt's mark worse.
-pub proof fn more_lines_never_hurt(before: Card, after: Card, answer: Str, keys: Text?) {
+pub proof fn more_lines_never_hurt(before: Card, after: Card, response: Response) {
   require every line in before.patterns { after.patterns.has(line) }
-  claim if mark_again(before, answer, keys) returns was
-      and mark_again(after, answer, keys) returns now {
+  claim if mark_again(before, response) returns was and mark_again(after, response) returns now {
     marking.is_no_worse(now, was)
   }
 
-  deck.more_lines_never_hurt(before, after, answer)
+  deck.more_lines_never_hurt(before, after, response.answer)
 }

@@ -24,7 +24,7 @@ pub data Unrecognized {
   is_declined: Bool,
 
   // Those of one of its attempts, if any has keys that differ from its answer.
-  keys: Text? = none,
+  keys_to_show: Text? = none,
 }
 
 pub fn gather(sessions: [GradedSession], declined: Declined) -> List<Unrecognized> {
@@ -84,7 +84,7 @@ pub fn gather(sessions: [GradedSession], declined: Declined) -> List<Unrecognize
       })
 
       item.times_given += 1
-      if item.keys is none { item.keys = graded.attempt.keys_to_show() }
+      if item.keys_to_show is none { item.keys_to_show = graded.attempt.keys_to_show() }
       if not session.learner.is_empty() { _ = item.learners.push_unique(session.learner) }
     }
   }

@@ -7,14 +7,14 @@ import unicode
 import zone { Zone }
 import ./deck { Card, Deck }
 import ./marking { Verdict }
-import ./remarking { mark_again }
-import ./sessions { Session, SessionFile }
+import ./remarking { Marker, mark_again }
+import ./sessions { Response, Session, SessionFile }
 
 // Who is asking, and where and when.
 pub data Learner { name: Text, time_zone: Zone, now: Moment }
 
 // `day` is that of the answer's session.
-pub data Answer { prompt: Text, day: DayNumber, text: Text, keys: Text? }
+pub data Answer { prompt: Text, day: DayNumber, response: Response }
 
 // The day on which a card comes due, and whether its last counted answer was right.
 pub data Due { day: Int, was_right: Bool }
@@ -57,8 +57,7 @@ fn answers_in(session: Session, day: DayNumber) -> List<Answer> {
   session.attempts.map(attempt => Answer {
     prompt: attempt.prompt,
     day,
-    text: attempt.answer,
-    keys: attempt.keys,
+    response: attempt.response(),
   })
 }
 
@@ -99,20 +98,13 @@ fn due_date(card: Card, answers: [Answer]) -> Due {
   require not answers.is_empty()
   claim follows_from(result, card, answers)
 
-  // A learner gives the same few answers over and over.
-  var known = Map<(Text, Text?), Verdict>(), run = 0, was_right = false
+  var marker = Marker(card), run = 0, was_right = false
   for at, answer in answers {
-    invariant every (text, keys), found in known {
-      mark_again(card, text, keys) returns _ and mark_again(card, text, keys).verdict() == found
-    }
-
+    invariant marker.card == card
     invariant run == run_of(card, answers[..at])
     invariant if at > 0 { was_right == has_verdict(card, answers[at - 1], :right) }
 
-    verdict = known.get_or_insert_by((answer.text, answer.keys), () => {
-      mark_again(card, answer.text, answer.keys).verdict()
-    })
-
+    verdict = marker.mark_again(answer.response).verdict()
     was_right = verdict is :right
     match verdict {
       :right => run += 1
@@ -158,12 +150,12 @@ pub spec fn run_of(card: Card, answers: [Answer]) -> Int {
 }
 
 pub spec fn has_verdict(card: Card, answer: Answer, verdict: Verdict) -> Bool {
-  mark_again(card, answer.text, answer.keys) returns _
-    and mark_again(card, answer.text, answer.keys).verdict() == verdict
+  mark_again(card, answer.response) returns _
+    and mark_again(card, answer.response).verdict() == verdict
 }
 
 pub spec fn are_marked(card: Card, answers: [Answer]) -> Bool {
-  every answer in answers { mark_again(card, answer.text, answer.keys) returns _ }
+  every answer in answers { mark_again(card, answer.response) returns _ }
 }
 
 pub spec fn counted_for(card: Card, answers: [Answer]) -> [Answer] {

@@ -3,7 +3,12 @@
 import ./deck { Card }
 import ./marking { Key, Mark }
 import ./own_signs { OwnSigns }
+import ./sessions { Response }
 import ./signs
+
+pub fn response_for(card: Card, typed: Str) -> Response {
+  Response { answer: answer_for(card, typed), keys: keys_to_save(typed) }
+}
 
 // The keys are read for the whole card, and for each of its lines alone, so that one line's signs
 // can't spoil an answer to another. The answer is the one of those with the best mark.

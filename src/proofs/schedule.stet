@@ -10,7 +10,7 @@ proof fn more_lines_never_shorten_a_run(before: Card, after: Card, answers: [Ans
   }
 
   if answers.last() is some(last) {
-    remarking.more_lines_never_hurt(before, after, last.text, last.keys)
+    remarking.more_lines_never_hurt(before, after, last.response)
     more_lines_never_shorten_a_run(before, after, answers[..answers.size - 1])
   }
 }

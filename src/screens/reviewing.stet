@@ -41,7 +41,7 @@ fn show_draft(edit app: App) {
   ui.panel("Add a right answer", height: :fill, padding: (2, 1), () => {
     parts.form("draft", () => {
       field("Translate", () => ui.text(card.prompt, style: bold))
-      parts.keys_field(item.keys)
+      parts.keys_field(item.keys_to_show)
       field("Add", () => is_confirmed = ui.text_input("pattern", edit draft, max_rows: 5))
       field("", () => {
         ui.text("Press Enter to add it, or first widen it with", style: muted)
@@ -96,7 +96,7 @@ fn cell_text(item: Unrecognized, column: Size) -> Text {
 fn show_item(card: Card, item: Unrecognized) {
   parts.details("{item.id}", () => {
     field("Translate", () => ui.text(card.prompt, style: bold))
-    parts.keys_field(item.keys)
+    parts.keys_field(item.keys_to_show)
     parts.correction_fields(card.key.correct(words.split(item.answer)))
     if not item.learners.is_empty() { field("From", () => ui.label(item.learners.join(", "))) }
   })
