@@ -1,7 +1,7 @@
 // Marks saved attempts by the deck as it is now. These marks are never saved, so none can go stale.
 import ./deck { Card, Deck }
 import ./marking { Mark }
-import ./remarking { Marker, mark_again }
+import ./remarking { Marker, Outcome, mark_again }
 import ./sessions { Attempt, Session }
 
 pub data Graded {
@@ -10,6 +10,7 @@ pub data Graded {
   // The card's position in the deck. If it's gone, `mark` is the one that was given at the time.
   card: Size?,
   mark: Mark,
+  is_right_by_keys: Bool = false,
 }
 
 pub data GradedSession { learner: Text, started: Moment, attempts: List<Graded> }
@@ -58,8 +59,8 @@ pub fn grade(deck: Deck, saved: [Session]) -> List<GradedSession> {
         continue
       }
 
-      mark = markers[card].mark_again(attempt.response())
-      attempts.push(Graded { attempt, card, mark })
+      Outcome { mark, is_right_by_keys } = markers[card].mark_again(attempt.response())
+      attempts.push(Graded { attempt, card, mark, is_right_by_keys })
     }
 
     graded.push(GradedSession { learner: session.learner, started: session.started, attempts })
@@ -86,7 +87,7 @@ pub fn attempts_now_right(sessions: [GradedSession], before: Card) -> Int {
 
       attempt = graded.attempt
       if attempt.prompt != before.prompt or graded.mark.verdict() is not :right { continue }
-      if marker.mark_again(attempt.response()).verdict() is not :right { count += 1 }
+      if marker.mark_again(attempt.response()).mark.verdict() is not :right { count += 1 }
     }
   }
 
@@ -101,7 +102,7 @@ pub spec fn is_made_right(graded: Graded, before: Card) -> Bool {
   graded.attempt.prompt == before.prompt
     and graded.mark.verdict() is :right
     and mark_again(before, graded.attempt.response()) returns _
-    and mark_again(before, graded.attempt.response()).verdict() is not :right
+    and mark_again(before, graded.attempt.response()).mark.verdict() is not :right
 }
 
 pub spec fn is_grading_of(graded: GradedSession, session: Session) -> Bool {
@@ -117,7 +118,8 @@ pub spec fn is_current(deck: Deck, graded: Graded) -> Bool {
   if graded.card is some(at) {
     at < deck.cards.size
       and deck.cards[at].prompt == attempt.prompt
-      and graded.mark == mark_again(deck.cards[at], attempt.response())
+      and mark_again(deck.cards[at], attempt.response())
+        == Outcome { mark: graded.mark, is_right_by_keys: graded.is_right_by_keys }
   } else {
     graded.mark == attempt.mark and every card in deck.cards { card.prompt != attempt.prompt }
   }

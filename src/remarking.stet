@@ -5,40 +5,45 @@ import ./marking { Mark }
 import ./sessions { Response }
 import ./typing
 
+// If an attempt is right by its keys, its answer alone wouldn't be.
+pub data Outcome { mark: Mark, is_right_by_keys: Bool }
+
 // A saved attempt is right if its keys are right for one line alone. Otherwise its answer is
 // marked.
-pub fn mark_again(card: Card, response: Response) -> Mark {
+pub fn mark_again(card: Card, response: Response) -> Outcome {
   claim card.mark(response.answer) returns _
-    and result
+    and result.mark
       == if has_right_keys(card, response) {
         Mark { word_changes: 0, accent_mistakes: 0 }
       } else {
         card.mark(response.answer)
       }
 
-  mark = card.mark(response.answer)
-  if mark.verdict() is :right { return mark }
-  typed = response.keys else return mark
+  claim result.is_right_by_keys == (result.mark != card.mark(response.answer))
+
+  by_answer = Outcome { mark: card.mark(response.answer), is_right_by_keys: false }
+  if by_answer.mark.verdict() is :right { return by_answer }
+  typed = response.keys else return by_answer
   letters = bare_letters.of(typed)
   for line in card.line_keys {
     if not bare_letters.fit(line.written, letters) { continue }
-    line_mark = typing.mark_by_line(line, typed)
-    if line_mark.verdict() is :right { return line_mark }
+    mark = typing.mark_by_line(line, typed)
+    if mark.verdict() is :right { return Outcome { mark, is_right_by_keys: true } }
   }
 
-  mark
+  by_answer
 }
 
 // Marks responses to one card again, and remembers them, since learners give the same few over and
 // over.
-pub type Marker { pub readonly card: read Card, known: Map<Response, Mark> = Map() }
-  claim every response, mark in @known {
-    mark_again(@card, response) returns _ and mark_again(@card, response) == mark
+pub type Marker { pub readonly card: read Card, known: Map<Response, Outcome> = Map() }
+  claim every response, outcome in @known {
+    mark_again(@card, response) returns _ and mark_again(@card, response) == outcome
   }
 
 pub fn Marker.new(card: Card) -> Marker { Marker { card } }
 
-pub fn Marker.mark_again(edit self, response: Response) -> Mark {
+pub fn Marker.mark_again(edit self, response: Response) -> Outcome {
   claim @card == old @card
   claim mark_again(@card, response) returns _ and result == mark_again(@card, response)
 
@@ -56,8 +61,8 @@ pub spec fn has_right_keys(card: Card, response: Response) -> Bool {
 // An attempt that's marked again by the same card gets the mark that it got in the drill.
 pub proof fn same_card_same_mark(card: Card, typed: Str) {
   claim if typing.response_for(card, typed) returns response
-      and mark_again(card, response) returns mark {
-    mark == card.mark(response.answer)
+      and mark_again(card, response) returns outcome {
+    outcome.mark == card.mark(response.answer)
   }
 }
 
@@ -65,7 +70,7 @@ pub proof fn same_card_same_mark(card: Card, typed: Str) {
 pub proof fn more_lines_never_hurt(before: Card, after: Card, response: Response) {
   require every line in before.patterns { after.patterns.has(line) }
   claim if mark_again(before, response) returns was and mark_again(after, response) returns now {
-    marking.is_no_worse(now, was)
+    marking.is_no_worse(now.mark, was.mark)
   }
 
   deck.more_lines_never_hurt(before, after, response.answer)

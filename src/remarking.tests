@@ -11,7 +11,7 @@ test "keys are right when they're marked again just if they are in a drill" (see
     card = card_for(["{first}", "[{second} ]{first}[ z]", "({second}|{first})"][rng.below(3)])
     for typed in [sentence, plain, alike, "{other} {plain}", "{plain} z"] {
       is_right = card.mark(typing.answer_for(card, typed)).verdict() is :right
-      expect (mark_again(card, Response { answer: "", keys: typed }).verdict() is :right)
+      expect (mark_again(card, Response { answer: "", keys: typed }).mark.verdict() is :right)
         == is_right
     }
   }

@@ -104,7 +104,7 @@ fn due_date(card: Card, answers: [Answer]) -> Due {
     invariant run == run_of(card, answers[..at])
     invariant if at > 0 { was_right == has_verdict(card, answers[at - 1], :right) }
 
-    verdict = marker.mark_again(answer.response).verdict()
+    verdict = marker.mark_again(answer.response).mark.verdict()
     was_right = verdict is :right
     match verdict {
       :right => run += 1
@@ -151,7 +151,7 @@ pub spec fn run_of(card: Card, answers: [Answer]) -> Int {
 
 pub spec fn has_verdict(card: Card, answer: Answer, verdict: Verdict) -> Bool {
   mark_again(card, answer.response) returns _
-    and mark_again(card, answer.response).verdict() == verdict
+    and mark_again(card, answer.response).mark.verdict() == verdict
 }
 
 pub spec fn are_marked(card: Card, answers: [Answer]) -> Bool {

@@ -87,13 +87,11 @@ fn show_attempt(deck: Deck, graded: Graded) {
   field("Translate", () => ui.text(attempt.prompt, style: bold))
   parts.keys_field(attempt.keys_to_show())
   if graded.card is some(card) {
-    correction = deck.cards[card].key.correct(words.split(attempt.answer))
-    if correction.mark == graded.mark {
-      parts.correction_fields(correction)
-    } else {
-      // It's right by its keys, so there's nothing to correct.
+    if graded.is_right_by_keys {
       field("Answer", () => ui.text(attempt.answer))
       parts.mark_field(graded.mark)
+    } else {
+      parts.correction_fields(deck.cards[card].key.correct(words.split(attempt.answer)))
     }
   } else {
     field("Answer", () => ui.text(attempt.answer))
