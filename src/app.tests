@@ -3,42 +3,12 @@
 import json
 import system { FakeDisk }
 import tasks
-import extra/term_ui as ui
 import ./helpers { food_and_travel, moment, session_of }
-import ./view
+import ./screens/driver {
+  User, deck_text, down, escape, open, save, session_files, set_up, spanish, write_file,
+}
 
 with Fs, Disk, FileInfo, FileControl = FakeDisk.new()
-
-const spanish = Course { folder: "spanish" }
-const down = "\x1b[B"
-const escape = "\x1b"
-
-fn write_file(name: Str, text: Str) { Fs.files["spanish/{name}"] = copy text.bytes }
-
-// Writes the teacher's file, and waits until 17:00 UTC on 10 March 2027.
-fn set_up(sentences: Str = food_and_travel) {
-  write_file("sentences.txt", sentences)
-  _ = tasks.sleep(moment("2027-03-10 17:00") - Clock.now())
-}
-
-fn save(started: Str, attempts: [(Str, Str)]) {
-  session = session_of("Ana", started, attempts)
-  spanish.save_session(course.new_session_name(session.started), session)
-}
-
-type User { app: App, terminal: ui.Session }
-
-fn open(learner: Str = "Ana") -> User {
-  app = App { course: spanish, learner, time_zone: Zone.new_utc(), deck: spanish.read_deck() }
-  User { app, terminal: ui.Session.new((80, 24)) }
-}
-
-// Returns the text on the screen after these keys, without borders and with single spaces.
-fn User.press(edit self, keys: Str) -> Text {
-  @terminal.send_keys(keys, uses_alt: false)
-  frame = @terminal.render((edit provider) => with ui.View = edit provider { view.show(edit @app) })
-  frame.text().replace("│", " ").words().list().join(" ")
-}
 
 // Returns the prompts of the round that these keys start, and leaves it unanswered.
 fn User.round(edit self, keys: Str) -> Text {
@@ -176,7 +146,7 @@ test "an answer that the teacher adds puts off its card, and one that's declined
 
   expect teacher.press("a\r").contains("Added.")
   expect ana.round("p") == "A"
-  expect Fs.files["spanish/sentences.txt"].contains("hambre.\n= tengo mucha hambre\n\n* Travel")
+  expect deck_text().contains("hambre.\n= tengo mucha hambre\n\n* Travel")
   _ = tasks.sleep(7h)
   expect ana.round("p") == "B A"
 }
@@ -327,7 +297,7 @@ test "a sign and a real accent are one row in the review" {
   shown = teacher.press("r")
   expect shown.contains("1 waiting") and shown.contains("2 iremos al cine mañana")
   expect teacher.press("a\r").contains("Added. 2 earlier attempts are now right.")
-  expect Fs.files["spanish/sentences.txt"].contains("\n= iremos al cine mañana\n")
+  expect deck_text().contains("\n= iremos al cine mañana\n")
 }
 
 test "signs in a session that's already saved stay as they are" {
@@ -352,7 +322,7 @@ test "so do signs on the Add screen, and in the teacher's file" {
   set_up("? A\n= sí")
   _ = open().press("dno\r")
   expect open("").press("ra\x15po'\r").contains("Added.")
-  expect Fs.files["spanish/sentences.txt"] == "? A\n= sí\n= po'".bytes
+  expect deck_text() == "? A\n= sí\n= po'"
   expect open().press("dpó\r").contains("✗ 1 word change")
 }
 
@@ -372,10 +342,6 @@ test "an answer that passed without its minus is re-marked, and its file stays a
   expect open().press("s").contains("Ben 0 0 1 1")
   expect open().press("s\r").contains("✗ 1 word change Words change “5” to “–5” At first Right")
   expect Fs.files == before
-}
-
-fn session_files() -> List<List<u8>> {
-  Fs.files.keys().filter(name => name.contains("/sessions/")).map(name => copy Fs.files[name])
 }
 
 test "my keys reach the teacher, and are right once they're added" {
@@ -503,7 +469,7 @@ test "adding a line that the card has already changes nothing" {
   shown = open("").press("ra\x15sí\r")
   expect shown.contains("Added. 0 earlier attempts are now right.")
     and shown.contains(": 1 waiting")
-  expect Fs.files["spanish/sentences.txt"] == "? A\n= sí".bytes
+  expect deck_text() == "? A\n= sí"
 }
 
 test "a declined answer waits again if its words have changed, and can be declined anew" {
