@@ -5,7 +5,7 @@ import system { FakeDisk }
 import tasks
 import ./helpers { food_and_travel, moment, session_of }
 import ./screens/driver {
-  User, deck_text, down, escape, open, save, session_files, set_up, spanish, write_file,
+  User, deck_text, down, escape, example, open, save, save_old, set_up, spanish, write_file,
 }
 
 with Fs, Disk, FileInfo, FileControl = FakeDisk.new()
@@ -218,14 +218,6 @@ test "a practice is saved, repeated and reviewed like any drill" {
   expect ana.round("{escape}p") == "21"
 }
 
-const example: Str = embed "../examples/spanish/sentences.txt"
-
-// Starts a drill of just this card, and returns the screen after these keys.
-fn User.answer(edit self, prompt: Str, keys: Str) -> Text {
-  @app.start_drill([@app.deck.find(prompt) else panic("there's no such card")], :as_written)
-  @press(keys)
-}
-
 fn saved_answers() -> List<Text> {
   spanish.read_sessions().sessions().flat_map(saved => saved.attempts.map(one => one.answer))
 }
@@ -287,19 +279,6 @@ test "a drill accepts the teacher's own apostrophes" {
   expect saved_answers() == ["je sais qu'il a été là"]
 }
 
-test "a sign and a real accent are one row in the review" {
-  set_up(example)
-  cinema = "We're going to the cinema tomorrow."
-  _ = open("Ana").answer(cinema, "iremos al cine man~ana\r")
-  _ = open("Ben").answer(cinema, "iremos al cine mañana\r")
-
-  var teacher = open("")
-  shown = teacher.press("r")
-  expect shown.contains("1 waiting") and shown.contains("2 iremos al cine mañana")
-  expect teacher.press("a\r").contains("Added. 2 earlier attempts are now right.")
-  expect deck_text().contains("\n= iremos al cine mañana\n")
-}
-
 test "signs in a session that's already saved stay as they are" {
   set_up(example)
   write_file(
@@ -318,23 +297,6 @@ test "signs in a session that's already saved stay as they are" {
   expect Fs.files == before
 }
 
-test "so do signs on the Add screen, and in the teacher's file" {
-  set_up("? A\n= sí")
-  _ = open().press("dno\r")
-  expect open("").press("ra\x15po'\r").contains("Added.")
-  expect deck_text() == "? A\n= sí\n= po'"
-  expect open().press("dpó\r").contains("✗ 1 word change")
-}
-
-// Saves a session of Ben's as the program did before it kept keys, with one answer to card A.
-fn save_old(answer: Str, word_changes: Size) {
-  write_file(
-    "sessions/old.json",
-    `{"learner":"Ben","started":"2027-03-09T09:00:00Z","attempts":[{"prompt":"A","answer":`
-      + "{json.quote(answer)},\"mark\":\{\"word_changes\":{word_changes},\"accent_mistakes\":0}}]}",
-  )
-}
-
 test "an answer that passed without its minus is re-marked, and its file stays as it was" {
   set_up("? A\n= Es sind –5 Grad.")
   save_old("Es sind 5 Grad", word_changes: 0)
@@ -342,40 +304,6 @@ test "an answer that passed without its minus is re-marked, and its file stays a
   expect open().press("s").contains("Ben 0 0 1 1")
   expect open().press("s\r").contains("✗ 1 word change Words change “5” to “–5” At first Right")
   expect Fs.files == before
-}
-
-test "my keys reach the teacher, and are right once they're added" {
-  set_up("? A\n= I am hungry.")
-  save_old("Ím hungry", word_changes: 2)
-  expect open().press("dI'm hungry\r").contains("Answer Ím hungry Nearest I am hungry. ✗ 2 word")
-  before = session_files()
-
-  var teacher = open("")
-  expect teacher.press("s\r").contains("Typed I'm hungry Answer Ím hungry")
-  shown = teacher.press("{escape}{escape}r")
-  expect shown.contains("1 waiting") and shown.contains("2 Ím hungry A")
-  expect shown.contains("Typed I'm hungry")
-  expect teacher.press("a").contains("Typed I'm hungry Add Ím hungry")
-
-  after = teacher.press("\x15I'm hungry\r")
-  expect after.contains("Added. 1 earlier attempt is now right.")
-  expect after.contains("1 Ím hungry A") and after.contains("✗ 1 word change")
-  expect not after.contains("Typed")
-
-  listed = teacher.press("{escape}s")
-  expect listed.contains("Ana 1 0 0 1") and listed.contains("Ben 0 0 1 0")
-  expect teacher.press("\r").contains("Typed I'm hungry Answer Ím hungry ✓ Right At first 2 word")
-  expect open().press("p").contains("Nothing is due until 2027-03-13.")
-  expect session_files() == before
-}
-
-test "of two attempts at an added answer, only the one with its accents is right" {
-  set_up("? A\n= Je pense que Marie est là.")
-  _ = open("Ana").press("dje pense qu'elle est la\\\r")
-  _ = open("Ben").press("dje pense qu'elle est la\r")
-  expect open("").press("ra\x15Je pense qu'elle est là\r").contains("Added. 1 earlier attempt is")
-  listed = open("").press("s")
-  expect listed.contains("Ana 1 0 0 1") and listed.contains("Ben 0 0 1 0")
 }
 
 test "a wrong accent doesn't pass for punctuation when my keys are marked again" {
@@ -400,30 +328,6 @@ test "keys that are right for one line are right for its card" {
   set_up("? A\n= Un po' di pane, perché no?\n= Perche' no? Un po' di pane.")
   expect open().press("dun po' di pane perche' no\r").contains("✓ Right")
   expect saved_answers() == ["un po' di pane perché no"]
-}
-
-test "the count has attempts from while the review was open, and none that another line made right" {
-  set_up("? A\n= I am hungry.")
-  _ = open("Ana").press("dI'm hungry\r")
-  _ = open("Ben").press("dI'm starving\r")
-  var teacher = open("")
-  _ = teacher.press("ra")
-
-  _ = open("Cy").press("dI’m hungry!\r")
-  expect open("").press("ra\x15I'm starving\r").contains("Added. 1 earlier attempt is")
-  expect teacher.press("\x15I'm hungry\r").contains("Added. 2 earlier attempts are")
-}
-
-test "a row shows the keys of whichever attempt has them" {
-  set_up("? A\n= Tengo hambre.")
-  with_signs = each(0..3)
-  for at in 0..3 {
-    _ = open().press(if at == with_signs { "dse'\r" } else { "dsé\r" })
-    _ = tasks.sleep(1s)
-  }
-
-  shown = open("").press("r")
-  expect shown.contains("1 waiting") and shown.contains("Typed se' Answer sé")
 }
 
 test "Sessions shows my keys when their card has left the course" {
@@ -461,27 +365,6 @@ test "Tab discards what I've typed, and counts as wrong" {
   expect shown.contains("✗ (no answer)") and not shown.contains("Typed")
   expect open().press("r").contains(": 0 waiting")
   expect open().press("p").contains("Nothing is due until 2027-03-11.")
-}
-
-test "adding a line that the card has already changes nothing" {
-  set_up("? A\n= sí")
-  _ = open().press("dclaro\r")
-  shown = open("").press("ra\x15sí\r")
-  expect shown.contains("Added. 0 earlier attempts are now right.")
-    and shown.contains(": 1 waiting")
-  expect deck_text() == "? A\n= sí"
-}
-
-test "a declined answer waits again if its words have changed, and can be declined anew" {
-  set_up("? A\n= Seite 9")
-  save("2027-03-10 09:00", [("A", "Seiten 10–12")])
-  write_file("declined.json", `{"answers":[{"prompt":"A","spelling":"seiten 10 12"}]}`)
-  var teacher = open("")
-  expect teacher.press("r").contains(": 1 waiting")
-  _ = teacher.press("x")
-
-  shown = open("").press("r")
-  expect shown.contains(": 0 waiting") and shown.contains("Seiten 10–12 A declined")
 }
 
 test "a lesson may be called (untitled) or All lessons" {

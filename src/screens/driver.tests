@@ -1,4 +1,5 @@
 // Drives the screens with no terminal, for a course on a fake disk.
+import json
 import system { FakeDisk }
 import tasks
 import zone { Zone }
@@ -55,3 +56,28 @@ pub fn session_files() -> List<(Text, List<u8>)> {
 }
 
 pub fn deck_text() -> Text { Fs.files["spanish/sentences.txt"].utf8_lossy() }
+
+pub const example: Str = embed "../../examples/spanish/sentences.txt"
+
+// Starts a drill of just this card, and returns the screen after these keys.
+pub fn User.answer(edit self, prompt: Str, keys: Str) -> Text {
+  @app.start_drill([@app.deck.find(prompt) else panic("there's no such card")], :as_written)
+  @press(keys)
+}
+
+// Saves a session of Ben's as the program did before it kept keys, with one answer to card A.
+pub fn save_old(answer: Str, word_changes: Size) {
+  write_file(
+    "sessions/old.json",
+    `{"learner":"Ben","started":"2027-03-09T09:00:00Z","attempts":[{"prompt":"A","answer":`
+      + "{json.quote(answer)},\"mark\":\{\"word_changes\":{word_changes},\"accent_mistakes\":0}}]}",
+  )
+}
+
+// Answers both sentences in a session of its own. An empty answer gives up.
+pub fn User.drill_as(edit self, learner: Str, answers: [Str; 2]) {
+  @app.learner = learner
+  keys = answers.map(answer => if answer.is_empty() { "\t\r" } else { "{answer}\r\r" }).join("")
+  expect @press("d{keys}").contains("Round over")
+  _ = @press(escape)
+}
