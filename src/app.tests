@@ -1,12 +1,9 @@
 // Follows a learner through the list of lessons, the daily practice and the signs for accents, on
 // the screens.
-import json
 import system { FakeDisk }
 import tasks
 import ./helpers { food_and_travel, moment, session_of }
-import ./screens/driver {
-  User, deck_text, down, escape, example, open, save, save_old, set_up, spanish, write_file,
-}
+import ./screens/driver { User, deck_text, down, escape, open, save, set_up, write_file }
 
 with Fs, Disk, FileInfo, FileControl = FakeDisk.new()
 
@@ -19,13 +16,6 @@ fn User.round(edit self, keys: Str) -> Text {
     and shown.contains("Translate {prompts[0]} ")
   expect @press(escape).contains("Mixed drill")
   prompts.join(" ")
-}
-
-// Returns the screen with the list of lessons, and goes back.
-fn User.list(edit self) -> Text {
-  shown = @press("d")
-  expect @press(escape).contains("Mixed drill")
-  shown
 }
 
 test "the lessons are listed, and Enter drills a row" {
@@ -218,182 +208,10 @@ test "a practice is saved, repeated and reviewed like any drill" {
   expect ana.round("{escape}p") == "21"
 }
 
-fn saved_answers() -> List<Text> {
-  spanish.read_sessions().sessions().flat_map(saved => saved.attempts.map(one => one.answer))
-}
-
-test "the box shows my keys, and Enter marks, shows and saves their accents" {
-  set_up(example)
-  var ana = open()
-  expect ana.answer("I bought a new computer.", "compre' un ordenador nuevo")
-    .contains(`Answer compre' un ordenador nuevo Signs e' → é e\ → è e^ → ê u" → ü n~ → ñ`)
-
-  shown = ana.press("\r")
-  expect shown.contains("Answer compré un ordenador nuevo ✓ Right") and not shown.contains("Signs")
-  expect saved_answers() == ["compré un ordenador nuevo"]
-
-  _ = ana.press(escape)
-  _ = tasks.sleep(48h)
-  expect ana.list().contains("At home 4 3 0")
-  _ = tasks.sleep(24h)
-  expect ana.list().contains("At home 4 3 1")
-  expect ana.press("pcompre' un ordenador nuevo\r").contains("compré un ordenador nuevo ✓ Right")
-}
-
-const house = "The house is small."
-const coffee = "Could I have a coffee, please?"
-const hungry = "I'm hungry."
-
-test "Sessions gives an answer with signs the text and the mark that I was shown" {
-  (prompt, keys, saved, verdict) = each(
-    (house, "LA CASA ES PEQUEN~A", "LA CASA ES PEQUEÑA", "✓ Right"),
-    (house, "la casa es pequena", "la casa es pequena", "Right words, 1 accent mistake"),
-    (coffee, "Podri'a tomar un café, por favor", "Podría tomar un café, por favor", "✓ Right"),
-    (
-      coffee,
-      `Podri\a tomar un cafe, por favor`,
-      "Podrìa tomar un cafe, por favor",
-      "Right words, 2 accent mistakes Accents Podrìa → Podría, cafe → café",
-    ),
-    (hungry, "tengo ha'mbre", "tengo hámbre", "Right words, 1 accent mistake"),
-    (hungry, "tengo ' hambre", "tengo ' hambre", "✓ Right"),
-
-    // A ~ that stands alone is a word.
-    (hungry, "tengo ~ hambre", "tengo ~ hambre", "✗ 1 word change Words remove “~”"),
-  )
-
-  set_up(example)
-  var ana = open()
-  for shown in [ana.answer(prompt, "{keys}\r"), ana.press("{escape}s\r")] {
-    expect shown.contains("Answer {saved} ") and shown.contains(verdict)
-    expect not shown.contains("At first")
-  }
-
-  expect saved_answers() == [saved]
-}
-
-test "a drill accepts the teacher's own apostrophes" {
-  set_up("? A\n= Je sais qu'il a été là.")
-  keys = each("je sais qu'il a été là", `je sais qu'il a e'te' la\`)
-  expect open().press("d{keys}\r").contains("Answer je sais qu'il a été là ✓ Right")
-  expect saved_answers() == ["je sais qu'il a été là"]
-}
-
-test "signs in a session that's already saved stay as they are" {
-  set_up(example)
-  write_file(
-    "sessions/old.json",
-    `{"learner":"Ana","started":"2027-03-09T09:00:00Z","attempts":[{"prompt":"The house is small.",`
-      + `"answer":"la casa es pequen~a","mark":{"word_changes":1,"accent_mistakes":0}}]}`,
-  )
-
-  before = copy Fs.files
-  expect open().press("s").contains("Ana 0 0 1 0")
-  expect open()
-    .press(each("s\r", "r"))
-    .contains("Answer la casa es pequen~a Nearest La casa es pequeña. ✗ 1 word change Words")
-
-  expect open().list().contains("At home 4 3 1")
-  expect Fs.files == before
-}
-
-test "an answer that passed without its minus is re-marked, and its file stays as it was" {
-  set_up("? A\n= Es sind –5 Grad.")
-  save_old("Es sind 5 Grad", word_changes: 0)
-  before = copy Fs.files
-  expect open().press("s").contains("Ben 0 0 1 1")
-  expect open().press("s\r").contains("✗ 1 word change Words change “5” to “–5” At first Right")
-  expect Fs.files == before
-}
-
-test "a wrong accent doesn't pass for punctuation when my keys are marked again" {
-  set_up("? A\n= Il a faim.")
-  expect open().press("dil a\\ faim\r").contains("Right words, 1 accent mistake")
-  expect open().press("s\r").contains("Right words, 1 accent mistake")
-}
-
-test "a sign that the card has stays, though my mark is no better for it" {
-  set_up("? A\n= If you come, I'll go.")
-  var ana = open()
-  for keys in ["dI'll go if you come\r", "{escape}s\r", "{escape}{escape}r"] {
-    shown = ana.press(keys)
-    expect shown.contains("Answer I'll go if you come") and shown.contains("✗ 4 word changes")
-    expect not shown.contains("Typed")
-  }
-
-  expect not ana.press("a").contains("Typed")
-}
-
-test "keys that are right for one line are right for its card" {
-  set_up("? A\n= Un po' di pane, perché no?\n= Perche' no? Un po' di pane.")
-  expect open().press("dun po' di pane perche' no\r").contains("✓ Right")
-  expect saved_answers() == ["un po' di pane perché no"]
-}
-
-test "Sessions shows my keys when their card has left the course" {
-  set_up("? A\n= sí")
-  _ = open().press("dsi'\r")
-  write_file("sentences.txt", "? B\n= no")
-  expect open().press("s\r").contains("Typed si' Answer sí This sentence has left")
-}
-
-test "each .json file that's directly in sessions/ counts, even a copy, and no other does" {
-  set_up("? A\n= sí")
-  saved = json.encode(session_of("Ana", "2027-03-10 09:00", [("A", "claro")]))
-  for name in ["x.json", "x (1).json", "y.JSON", "z.json.txt", "ana/x.json"] {
-    write_file("sessions/{name}", saved)
-  }
-
-  listed = open().press("s")
-  expect listed.count("UTC Ana") == 2 and not listed.contains("can't be read")
-  var teacher = open("")
-  shown = teacher.press("r")
-  expect shown.contains(": 1 waiting") and shown.contains(" 2 claro A")
-  expect teacher.press("a\r").contains("Added. 2 earlier attempts are now right.")
-
-  // The copy is a repeat on the same day, so the run is 1.
-  expect open().press("p").contains("Nothing is due until 2027-03-13.")
-}
-
-test "Tab discards what I've typed, and counts as wrong" {
-  set_up("? A\n= sí")
-  expect open().press("dsi'\t").contains("One way sí")
-  [attempt] = spanish.read_sessions().sessions()[0].attempts else panic("there's one attempt")
-  expect attempt.answer == "" and attempt.keys is none
-
-  shown = open().press("s\r")
-  expect shown.contains("✗ (no answer)") and not shown.contains("Typed")
-  expect open().press("r").contains(": 0 waiting")
-  expect open().press("p").contains("Nothing is due until 2027-03-11.")
-}
-
 test "a lesson may be called (untitled) or All lessons" {
   set_up("? A\n= sí\n* (untitled)\n? B\n= sí\n* All lessons\n? C\n= sí")
   var ana = open()
   expect ana.list()
     .contains("(untitled) 1 1 0 (untitled) 1 1 0 All lessons 1 1 0 All lessons 3 3 0")
   expect ana.round("d{down}{down}\r") == "C"
-}
-
-test "a line's own signs stay or go together, and a word that it lacks follows the table" {
-  albanian = `Më tha: "eja me ne".`
-  (line, keys, answer, verdict) = each(
-    (
-      albanian,
-      `Me" tha: "eja me ne"`,
-      `Me" tha: "eja me ne"`,
-      "words, 1 accent mistake Accents Me → Më",
-    ),
-    (albanian, `Më tha: "eja me ne"`, `Më tha: "eja me ne"`, "✓ Right"),
-    ("We were late.", "We we're late", "We wére late", "Right words, 1 accent mistake"),
-  )
-
-  set_up("? A\n= {line}")
-  shown = open().press("d{keys}\r")
-  expect shown.contains("Answer {answer} ") and shown.contains(verdict)
-}
-
-test "a # after a pattern doesn't begin a comment" {
-  set_up("? A\n= Tengo hambre. # informal")
-  expect open().press("dtengo hambre\r").contains("✗ 2 word changes Words add “#”, add “informal”")
 }

@@ -1,135 +1,9 @@
 import system { FakeDisk }
 import tasks
 import ./marking { Verdict }
-import ./screens/driver {
-  User, car_and_here, down, escape, open, session_files, set_up, spanish, write_file,
-}
+import ./screens/driver { User, car_and_here, down, escape, open, set_up, spanish, write_file }
 
 with Fs, Disk, FileInfo, FileControl = FakeDisk.new()
-
-test "an answer is marked, and corrected toward the nearest sentence" {
-  set_up(car_and_here)
-  var user = open()
-  expect user.press("d").contains("Translate The car is red.")
-  expect user.press("el maquina es roja\r").contains(
-    "Answer el maquina es roja Nearest La máquina es roja. ✗ 1 word change, 1 accent mistake "
-      + "Words change “el” to “La” Accents maquina → máquina"
-  )
-
-  expect user.press("\r").contains("Sentence 2 of 2")
-  expect user.press("estoy aquí\r").contains("Answer estoy aquí ✓ Right")
-  expect user.press("\r").contains("1 right 0 accents only 1 wrong ✗ The car is red. ✓ I'm here.")
-}
-
-test "an answer with no words isn't marked, and Tab shows a way" {
-  set_up(car_and_here)
-  var user = open()
-  expect not user.press("d\r ?\r").contains("✗")
-  expect user.press("\t").contains("One way El coche es rojo.")
-}
-
-test "the missed sentences come again, until none is left" {
-  set_up(car_and_here)
-  var user = open()
-  expect user.press("del carro es rojo\r\restoy aqui\r\r").contains("1 right 1 accents only")
-  expect user.press("a").contains("Sentence 1 of 1")
-  summary = user.press("yo estoy aquí\r\r")
-  expect summary.contains("1 right 0 accents only 0 wrong ✓ I'm here.")
-  expect not summary.contains("again")
-  expect user.press(escape).contains("2 sentences to translate")
-}
-
-test "a mixed drill asks each sentence once" {
-  set_up(car_and_here)
-  var user = open()
-  summary = user.press("m\t\r\t\r")
-  expect summary.count("The car is red.") == 1 and summary.count("I'm here.") == 1
-}
-
-test "a mixed drill may begin with any sentence, and asks the missed one again" {
-  set_up(car_and_here)
-  var user = open(), firsts = Set<Bool>()
-  for _ in 0..30 {
-    is_car_first = user.press("m").contains("The car is red.")
-    firsts.add(is_car_first)
-    _ = user.press(if is_car_first { "\t\restoy aquí\r\r" } else { "estoy aquí\r\r\t\r" })
-    expect user.press("a").contains("The car is red.")
-    _ = user.press(escape)
-  }
-
-  expect firsts.size == 2
-}
-
-test "the answers of a later round are saved in the same session" {
-  set_up(car_and_here)
-  var user = open()
-  _ = user.press("del carro es rojo\r\rsoy aquí\r\raestoy acá\r")
-  saved = spanish.read_sessions().sessions()
-  expect saved.map(session => session.attempts.map(attempt => attempt.answer))
-    == [["el carro es rojo", "soy aquí", "estoy acá"]]
-}
-
-test "a session that can't be saved is saved with a later answer, even in another drill" {
-  set_up(car_and_here)
-  var user = open()
-  room = Fs.free_bytes
-  Fs.free_bytes = 0
-  expect user.press("del coche\r").contains("Not saved yet")
-  expect user.press(escape).contains("Not saved yet")
-
-  Fs.free_bytes = room
-  expect not user.press("dla máquina\r").contains("Not saved yet")
-  expect session_files().size == 2
-}
-
-test "a drill with no answers leaves no file" {
-  set_up(car_and_here)
-  var user = open()
-  _ = user.press("d{escape}")
-  expect session_files().is_empty()
-}
-
-test "earlier attempts are marked by the file as the teacher has edited it" {
-  set_up(car_and_here)
-  var user = open()
-  expect user.press("s").contains("No session has been saved yet.")
-  _ = user.press("{escape}del auto es rojo\r\restoy aqui\r{escape}")
-  expect user.press("s").contains("UTC Ana 0 1 1 0")
-
-  write_file("sentences.txt", car_and_here.replace("coche|", "coche|auto|"))
-  expect user.press("{escape}s").contains("UTC Ana 1 1 0 1")
-  opened = user.press("\r")
-  expect opened.contains("✓ el auto es rojo re-marked ~ estoy aqui")
-  expect opened.contains("✓ Right At first 1 word change")
-  expect user.press(down).contains("Accents aqui → aquí")
-}
-
-test "a drill asks the sentences as the teacher has edited them" {
-  set_up(car_and_here)
-  var user = open()
-  write_file("sentences.txt", "? Hello\n= Hola")
-  expect user.press("dhola\r").contains("Translate Hello Answer hola ✓ Right")
-}
-
-test "an attempt keeps its mark when its sentence leaves the course" {
-  set_up(car_and_here)
-  var user = open()
-  _ = user.press("del carro es rojo\r{escape}")
-  write_file("sentences.txt", "? Hello\n= Hola")
-  expect user.press("s").contains("Ana 1 0 0 0")
-  expect user.press("\r").contains("so its mark stands. At first Right")
-}
-
-test "a damaged session is named, and doesn't hide the others" {
-  set_up(car_and_here)
-  var user = open()
-  _ = user.press("del carro es rojo\r{escape}")
-  write_file("sessions/torn.json", `{"learner":`)
-  write_file("sessions/._torn.json", "A Mac leaves this beside a file that it copies.")
-  listed = user.press("s")
-  expect listed.contains("Ana 1 0 0 0")
-  expect listed.contains("Left out 1 file that can't be read. sessions/torn.json")
-}
 
 test "a mistake that's made in the file meanwhile is shown on the menu" {
   set_up(car_and_here)

@@ -81,3 +81,10 @@ pub fn User.drill_as(edit self, learner: Str, answers: [Str; 2]) {
   expect @press("d{keys}").contains("Round over")
   _ = @press(escape)
 }
+
+// Returns the screen with the list of lessons, and goes back.
+pub fn User.list(edit self) -> Text {
+  shown = @press("d")
+  expect @press(escape).contains("Mixed drill")
+  shown
+}
