@@ -1,217 +1,139 @@
-// Follows a learner through the list of lessons, the daily practice and the signs for accents, on
-// the screens.
+// Follows a class through the screens, beside a plain list of what they typed.
 import system { FakeDisk }
 import tasks
-import ./helpers { food_and_travel, moment, session_of }
-import ./screens/driver { User, deck_text, down, escape, open, save, set_up, write_file }
+import ./marking { Verdict }
+import ./screens/driver { User, down, escape, open, set_up }
 
 with Fs, Disk, FileInfo, FileControl = FakeDisk.new()
 
-// Returns the prompts of the round that these keys start, and leaves it unanswered.
-fn User.round(edit self, keys: Str) -> Text {
-  shown = @press(keys)
-  :drill(started) = @app.screen else panic("no drill began")
-  prompts = started.round.map(card => copy @app.deck.cards[card].prompt)
-  expect shown.contains("Sentence 1 of {prompts.size} ")
-    and shown.contains("Translate {prompts[0]} ")
-  expect @press(escape).contains("Mixed drill")
-  prompts.join(" ")
+// `words` is the answer without capitals or punctuation, and `bare` is that without accents.
+table Answer     | typed: Str    | words: Str | bare: Str {
+  why            | "¿Por qué?"   | "por qué"  | "por que"
+  why_unaccented | "por que"     | "por que"  | "por que"
+  because        | "porque"      | "porque"   | "porque"
+  because_loudly | "¡PORQUE!"    | "porque"   | "porque"
+  reason         | "porqué"      | "porqué"   | "porque"
+  bracketed      | "(pues) [sí]" | "pues sí"  | "pues si"
+  gave_up        | ""            | ""         | ""
 }
 
-test "the lessons are listed, and Enter drills a row" {
-  set_up()
-  var ana = open()
-  expect ana.list().contains("Lesson Sentences New Due Food 2 2 0 Travel 3 3 0 All lessons 5 5 0")
-  expect ana.round("d\r") == "A B"
-  expect ana.round("d{down}\r") == "C D E"
-  expect ana.round("d{down}{down}\r") == "A B C D E"
-  expect Fs.files.keys() == ["spanish/sentences.txt"]
-
-  write_file("sentences.txt", food_and_travel.replace("* Food", ""))
-  expect ana.list().contains("Due (untitled) 2 2 0 Travel 3 3 0")
+table Question | prompt: Str | model: Answer {
+  why          | "Why"       | :why
+  because      | "Because"   | :because
 }
 
-test "with one lesson, a drill starts at once" {
-  set_up(food_and_travel.replace("* Travel", "").replace("* Food", each("", "* Food")))
-  var ana = open()
-  expect ana.round("d") == "A B C D E"
-  expect ana.press("m").contains("Sentence 1 of 5")
+type Action =
+  | drill(Answer, Answer)
+  | add(u8)
+  | decline(u8)
+  | drill_on_full_disk(Answer, Answer)
+  | restart
+
+data Given { question: Question, answer: Answer }
+type Class { given: List<Given> = [], allowed: List<Given>, declined: Set<(Text, Text)> = Set() }
+
+fn Given.id(self) -> (Text, Text) { (@question.prompt, @answer.words) }
+
+fn Class.verdict(self, given: Given) -> Verdict {
+  allowed = @allowed.filter(other => other.question == given.question)
+  if allowed.any(other => other.answer.words == given.answer.words) { return :right }
+  if allowed.any(other => other.answer.bare == given.answer.bare) { :accents_only } else { :wrong }
 }
 
-test "a mixed drill asks the row's cards in any order" {
-  set_up()
-  var ana = open(), orders = Set<Text>()
-  for _ in 0..100 { orders.add(ana.round("m{down}\r")) }
-  expect orders.keys().sorted() == ["C D E", "C E D", "D C E", "D E C", "E C D", "E D C"]
+fn Class.drill(edit self, edit user: User, first: Answer, second: Answer) {
+  // The list of sessions is in order of time.
+  _ = tasks.sleep(1s)
+  user.drill_as("Ana", [first.typed, second.typed])
+  @given += [Given { question: :why, answer: first }, Given { question: :because, answer: second }]
 }
 
-test "a drill's session starts at Enter, even if the list was opened the day before" {
-  set_up()
-  var ana = open()
-  _ = ana.press("d")
-  _ = tasks.sleep(24h)
-  _ = ana.press("\r\t{escape}")
-  expect ana.list().contains("Food 2 1 0")
-  _ = tasks.sleep(24h)
-  expect ana.list().contains("Food 2 1 1")
+// Opens the review, moves down to one of its rows, and returns that row's answer.
+fn User.select(edit self, row: u8) -> Given? {
+  _ = @press("r")
+  :review(state) = copy @app.screen else panic("the review didn't open")
+  if state.items.is_empty() { return none }
+  at = Int(row) % state.items.size
+  _ = @press("\x1b[H{down.repeat(at)}")
+  given_as(state.items[at].id.prompt, state.items[at].answer)
 }
 
-fn save_early_march() {
-  save("2027-03-01 09:00", [("A", "sí")])
-  save("2027-03-08 09:00", [("B", "tengo hambre")])
-  save("2027-03-09 09:00", [("C", "no"), ("C", "sí")])
-  save("2027-03-09 10:00", [("C", "sí")])
+fn given_as(prompt: Str, typed: Str) -> Given {
+  Given {
+    question: Question.all.first_where(question => question.prompt == prompt)
+      else panic("nobody was asked that"),
+    answer: Answer.all.first_where(answer => answer.typed == typed) else panic("nobody typed that"),
+  }
 }
 
-test "each row counts my new and due cards, from the files as they are now" {
-  set_up()
-  var ana = open(each("Ana", " ana "))
-  save_early_march()
-  expect ana.list().contains("Food 2 0 1 Travel 3 2 1 All lessons 5 2 2")
-  expect ana.round("d\r") == "A B"
-  expect open(each("Ben", "")).list().contains("All lessons 5 5 0")
-
-  write_file("sentences.txt", food_and_travel.replace("? A", "? Yes"))
-  expect ana.list().contains("Food 2 1 0")
+// Compares the saved sessions with the class's list, and returns the marks, oldest first.
+fn check_history(edit user: User, class: Class) -> List<(Size, Size)> {
+  _ = user.press("s")
+  :history(history) = copy user.app.screen else panic("the history didn't open")
+  _ = user.press(escape)
+  attempts = history.sessions.reversed().flat_map(session => session.attempts)
+  expect attempts.map(graded => given_as(graded.attempt.prompt, graded.attempt.answer))
+    == class.given
+  expect attempts.map(graded => graded.mark.verdict())
+    == class.given.map(given => class.verdict(given))
+  attempts.map(graded => (graded.mark.word_changes, graded.mark.accent_mistakes))
 }
 
-test "the list and practice report a damaged session, and go on with the others" {
-  set_up()
-  save_early_march()
-  write_file("sessions/torn.json", `{"learner":`)
-  shown = open().list()
-  expect shown.contains("All lessons 5 2 2") and shown.contains("can't be read. sessions/torn.json")
-  expect open().press("p").contains("can't be read. sessions/torn.json")
-  expect open().round("p") == "C A D E"
-}
-
-test "answers that aren't saved yet count, though their session has a file" {
-  set_up()
-  var ana = open()
-  _ = ana.press("d\rsí\r\r")
-  Fs.free_bytes = 0
-  expect ana.press("\t{escape}").contains("Not saved yet")
-  expect ana.list().contains("Food 2 0 0")
-  expect ana.press("p").contains("Nothing is due until 2027-03-11.")
-}
-
-test "if the folder of sessions can't be read, both say so, and count the unsaved ones" {
-  set_up()
-  write_file("sessions", "This file has taken the folder's place.")
-  var ana = open()
-  _ = ana.press("d\rsí\r{escape}")
-  shown = ana.list()
-  expect shown.contains("Food 2 1 0") and shown.contains("The saved sessions can't be read.")
-  expect ana.round("p") == "B"
-  expect ana.press("p\t{escape}p").contains("until 2027-03-11. The saved sessions can't be read.")
-}
-
-test "with no sessions, practice asks the first lesson" {
-  set_up()
-  var ana = open()
-  expect ana.round("p") == "A B"
-  write_file("sentences.txt", food_and_travel.replace("* Food", "").replace("* Travel", ""))
-  expect ana.round("p") == "A B C D E"
-}
-
-test "practice asks what I missed, what else is due, and what's new in the lessons I've begun" {
-  set_up()
-  var ana = open(each("Ana", " ana "))
-  save_early_march()
-  expect ana.round("p") == "C A D E"
-  expect open(each("Ben", "")).round("p") == "A B"
-
-  write_file("sentences.txt", food_and_travel.replace("* Travel\n? C\n= sí", "? C\n= sí\n* Travel"))
-  expect ana.round("p") == "C A"
-}
-
-test "an answer that the teacher adds puts off its card, and one that's declined doesn't" {
-  set_up()
-  save("2027-03-01 09:00", [("B", "tengo hambre")])
-  save("2027-03-04 09:00", [("B", "tengo mucha hambre")])
-  var ana = open(), teacher = open("")
-  expect ana.round("p") == "B A"
-  expect teacher.press("rx").contains("declined")
-  expect ana.round("p") == "B A"
-
-  expect teacher.press("a\r").contains("Added.")
-  expect ana.round("p") == "A"
-  expect deck_text().contains("hambre.\n= tengo mucha hambre\n\n* Travel")
-  _ = tasks.sleep(7h)
-  expect ana.round("p") == "B A"
-}
-
-test "a session's day goes by my zone, and one from the future begins no lesson" {
-  set_up()
-  save("2027-03-10 03:00", [("A", "no")])
-  if each(false, true) { save("2028-03-01 09:00", [("A", "sí"), ("C", "sí")]) }
-  var ana = open()
-  expect ana.round("p") == "B"
-  ana.app.time_zone = zone.parse_posix("EST5EDT,M3.2.0,M11.1.0") else panic("that isn't a zone")
-  expect ana.round("p") == "A B"
-}
-
-fn numbers(first: Size, last: Size) -> List<Text> {
-  List.filled_by(last - first + 1, at => "{first + at}")
-}
-
-fn set_up_cards(count: Size) {
-  set_up(numbers(1, count).map(card => "? {card}\n= sí\n").join(""))
-}
-
-// Expects practice to ask just these, has them all right, and returns the screen after the round.
-fn User.practice(edit self, prompts: [Text]) -> Text {
-  var shown = @press("p")
-  for prompt in prompts {
-    expect shown.contains("Translate {prompt} ")
-    shown = @press("sí\r\r")
+fn check_review(edit user: User, class: Class) {
+  _ = user.press("r")
+  :review(state) = copy user.app.screen else panic("the review didn't open")
+  _ = user.press(escape)
+  var times = Map<(Text, Text), Int>()
+  for given in class.given {
+    if given.answer is not :gave_up and class.verdict(given) is not :right {
+      times.increment(given.id())
+    }
   }
 
-  expect shown.contains("Round over")
-  _ = @press(escape)
-  shown
+  expect state.items.size == times.size
+  for item in state.items {
+    id = given_as(item.id.prompt, item.answer).id()
+    expect times.swap_remove(id) == item.times_given and item.is_declined == class.declined.has(id)
+  }
 }
 
-test "practice asks 20 at a time, until nothing is due" {
-  set_up_cards(30)
-  for (day, first, last, answer) in [(1, 11, 22, "sí"), (3, 1, 10, "sí"), (9, 23, 25, "no")] {
-    prompts = numbers(first, last)
-    save("2027-03-0{day} 09:00", prompts.map(prompt => (prompt[..], answer)))
+test "every answer is kept and reviewed, and no mark gets worse" (actions: List<Action>) {
+  set_up("? Why\n= ¿Por qué?\n? Because\n= porque\n")
+  var user = open(), marks = List<(Size, Size)>()
+  var class = Class {
+    allowed: Question.all.map(question => Given { question, answer: question.model }),
   }
 
-  var ana = open()
-  expect ana.practice(numbers(23, 25) + numbers(11, 22) + numbers(1, 5)).contains("5 more are due.")
-  expect not ana.practice(numbers(6, 10) + numbers(26, 30)).contains("due")
+  class.drill(edit user, :because, :reason)
+  for action in actions.first_items(10) {
+    match action {
+      :drill(first, second) => class.drill(edit user, first, second)
+      :drill_on_full_disk(first, second) => {
+        room = replace(edit Fs.free_bytes, 0)
+        class.drill(edit user, first, second)
+        Fs.free_bytes = room
+      }
+      :add(row) => {
+        if user.select(row) is some(given) {
+          now_right = class.given.count(other => other.id() == given.id())
+          expect user.press("a\r").contains("Added. {now_right} earlier")
+          class.allowed.push(given)
+        }
 
-  before = copy Fs.files
-  menu = ana.press("p")
-  expect menu.contains("Mixed drill") and menu.contains("Nothing is due until 2027-03-13.")
-  expect Fs.files == before and ana.app.unsaved.is_empty()
-  expect not ana.press("d{escape}").contains("Nothing is due")
-}
+        _ = user.press(escape)
+      }
+      :decline(row) => {
+        if user.select(row) is some(given) {
+          _ = user.press("x")
+          if not class.declined.add(given.id()) { _ = class.declined.swap_remove(given.id()) }
+        }
 
-test "new cards that don't fit aren't said to be due" {
-  set_up_cards(21)
-  expect not open().practice(numbers(1, 20)).contains("due")
-}
+        _ = user.press(escape)
+      }
+      :restart => user = open()
+    }
 
-test "a practice is saved, repeated and reviewed like any drill" {
-  set_up_cards(21)
-  prompts = numbers(1, 21)
-  save("2027-03-09 09:00", prompts.map(prompt => (prompt[..], "")))
-  var ana = open()
-  expect ana.press("pclaro\r\r{"sí\r\r".repeat(19)}").contains("1 wrong 1 more is due.")
-  expect ana.press("a").contains("Sentence 1 of 1")
-  expect ana.press("sí\r\r").contains("0 wrong 1 more is due.")
-  expect ana.press("{escape}s").contains("2027-03-10 17:00 UTC Ana 20 0 1")
-  expect ana.press("{escape}r").contains("1 claro 1")
-  expect ana.round("{escape}p") == "21"
-}
-
-test "a lesson may be called (untitled) or All lessons" {
-  set_up("? A\n= sí\n* (untitled)\n? B\n= sí\n* All lessons\n? C\n= sí")
-  var ana = open()
-  expect ana.list()
-    .contains("(untitled) 1 1 0 (untitled) 1 1 0 All lessons 1 1 0 All lessons 3 3 0")
-  expect ana.round("d{down}{down}\r") == "C"
+    earlier = replace(edit marks, check_history(edit user, class))
+    for at, mark in earlier { expect marks[at] <= mark }
+    check_review(edit user, class)
+  }
 }
