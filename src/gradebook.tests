@@ -1,14 +1,7 @@
 import ./deck
+import ./helpers { session_of }
 
 const first_mark = Mark { word_changes: 7, accent_mistakes: 7 }
-
-fn session_at(seconds: Int, attempts: [(Str, Str)]) -> Session {
-  Session {
-    learner: "Ana",
-    started: Moment.from_seconds(seconds),
-    attempts: attempts.map(((prompt, answer)) => Attempt { prompt, answer, mark: first_mark }),
-  }
-}
 
 fn counts(session: GradedSession) -> List<(Int, Int)> {
   session.attempts.map(graded => (Int(graded.mark.word_changes), Int(graded.mark.accent_mistakes)))
@@ -17,9 +10,14 @@ fn counts(session: GradedSession) -> List<(Int, Int)> {
 test "the same answer is marked by each card that it was given to" {
   course = deck.parse("? Yes\n= sí\n? If\n= si\n? No\n= no")
   saved = [
-    session_at(1, [("Yes", "si"), ("If", "si"), ("No", "si"), ("Gone", "si"), ("Yes", "sí")]),
-    session_at(3, [("No", "si"), ("If", "si"), ("If", "")]),
-    session_at(2, []),
+    session_of(
+      "Ana",
+      "2027-03-01 09:00",
+      [("Yes", "si"), ("If", "si"), ("No", "si"), ("Gone", "si"), ("Yes", "sí")],
+      first_mark,
+    ),
+    session_of("Ana", "2027-03-03 09:00", [("No", "si"), ("If", "si"), ("If", "")], first_mark),
+    session_of("Ana", "2027-03-02 09:00", []),
   ]
 
   expect grade(course, saved).map(session => counts(session))
@@ -28,7 +26,7 @@ test "the same answer is marked by each card that it was given to" {
 
 test "only a card's own attempts count as now right, and not those that were already" {
   sentences = "? Why\n= por qué\n? Because\n= pues"
-  saved = session_at(1, [
+  saved = session_of("Ana", "2027-03-01 09:00", [
     ("Why", "porque"),
     ("Why", "por qué"),
     ("Because", "porque"),

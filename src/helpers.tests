@@ -61,9 +61,15 @@ pub fn moment(text: Str) -> Moment {
   time.parse("{text.replace(" ", "T")}:00Z") else panic("that isn't a time")
 }
 
-// Each attempt is a prompt and an answer. Whatever the answer, it was marked wrong at the time.
-pub fn session_of(learner: Str, started: Str, attempts: [(Str, Str)]) -> Session {
-  mark = Mark { word_changes: 1, accent_mistakes: 0 }
+const one_change = Mark { word_changes: 1, accent_mistakes: 0 }
+
+// Each attempt is a prompt and an answer. Whatever the answer, it was given `mark` at the time.
+pub fn session_of(
+  learner: Str,
+  started: Str,
+  attempts: [(Str, Str)],
+  mark: Mark = one_change,
+) -> Session {
   Session {
     learner,
     started: moment(started),

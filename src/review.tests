@@ -1,17 +1,11 @@
 import ./deck
 import ./gradebook
-import ./sessions { Attempt, Session }
+import ./helpers { session_of }
 
 const sentences = "? Why\n= por qué\n? Because\n= pues"
 
 fn gathered(attempts: [(Str, Str)], declined: Declined = Declined {}) -> List<Unrecognized> {
-  mark = Mark { word_changes: 1, accent_mistakes: 0 }
-  session = Session {
-    learner: "Ana",
-    started: Moment.epoch(),
-    attempts: attempts.map(((prompt, answer)) => Attempt { prompt, answer, mark }),
-  }
-
+  session = session_of("Ana", "2027-03-01 09:00", attempts)
   gather(gradebook.grade(deck.parse(sentences), [session]), declined)
 }
 

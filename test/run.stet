@@ -2,6 +2,7 @@
 // goes once through a lesson, and then through the largest inputs that a school might have.
 import exec
 import io
+import json { Json }
 import settings
 import tasks
 import time
@@ -125,25 +126,49 @@ fn many_links() {
   user.quit()
 }
 
-// An attempt as it's saved. Each number gives another answer.
-fn wrong_attempt(prompt: Int, number: Int) -> Text {
-  mark = `{"word_changes":1,"accent_mistakes":0}`
-  "\{\"prompt\":\"{prompt}\",\"answer\":\"tengo un auto{number} rápido\",\"mark\":{mark}}"
+// A session's file. These aren't the program's own types, so a change to those would be noticed.
+data Session { learner: Text, started: Text, attempts: List<Attempt> }
+data Attempt { prompt: Text, answer: Text, keys: Text? = none, mark: Mark }
+data Mark { word_changes: Int, accent_mistakes: Int }
+
+Session is Json
+
+// Saves 2,000 sessions of 30 attempts, both numbered through the year. `sitting` gives a session's
+// learner and its starting time.
+fn save_year(name: Str, sitting: fn(Int) -> (Text, Text), attempt: fn(Int) -> Attempt) {
+  io.make_folders("./{name}/sessions")
+  for number in 0..2000 {
+    (learner, started) = sitting(number)
+    attempts = List.filled_by(30, at => attempt(number * 30 + at))
+    saved = json.encode(Session { learner, started, attempts })
+    io.save("./{name}/sessions/{number}.json", saved, durable: false)
+  }
+}
+
+const ana_in_january: (Text, Text) = ("Ana", "2027-01-07T09:00:00Z")
+
+// Each number gives another answer, and they go round the cards.
+fn wrong_attempt(number: Int, cards: Int) -> Attempt {
+  Attempt {
+    prompt: "{number % cards}",
+    answer: "tengo un auto{number} rápido",
+    mark: Mark { word_changes: 1, accent_mistakes: 0 },
+  }
+}
+
+// The same, with an apostrophe that was taken for an accent.
+fn attempt_with_keys(number: Int, cards: Int) -> Attempt {
+  Attempt {
+    prompt: "{number % cards}",
+    answer: "Ím hungry {number}",
+    keys: "I'm hungry {number}",
+    mark: Mark { word_changes: 2, accent_mistakes: 0 },
+  }
 }
 
 // A year of a class: 1,000 sentences, and 60,000 attempts, of which 10,000 are different.
 fn school_year() {
-  io.make_folders("year/sessions")
-  for session in 0..2000 {
-    attempts = List.filled_by(30, at => {
-      number = (session * 30 + at) % 10_000
-      wrong_attempt(number % 1000, number)
-    })
-
-    head = `{"learner":"Ana","started":"2027-01-07T09:00:00Z","attempts":[`
-    io.save("year/sessions/{session}.json", "{head}{attempts.join(",")}]}", durable: false)
-  }
-
+  save_year("year", _ => ana_in_january, at => wrong_attempt(at % 10_000, cards: 1000))
   var user = start("year", List.filled_by(1000, at => "? {at}\n= {car}\n").join(""))
   user.press("s", "Re-marked")
   user.press("\x1b", "to translate")
@@ -153,22 +178,9 @@ fn school_year() {
   user.quit()
 }
 
-// The same year with keys: each card has ten more lines, and every attempt has an apostrophe that
-// was taken for an accent.
+// The same year with keys in every attempt, and ten more lines on each card.
 fn year_of_keys() {
-  io.make_folders("keys/sessions")
-  mark = `"mark":{"word_changes":2,"accent_mistakes":0}`
-  for session in 0..2000 {
-    attempts = List.filled_by(30, at => {
-      number = (session * 30 + at) % 10_000
-      texts = "\"answer\":\"Ím hungry {number}\",\"keys\":\"I'm hungry {number}\""
-      "\{\"prompt\":\"{number % 1000}\",{texts},{mark}}"
-    })
-
-    head = `{"learner":"Ana","started":"2027-01-07T09:00:00Z","attempts":[`
-    io.save("keys/sessions/{session}.json", "{head}{attempts.join(",")}]}", durable: false)
-  }
-
+  save_year("keys", _ => ana_in_january, at => attempt_with_keys(at % 10_000, cards: 1000))
   lines = List.filled_by(10, at => "= I('m| am) [very] famished {at}.\n").join("")
   var user = start("keys", List.filled_by(1000, at => "? {at}\n= {car}\n{lines}").join(""))
   user.press("s", "Re-marked")
@@ -178,24 +190,21 @@ fn year_of_keys() {
   user.quit()
 }
 
+// The class takes turns, a day each.
+fn class_sitting(day: Int, class_size: Size) -> (Text, Text) {
+  learner = if day % class_size == 0 { "" } else { "Learner {day % class_size}" }
+  (learner, time.format(Moment.from_seconds(1_577_880_000) + 24h * day))
+}
+
 // 600 sentences in 30 lessons, and 60,000 wrong attempts in 2020, no two at one card on one day.
 // The learner has no name, and has their share of the sessions, which covers every card.
 fn practice_year(class_size: Size) {
   name = "class-of-{class_size}"
-  io.make_folders("./{name}/sessions")
-  for session in 0..2000 {
-    attempts = List.filled_by(30, at => {
-      number = (session * 30 + at) % 9600
-      wrong_attempt(number % 600, number)
-    })
-
-    day = session / 20
-    learner = if day % class_size == 0 { "" } else { "Learner {day % class_size}" }
-    started = time.format(Moment.from_seconds(1_577_880_000) + 24h * day)
-    head = "\{\"learner\":\"{learner}\",\"started\":\"{started}\",\"attempts\":["
-    io.save("./{name}/sessions/{session}.json", "{head}{attempts.join(",")}]}", durable: false)
-  }
-
+  save_year(
+    name,
+    at => class_sitting(at / 20, class_size),
+    at => wrong_attempt(at % 9600, cards: 600),
+  )
   cards = List.filled_by(600, at => {
     title = if at % 20 == 0 { "* Week {at / 20 + 1}\n" } else { "" }
     "{title}? {at}\n= {car}\n"
