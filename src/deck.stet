@@ -1,71 +1,78 @@
 // The teacher's file: its lessons, each sentence to translate, and the patterns that say which
 // translations are right.
 import unicode
-import ./marking { Key, Mark }
+import ./marking { Mark, Rubric }
 import ./pattern { Token, permits }
 import ./syntax
 import ./words
 
+// One of a card's = lines: its pattern as the teacher wrote it, and a rubric for that alone.
+pub data Line { text: Text, rubric: Rubric }
+
 pub type Card {
   pub readonly prompt: Text,
-  pub readonly key: Key,
-
-  // The card's patterns as the teacher wrote them, and a key for each alone.
-  pub readonly patterns: List<Text>,
-  pub readonly line_keys: List<Key>,
+  pub readonly lines: List<Line>,
+  pub readonly rubric: Rubric,
 
   // The position of its lesson in the deck.
   pub readonly lesson: Size,
 }
-  // The key permits what any one of those lines does, and nothing else.
+  // The rubric permits what any one of the lines does, and nothing else.
   claim every tokens: [Token] {
-    permits(@key.written, tokens) == any line in @patterns { line_permits(line, tokens) }
+    permits(@rubric.written, tokens) == any line in @lines { line_permits(line.text, tokens) }
   }
 
-  // Each line's key follows from its text, and the card permits whatever that does.
-  claim @line_keys.size == @patterns.size
-  claim every at, line in @patterns { is_key_of(@line_keys[at], line) }
-  claim every line in @line_keys {
+  // Each line's rubric follows from its text, and the card permits whatever that does.
+  claim every line in @lines { is_rubric_of(line.rubric, line.text) }
+  claim every line in @lines {
     every tokens: [Token] {
-      if permits(line.written, tokens) { permits(@key.written, tokens) }
+      if permits(line.rubric.written, tokens) { permits(@rubric.written, tokens) }
     }
   }
 
   // So a learner who gives up is never right.
   claim every tokens: [Token] {
-    if permits(@key.written, tokens) { marking.sentence(tokens).size > 0 }
+    if permits(@rubric.written, tokens) { marking.sentence(tokens).size > 0 }
   }
 
-pub fn Card.mark(self, answer: Str) -> Mark { @key.mark(answer) }
+pub fn Card.mark(self, answer: Str) -> Mark { @rubric.mark(answer) }
 
 pub spec fn line_permits(line: Str, tokens: [Token]) -> Bool {
   syntax.parse(line) returns tree and permits(tree, tokens)
 }
 
-pub spec fn is_key_of(key: Key, line: Str) -> Bool {
-  syntax.parse(line) returns tree and Key.new(tree) returns found and found == key
+pub spec fn is_rubric_of(rubric: Rubric, line: Str) -> Bool {
+  syntax.parse(line) returns tree and Rubric.new(tree) returns found and found == rubric
 }
 
-pub proof fn right_for_a_line(card: Card, line: Key, answer: Str) {
-  require card.line_keys.has(line)
-  claim if line.mark(answer) returns alone
+pub proof fn right_for_a_line(card: Card, line: Line, answer: Str) {
+  require card.lines.has(line)
+  claim if line.rubric.mark(answer) returns alone
       and card.mark(answer) returns mark
       and alone.verdict() is :right {
     mark.verdict() is :right
   }
 
-  if words.split(answer) returns typed { marking.more_sentences_never_hurt(line, card.key, typed) }
+  if words.split(answer) returns typed {
+    marking.more_sentences_never_hurt(line.rubric, card.rubric, typed)
+  }
 }
 
-// While a card keeps its lines, no others that are added to it can make an answer's mark worse.
-pub proof fn more_lines_never_hurt(before: Card, after: Card, answer: Str) {
-  require every line in before.patterns { after.patterns.has(line) }
+pub spec fn keeps_lines(before: Card, after: Card) -> Bool {
+  every line in before.lines {
+    any kept in after.lines { kept.text == line.text }
+  }
+}
+
+// A step toward `remarking.more_lines_never_hurt`, for an answer without its keys.
+pub proof fn answer_alone_gets_no_worse(before: Card, after: Card, answer: Str) {
+  require keeps_lines(before, after)
   claim if before.mark(answer) returns was and after.mark(answer) returns now {
     marking.is_no_worse(now, was)
   }
 
   if words.split(answer) returns typed {
-    marking.more_sentences_never_hurt(before.key, after.key, typed)
+    marking.more_sentences_never_hurt(before.rubric, after.rubric, typed)
   }
 }
 
@@ -79,9 +86,9 @@ pub type Deck { pub readonly cards: List<Card>, pub readonly lesson_titles: List
 pub data Mistake { line: Int, message: Text }
 
 // A lesson's lines, and a card's, each with its number. The cards above the first title have none.
-data Lesson { title: Line?, entries: List<Entry> = [] }
-data Entry { prompt: Line, patterns: List<Line> }
-data Line { number: Int, text: Text }
+data Lesson { title: NumberedLine?, entries: List<Entry> = [] }
+data Entry { prompt: NumberedLine, lines: List<NumberedLine> }
+data NumberedLine { number: Int, text: Text }
 
 pub fn parse(text: Str) -> Deck {
   var cards = List<Card>(), first_lines = Map<Text, Int>()
@@ -123,12 +130,12 @@ pub fn with_pattern(text: Str, prompt: Str, typed: Str) -> Text {
 
   // A line break would let the rest of a learner's answer pass for other lines of the file.
   added = unicode.words(typed).join(" ")
-  _ = read_key(Line { number: 0, text: added }) catch mistake {
+  _ = read_rubric(NumberedLine { number: 0, text: added }) catch mistake {
     fail Refusal { message: mistake.message }
   }
 
-  if entry.patterns.any(line => line.text == added) { return text }
-  last = entry.patterns.last() else entry.prompt
+  if entry.lines.any(line => line.text == added) { return text }
+  last = entry.lines.last() else entry.prompt
   with_line(text, line_end(text, last.number), added)
 }
 
@@ -182,18 +189,18 @@ fn lessons(text: Str) -> List<Lesson> {
     if line.is_empty() or line.starts_with("#") { continue }
 
     if line.strip_prefix("*") is some(title) {
-      found.push(Lesson { title: Line { number, text: unicode.trim(title) } })
+      found.push(Lesson { title: NumberedLine { number, text: unicode.trim(title) } })
     } else if line.strip_prefix("?") is some(prompt) {
       if found.is_empty() { found.push(Lesson { title: none }) }
       edit entries = found[found.size - 1].entries
-      entries.push(Entry { prompt: Line { number, text: unicode.trim(prompt) }, patterns: [] })
+      entries.push(Entry { prompt: NumberedLine { number, text: unicode.trim(prompt) }, lines: [] })
     } else if line.strip_prefix("=") is some(pattern) {
       if found.is_empty() or found[found.size - 1].entries.is_empty() {
         fail Mistake { line: number, message: "a ? line has to come first" }
       }
 
       edit entries = found[found.size - 1].entries
-      entries[entries.size - 1].patterns.push(Line { number, text: unicode.trim(pattern) })
+      entries[entries.size - 1].lines.push(NumberedLine { number, text: unicode.trim(pattern) })
     } else {
       fail Mistake { line: number, message: "a line has to begin with *, ?, = or #" }
     }
@@ -227,18 +234,20 @@ fn read_card(entry: Entry, lesson: Size) -> Card {
     fail Mistake { line, message: "there's nothing after the ?" }
   }
 
-  if entry.patterns.is_empty() {
+  if entry.lines.is_empty() {
     fail Mistake { line, message: "this sentence has no = line" }
   }
 
-  line_keys = entry.patterns.map(read_key)
-  patterns = entry.patterns.map(each_line => each_line.text)
-  Card { prompt: entry.prompt.text, key: marking.any_of(line_keys), patterns, line_keys, lesson }
+  lines = entry.lines.map(written => Line { text: written.text, rubric: read_rubric(written) })
+  rubric = marking.any_of(lines.map(each_line => each_line.rubric))
+  Card { prompt: entry.prompt.text, lines, rubric, lesson }
 }
 
-fn read_key(line: Line) -> Key {
+fn read_rubric(line: NumberedLine) -> Rubric {
   claim if succeeds {
-    syntax.parse(line.text) returns tree and tree == result.written and is_key_of(result, line.text)
+    syntax.parse(line.text) returns tree
+      and tree == result.written
+      and is_rubric_of(result, line.text)
   }
 
   claim every tokens: [Token] {
@@ -249,15 +258,15 @@ fn read_key(line: Line) -> Key {
     fail Mistake { line: line.number, message: error.message }
   }
 
-  found = Key.new(tree) catch _ {
+  found = Rubric.new(tree) catch _ {
     fail Mistake { line: line.number, message: "too many links overlap" }
   }
 
   // The first option of every choice is a sentence whose links agree.
-  key = found else panic("a pattern permits nothing")
-  if key.correct([]).mark.verdict() is :right {
+  rubric = found else panic("a pattern permits nothing")
+  if rubric.correct([]).mark.verdict() is :right {
     fail Mistake { line: line.number, message: "this allows an answer with no words" }
   }
 
-  key
+  rubric
 }

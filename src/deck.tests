@@ -5,7 +5,7 @@ test "cards are read in order, around comments and blank lines" {
   cards =
     parse("\u{feff}# Greetings\r\n? Hello \r\n= Hola\r\n\r\n  =Buenas\r\n?Bye\r\n= Adiós").cards
   expect cards.map(card => card.prompt) == ["Hello", "Bye"]
-  expect cards.map(card => readings(card.key.written).map(reading => bare_text(reading)))
+  expect cards.map(card => readings(card.rubric.written).map(reading => bare_text(reading)))
     == [["Hola", "Buenas"], ["Adiós"]]
 }
 
@@ -113,6 +113,8 @@ fn write_out(drawn: [FileLine]) -> (List<WrittenLine>, Map<Text, Size>) {
 
 fn joined(lines: [WrittenLine]) -> Text { lines.map(line => line.text + line.ending).join("") }
 
+fn line_texts(card: Card) -> List<Text> { card.lines.map(line => line.text) }
+
 test "in any file, the line goes below its card's last pattern, and no other card changes" (
   start: List<FileLine>,
   is_last_crlf: Bool,
@@ -139,10 +141,10 @@ test "in any file, the line goes below its card's last pattern, and no other car
     expect after == joined(expected)
     expect with_pattern(after, prompt, "un minino") == after
     expect title_of_each_card(after) == title_of_each_card(text)
-    expect parse(after).cards.map(card => (card.prompt, card.patterns)) == parse(text).cards.map(
+    expect parse(after).cards.map(card => (card.prompt, line_texts(card))) == parse(text).cards.map(
       card => (
         card.prompt,
-        if card.prompt == prompt { card.patterns + ["un minino"] } else { card.patterns },
+        if card.prompt == prompt { line_texts(card) + ["un minino"] } else { line_texts(card) },
       )
     )
   }
@@ -159,11 +161,12 @@ fn check_adding(answer: Str, other_answer: Str) {
   before = parse(two_cards)
   after = parse(with_pattern(two_cards, "Hi", syntax.escape(answer)))
   expect after.cards.map(card => card.prompt) == ["Hi", "Bye"]
-  expect after.cards[1].patterns == ["Adiós"]
-  expect after.cards[0].key.correct(words.split(answer)).mark.verdict() == :right
+  expect line_texts(after.cards[1]) == ["Adiós"]
+  expect after.cards[0].rubric.correct(words.split(answer)).mark.verdict() == :right
 
   other = words.split(other_answer)
-  (was, now) = (before.cards[0].key.correct(other).mark, after.cards[0].key.correct(other).mark)
+  (was, now) =
+    (before.cards[0].rubric.correct(other).mark, after.cards[0].rubric.correct(other).mark)
   expect now.word_changes <= was.word_changes
   expect was.word_changes > 0 or now.accent_mistakes <= was.accent_mistakes
   expect was.verdict() != :right or now.verdict() == :right
@@ -183,7 +186,7 @@ test "an answer can't write lines of its own into the file" {
 test "an added sentence that's nearer in spelling doesn't bring more accent mistakes" {
   before = "? This\n= ésta ésta casá"
   text = each(Text(before), with_pattern(before, "This", "está está casa"))
-  expect parse(text).cards[0].key.correct(words.split("ésta ésta casa")).mark
+  expect parse(text).cards[0].rubric.correct(words.split("ésta ésta casa")).mark
     == marking.Mark { word_changes: 0, accent_mistakes: 1 }
 }
 
@@ -205,6 +208,6 @@ test "the example course accepts what it should, and not what it shouldn't" {
   )
 
   card = course.cards[course.find(prompt) else panic("there's no such card")]
-  expect card.key.correct(words.split(answer)).mark
+  expect card.rubric.correct(words.split(answer)).mark
     == marking.Mark { word_changes, accent_mistakes: 0 }
 }

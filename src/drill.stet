@@ -82,7 +82,7 @@ pub spec fn has_recorded(before: Session, after: Session, card: Card, answer: St
 fn Drill.record(edit self, card: Card, take response: Response) {
   require @stage is :asking
 
-  correction = card.key.correct(words.split(response.answer))
+  correction = card.rubric.correct(words.split(response.answer))
   @session.attempts.push(Attempt(card.prompt, response, correction.mark))
   @stage = :showing(correction)
   @draft.clear()

@@ -1,9 +1,9 @@
-import ./marking { Correction, Key }
+import ./marking { Correction, Rubric }
 import ./syntax
 
 fn corrected(text: Str, answer: Str) -> Correction {
-  key = Key.new(syntax.parse(text)) else panic("it permits nothing")
-  key.correct(words.split(answer))
+  rubric = Rubric.new(syntax.parse(text)) else panic("it permits nothing")
+  rubric.correct(words.split(answer))
 }
 
 // Puts each run that has a style in asterisks.

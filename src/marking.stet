@@ -7,8 +7,9 @@ import ./pattern { Pattern, Token, is_reading, permits }
 import ./repair { Step, source, target, total }
 import ./words { Word }
 
-// An answer key. `written` is the teacher's pattern, and `resolved` is the one that's searched.
-pub type Key { pub readonly written: Pattern, resolved: Pattern }
+// What an answer is marked by. `written` is the teacher's pattern, and `resolved` is the one that's
+// searched.
+pub type Rubric { pub readonly written: Pattern, resolved: Pattern }
   claim every tokens: [Token] { is_reading(@resolved, tokens) == permits(@written, tokens) }
 
 pub data Mark { word_changes: Size, accent_mistakes: Size }
@@ -16,26 +17,26 @@ pub data Correction { steps: List<Step>, mark: Mark }
 pub type Verdict = right | accents_only | wrong
 
 // Returns none if the pattern permits nothing.
-pub fn Key.new(written: Pattern) -> Key? {
-  claim if succeeds and result is some(key) { key.written == written }
+pub fn Rubric.new(written: Pattern) -> Rubric? {
+  claim if succeeds and result is some(rubric) { rubric.written == written }
   claim if succeeds and result is none {
     every tokens: [Token] { not permits(written, tokens) }
   }
 
-  Key { written, resolved: try links.resolve(written) }
+  Rubric { written, resolved: try links.resolve(written) }
 }
 
-// Returns a key that permits what any one of these does.
-pub fn any_of(take keys: List<Key>) -> Key {
-  require not keys.is_empty()
+// Returns a rubric that permits what any one of these does.
+pub fn any_of(take rubrics: List<Rubric>) -> Rubric {
+  require not rubrics.is_empty()
   claim every tokens: [Token] {
-    permits(result.written, tokens) == any key in old keys { permits(key.written, tokens) }
+    permits(result.written, tokens) == any rubric in old rubrics { permits(rubric.written, tokens) }
   }
 
-  if keys.size == 1 { return keys.remove(0) }
-  rest = keys.split_off(keys.size / 2)
-  (first, last) = (any_of(keys), any_of(rest))
-  Key {
+  if rubrics.size == 1 { return rubrics.remove(0) }
+  rest = rubrics.split_off(rubrics.size / 2)
+  (first, last) = (any_of(rubrics), any_of(rest))
+  Rubric {
     written: :either(Frozen.of(first.written), Frozen.of(last.written)),
     resolved: :either(Frozen.of(first.resolved), Frozen.of(last.resolved)),
   }
@@ -46,9 +47,9 @@ pub fn Mark.verdict(self) -> Verdict {
   if @accent_mistakes > 0 { :accents_only } else { :right }
 }
 
-pub fn Key.mark(self, answer: Str) -> Mark { @correct(words.split(answer)).mark }
+pub fn Rubric.mark(self, answer: Str) -> Mark { @correct(words.split(answer)).mark }
 
-pub fn Key.correct(self, answer: [Word]) -> Correction {
+pub fn Rubric.correct(self, answer: [Word]) -> Correction {
   // The steps turn this answer into a sentence that the pattern permits, whose links agree.
   claim source(result.steps) == answer and permits(@written, target(result.steps))
 
@@ -138,7 +139,7 @@ pub spec fn is_no_worse(now: Mark, was: Mark) -> Bool {
 }
 
 // Permitting more sentences never makes an answer's mark worse.
-pub proof fn more_sentences_never_hurt(before: Key, after: Key, answer: [Word]) {
+pub proof fn more_sentences_never_hurt(before: Rubric, after: Rubric, answer: [Word]) {
   require every tokens: [Token] {
     if permits(before.written, tokens) { permits(after.written, tokens) }
   }
@@ -151,11 +152,13 @@ pub proof fn more_sentences_never_hurt(before: Key, after: Key, answer: [Word]) 
 }
 
 // A mark goes by the letters that an answer is read as, and not by how they were written.
-pub proof fn same_letters_same_mark(key: Key, a: [Word], b: [Word]) {
+pub proof fn same_letters_same_mark(rubric: Rubric, a: [Word], b: [Word]) {
   require is_spelled_as(a, b), differs_only_in_accents(a, b)
-  claim if key.correct(a) returns one and key.correct(b) returns other { one.mark == other.mark }
+  claim if rubric.correct(a) returns one and rubric.correct(b) returns other {
+    one.mark == other.mark
+  }
 
-  if key.correct(a) returns one and key.correct(b) returns other {
+  if rubric.correct(a) returns one and rubric.correct(b) returns other {
     retyping_costs_the_same(one.steps, b)
     retyping_costs_the_same(other.steps, a)
   }

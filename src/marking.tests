@@ -4,10 +4,12 @@ import ./feedback
 import ./helpers { bare_text, readings, steps_text }
 import ./syntax
 
-fn key_for(text: Str) -> Key { Key.new(syntax.parse(text)) else panic("it permits nothing") }
+fn rubric_for(text: Str) -> Rubric {
+  Rubric.new(syntax.parse(text)) else panic("it permits nothing")
+}
 
 fn marked(text: Str, answer: Str) -> (Text, Int, Int) {
-  Correction { steps, mark } = key_for(text).correct(words.split(answer))
+  Correction { steps, mark } = rubric_for(text).correct(words.split(answer))
   (steps_text(steps), mark.word_changes, mark.accent_mistakes)
 }
 
@@ -29,7 +31,7 @@ test "a teacher can allow both of two forms that don't match, as README.md says"
   )
   expect marked(one, other).1 > 0
   for answer in [one, other] {
-    expect key_for(both).correct(words.split(answer)).mark.verdict() == :right
+    expect rubric_for(both).correct(words.split(answer)).mark.verdict() == :right
   }
 }
 
@@ -255,15 +257,15 @@ fn roll_pattern(edit rng: random.Rng, atoms: [Atom]) -> List<Shape> {
 }
 
 fn check_against_model(shapes: [Shape], answers: [Text]) {
-  (key, texts) = (key_for(notation(shapes)), model_texts(shapes))
+  (rubric, texts) = (rubric_for(notation(shapes)), model_texts(shapes))
   permitted = Set.of(texts.map(text => model_words(text)))
-  expect Set.of(readings(key.resolved).map(reading => plain_words(reading))) == permitted
+  expect Set.of(readings(rubric.resolved).map(reading => plain_words(reading))) == permitted
   for text in texts.first_items(20) {
-    expect key.correct(words.split(text)).mark.verdict() == :right
+    expect rubric.correct(words.split(text)).mark.verdict() == :right
   }
 
   for answer in answers {
-    Correction { steps, mark } = key.correct(words.split(answer))
+    Correction { steps, mark } = rubric.correct(words.split(answer))
     typed = model_words(answer)
     cost = permitted.map(text => model_distance(typed, text)).min() else panic("it permits nothing")
     expect mark == Mark { word_changes: cost / change_cost, accent_mistakes: cost % letter_cost }

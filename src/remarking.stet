@@ -25,8 +25,8 @@ pub fn mark_again(card: Card, response: Response) -> Outcome {
   if by_answer.mark.verdict() is :right { return by_answer }
   typed = response.keys else return by_answer
   letters = bare_letters.of(typed)
-  for line in card.line_keys {
-    if not bare_letters.fit(line.written, letters) { continue }
+  for line in card.lines {
+    if not bare_letters.fit(line.rubric.written, letters) { continue }
     mark = typing.mark_by_line(line, typed)
     if mark.verdict() is :right { return Outcome { mark, is_right_by_keys: true } }
   }
@@ -51,9 +51,9 @@ pub fn Marker.mark_again(edit self, response: Response) -> Outcome {
 }
 
 pub spec fn has_right_keys(card: Card, response: Response) -> Bool {
-  response.keys is some(typed) and bare_letters.of(typed) returns _ and any line in card.line_keys {
-    bare_letters.fit(line.written, bare_letters.of(typed)) returns _
-      and bare_letters.fit(line.written, bare_letters.of(typed))
+  response.keys is some(typed) and bare_letters.of(typed) returns _ and any line in card.lines {
+    bare_letters.fit(line.rubric.written, bare_letters.of(typed)) returns _
+      and bare_letters.fit(line.rubric.written, bare_letters.of(typed))
       and typing.is_right_for(line, typed)
   }
 }
@@ -68,10 +68,10 @@ pub proof fn same_card_same_mark(card: Card, typed: Str) {
 
 // While a card keeps its lines, no others that are added to it can make an attempt's mark worse.
 pub proof fn more_lines_never_hurt(before: Card, after: Card, response: Response) {
-  require every line in before.patterns { after.patterns.has(line) }
+  require deck.keeps_lines(before, after)
   claim if mark_again(before, response) returns was and mark_again(after, response) returns now {
     marking.is_no_worse(now.mark, was.mark)
   }
 
-  deck.more_lines_never_hurt(before, after, response.answer)
+  deck.answer_alone_gets_no_worse(before, after, response.answer)
 }

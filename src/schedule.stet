@@ -5,7 +5,7 @@ part proofs/schedule
 import time { Date, DayNumber }
 import unicode
 import zone { Zone }
-import ./deck { Card, Deck }
+import ./deck { Card, Deck, keeps_lines }
 import ./marking { Verdict }
 import ./remarking { Marker, mark_again }
 import ./sessions { Response, Session, SessionFile }
@@ -61,11 +61,11 @@ fn answers_in(session: Session, day: DayNumber) -> List<Answer> {
   })
 }
 
-pub fn is_same_name(a: Str, b: Str) -> Bool { name_key(a) == name_key(b) }
+pub fn is_same_name(a: Str, b: Str) -> Bool { folded_name(a) == folded_name(b) }
 
 // Capitals go as they do in marking. `unicode.name_key` would take Weiß for Weiss, but not İpek for
 // ipek.
-fn name_key(name: Str) -> Text {
+fn folded_name(name: Str) -> Text {
   unicode.fold_simple(unicode.nfd(unicode.trim(name)).replace("I\u{307}", "i"))
 }
 
@@ -182,8 +182,7 @@ pub proof fn more_lines_never_hasten(
 ) {
   require before.cards.size == after.cards.size
   require every at, card in before.cards {
-    after.cards[at].prompt == card.prompt
-      and every line in card.patterns { after.cards[at].patterns.has(line) }
+    after.cards[at].prompt == card.prompt and keeps_lines(card, after.cards[at])
   }
 
   claim if Schedule.new(before, files, learner) returns was

@@ -1,7 +1,7 @@
 // Works out which answer a learner's keys stand for. A sign after its letter is an accent, but the
 // teacher's own words may have one too, as "I'm" and "qu'il" do, and those have to be accepted.
-import ./deck { Card }
-import ./marking { Key, Mark }
+import ./deck { Card, Line }
+import ./marking { Mark, Rubric }
 import ./own_signs { OwnSigns }
 import ./sessions { Response }
 import ./signs
@@ -36,19 +36,19 @@ pub fn answer_for(card: Card, typed: Str) -> Text {
   }
 
   // Keys that are right for one line alone are right for its card.
-  claim every line in card.line_keys {
+  claim every line in card.lines {
     if is_right_for(line, typed) and card.mark(result) returns mark { mark.verdict() is :right }
   }
 
-  var answer = answer_by(card.key, typed)
-  for at, line in card.line_keys {
-    invariant every earlier in card.line_keys[..at] {
+  var answer = answer_by(card.rubric, typed)
+  for at, line in card.lines {
+    invariant every earlier in card.lines[..at] {
       if is_right_for(earlier, typed) and card.mark(answer) returns mark {
         mark.verdict() is :right
       }
     }
 
-    other = answer_by(line, typed)
+    other = answer_by(line.rubric, typed)
     proof deck.right_for_a_line(card, line, other)
     if other == answer { continue }
 
@@ -70,40 +70,42 @@ pub fn keys_to_save(typed: Str) -> Text? {
 }
 
 // The mark that a card with just this line would give the keys.
-pub fn mark_by_line(line: Key, typed: Str) -> Mark { line.mark(answer_by(line, typed)) }
+pub fn mark_by_line(line: Line, typed: Str) -> Mark {
+  line.rubric.mark(answer_by(line.rubric, typed))
+}
 
 // A card with just this line would mark the keys right.
-pub spec fn is_right_for(line: Key, typed: Str) -> Bool {
-  answer_by(line, typed) returns _
-    and line.mark(answer_by(line, typed)) returns _
-    and line.mark(answer_by(line, typed)).verdict() is :right
+pub spec fn is_right_for(line: Line, typed: Str) -> Bool {
+  answer_by(line.rubric, typed) returns _
+    and line.rubric.mark(answer_by(line.rubric, typed)) returns _
+    and line.rubric.mark(answer_by(line.rubric, typed)).verdict() is :right
 }
 
 data Candidate { answer: Text, mark: Mark }
 
-fn Candidate.new(key: Key, take answer: Text) -> Candidate {
-  Candidate { mark: key.mark(answer), answer }
+fn Candidate.new(rubric: Rubric, take answer: Text) -> Candidate {
+  Candidate { mark: rubric.mark(answer), answer }
 }
 
 // The signs are read, unless the mark is clearly better with all of them left as they were typed.
-fn answer_by(key: Key, typed: Str) -> Text {
+fn answer_by(rubric: Rubric, typed: Str) -> Text {
   keys = typed.char_list()
   accented = signs.to_accents(keys)
   if accented == typed { return accented }
 
-  own = OwnSigns(key.written, keys)
-  usual = prefer_own_signs(key, accented, signs.to_accents(keys, kept: own.positions_in(keys)))
+  own = OwnSigns(rubric.written, keys)
+  usual = prefer_own_signs(rubric, accented, signs.to_accents(keys, kept: own.positions_in(keys)))
   may_leave_all = usual.answer != typed and not own.would_lose_accent(keys)
-  if may_leave_all and is_clearly_better(key.mark(typed), usual.mark) { return typed }
+  if may_leave_all and is_clearly_better(rubric.mark(typed), usual.mark) { return typed }
   usual.answer
 }
 
 // Each sign that can be an accent is one in `accented`. In `mixed`, the pattern's own signs stay as
 // they were typed, and that's chosen unless the mark is worse for it.
-fn prefer_own_signs(key: Key, take accented: Text, take mixed: Text) -> Candidate {
-  preferred = Candidate(key, mixed)
+fn prefer_own_signs(rubric: Rubric, take accented: Text, take mixed: Text) -> Candidate {
+  preferred = Candidate(rubric, mixed)
   if accented == preferred.answer { return preferred }
-  other = Candidate(key, accented)
+  other = Candidate(rubric, accented)
   if is_better(other.mark, preferred.mark) { other } else { preferred }
 }
 

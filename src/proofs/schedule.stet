@@ -2,7 +2,7 @@
 part of schedule
 
 proof fn more_lines_never_shorten_a_run(before: Card, after: Card, answers: [Answer]) {
-  require every line in before.patterns { after.patterns.has(line) }
+  require keeps_lines(before, after)
   require are_marked(before, answers), are_marked(after, answers)
   claim run_of(before, answers) <= run_of(after, answers)
   claim if answers.last() is some(last) and has_verdict(before, last, :right) {

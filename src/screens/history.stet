@@ -91,7 +91,7 @@ fn show_attempt(deck: Deck, graded: Graded) {
       field("Answer", () => ui.text(attempt.answer))
       parts.mark_field(graded.mark)
     } else {
-      parts.correction_fields(deck.cards[card].key.correct(words.split(attempt.answer)))
+      parts.correction_fields(deck.cards[card].rubric.correct(words.split(attempt.answer)))
     }
   } else {
     field("Answer", () => ui.text(attempt.answer))

@@ -48,7 +48,7 @@ fn show_draft(edit app: App) {
         ui.text(`(coche|carro)   [yo]   {g: el|la} {g: gato|gata}`, style: muted)
       })
 
-      field("So far", () => ui.text(card.patterns.join("\n")))
+      field("So far", () => ui.text(card.lines.map(line => line.text).join("\n")))
     })
   })
 
@@ -97,7 +97,7 @@ fn show_item(card: Card, item: Unrecognized) {
   parts.details("{item.id}", () => {
     field("Translate", () => ui.text(card.prompt, style: bold))
     parts.keys_field(item.keys_to_show)
-    parts.correction_fields(card.key.correct(words.split(item.answer)))
+    parts.correction_fields(card.rubric.correct(words.split(item.answer)))
     if not item.learners.is_empty() { field("From", () => ui.label(item.learners.join(", "))) }
   })
 }
