@@ -16,7 +16,7 @@ pub table verdict_style(verdict: Verdict) -> Style {
   :wrong        => Style { color: :red, bold: true }
 }
 
-pub table verdict_sign(verdict: Verdict) -> Str {
+pub table icon_for(verdict: Verdict) -> Str {
   :right        => "✓"
   :accents_only => "~"
   :wrong        => "✗"

@@ -78,7 +78,7 @@ test "a look-alike is read as its ordinary form, and shown as it was written" {
   expect told(text, answer) == "{text} | {repairs}"
 }
 
-test "a number's leading point is marked, and so is a minus before that or a currency sign" {
+test "a number's leading point is marked, and so is a minus before that or a currency symbol" {
   (text, answer, repairs) = each(
     ("Add .5 litres.", "Add 5 litres", "1 word change | change “5” to “.5”"),
     ("Add 5 litres.", "Add .5 litres", "1 word change | change “.5” to “5”"),

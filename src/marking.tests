@@ -288,10 +288,10 @@ test "marks agree with a list of every sentence" (seed: u64) {
   check_against_model(shapes, answers)
 }
 
-test "marks agree with the list when signs, capitals and escapes touch groups" (seed: u64) {
+test "marks agree with the list when punctuation, capitals and escapes touch groups" (seed: u64) {
   var rng = random.new(seed)
 
-  // Two signs seldom meet, unless a run keeps to a few of them.
+  // Two kinds of atom seldom meet, unless a run keeps to a few of them.
   var atoms = List.filled_by(4, _ => Atom.all[rng.below(Atom.all.size)])
   atoms.push(if rng.below(3) == 0 { :digit } else { :a })
   shapes = roll_pattern(edit rng, atoms)

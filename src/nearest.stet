@@ -7,7 +7,7 @@ part proofs/nearest
 
 import ./pattern { Pattern, Token, is_reading }
 import ./repair {
-  Cost, Step, Total, add_cost, is_no_worse, pair_cost, remove_cost, source, step_total, target,
+  Cost, Step, Total, add_cost, costs_no_more, pair_cost, remove_cost, source, step_total, target,
   total,
 }
 import ./words { Word }
@@ -17,7 +17,7 @@ pub fn cheapest_repair(tree: Pattern, answer: [Word]) -> List<Step> {
   claim source(result) == answer and is_reading(tree, target(result))
   claim every other: [Step] {
     if source(other) == answer and is_reading(tree, target(other)) {
-      is_no_worse(total(result), total(other))
+      costs_no_more(total(result), total(other))
     }
   } by {
     nothing_is_cheaper(tree, answer, other)

@@ -60,7 +60,7 @@ pub spec fn step_total(step: Step) -> Total {
   }
 }
 
-pub spec fn is_no_worse(a: Total, b: Total) -> Bool {
+pub spec fn costs_no_more(a: Total, b: Total) -> Bool {
   if a.changes != b.changes { return a.changes < b.changes }
   if a.letters != b.letters { a.letters < b.letters } else { a.accents <= b.accents }
 }

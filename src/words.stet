@@ -163,7 +163,7 @@ pub fn is_gap(char: Char) -> Bool { char.is_space() or unicode.is_default_ignora
 
 fn is_in_word(chars: [Char], at: Size) -> Bool {
   char = chars[at]
-  if is_letter_or_sign(char) { return true }
+  if is_letter_or_symbol(char) { return true }
 
   (before, after) = (chars.get(at - 1) else ' ', chars.get(at + 1) else ' ')
   is_inside = can_join(before) and can_join(after)
@@ -178,7 +178,7 @@ fn is_in_word(chars: [Char], at: Size) -> Bool {
   }
 }
 
-// A number begins here, or a currency sign and then a number.
+// A number begins here, or a currency symbol and then a number.
 fn begins_amount(chars: [Char], at: Size) -> Bool {
   char = chars.get(at) else return false
   start = if unicode.category(char) is :currency_symbol { at + 1 } else { at }
@@ -196,9 +196,9 @@ fn is_decimal_point(chars: [Char], at: Size) -> Bool {
   not unicode.is_letter(plain) and plain != '.'
 }
 
-fn can_join(char: Char) -> Bool { is_letter_or_sign(char) and not stands_alone(char) }
+fn can_join(char: Char) -> Bool { is_letter_or_symbol(char) and not stands_alone(char) }
 
-fn is_letter_or_sign(written: Char) -> Bool {
+fn is_letter_or_symbol(written: Char) -> Bool {
   // Some languages have this apostrophe as a letter.
   if written == 'ʼ' { return true }
   char = plain_form(written)

@@ -18,7 +18,7 @@ spec fn plus(a: Total, b: Total) -> Total {
 }
 
 spec fn lesser(a: Total, b: Total) -> Total {
-  if is_no_worse(a, b) { a } else { b }
+  if costs_no_more(a, b) { a } else { b }
 }
 
 spec fn all_removed(typed: [Word]) -> [Step] { typed.map(word => Step.remove(word)) }
@@ -67,12 +67,12 @@ spec fn distances(answer: [Word], tokens: [Token]) -> [Total] {
 }
 
 spec fn is_floor(row: [Total], other: [Total]) -> Bool {
-  row.size == other.size and every end in 0..row.size { is_no_worse(row[end], other[end]) }
+  row.size == other.size and every end in 0..row.size { costs_no_more(row[end], other[end]) }
 }
 
 proof fn nothing_is_cheaper(tree: Pattern, answer: [Word], steps: [Step]) {
   claim if source(steps) == answer and is_reading(tree, target(steps)) {
-    is_no_worse(totals_after(tree, answer, first_totals(answer))[answer.size], total(steps))
+    costs_no_more(totals_after(tree, answer, first_totals(answer))[answer.size], total(steps))
   }
 
   if source(steps) == answer and is_reading(tree, target(steps)) {
@@ -96,7 +96,7 @@ proof fn floor_is_kept(
     :token(token) => {
       other = distances(answer, before)
       prove every end in 0..=answer.size {
-        is_no_worse(cell(token, answer, row, end), cell(token, answer, other, end))
+        costs_no_more(cell(token, answer, row, end), cell(token, answer, other, end))
       }
     }
     :either(a, b) => if is_reading(a, tokens) {
@@ -115,7 +115,7 @@ proof fn floor_is_kept(
 // No steps that lead to a reading cost less than its row says.
 proof fn distance_is_least(answer: [Word], steps: [Step]) {
   require source(steps).size <= answer.size, source(steps) == answer[..source(steps).size]
-  claim is_no_worse(distances(answer, target(steps))[source(steps).size], total(steps))
+  claim costs_no_more(distances(answer, target(steps))[source(steps).size], total(steps))
   decreases steps.size
 
   if steps.size > 0 {
@@ -131,7 +131,7 @@ proof fn distance_is_least(answer: [Word], steps: [Step]) {
 
     // The table tries this step too. Without this, the proof takes a long search.
     (from, to) = (source(earlier).size, source(steps).size)
-    prove is_no_worse(
+    prove costs_no_more(
       distances(answer, target(steps))[to],
       plus(distances(answer, target(earlier))[from], step_total(last)),
     ) by {

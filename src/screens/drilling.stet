@@ -68,7 +68,7 @@ fn show_round(edit drill: Drill) {
 
     ui.scroll_list("attempts", attempts.size, at => {
       ui.styled_text(
-        [parts.sign(attempts[at].mark), Run { text: attempts[at].prompt }],
+        [parts.verdict_icon(attempts[at].mark), Run { text: attempts[at].prompt }],
         wraps: false,
       )
     })

@@ -70,7 +70,7 @@ fn show_session(deck: Deck, session: GradedSession, edit selected: Size) {
       answer = if graded.attempt.answer.is_empty() { "(no answer)" } else { graded.attempt.answer }
       note = if graded.has_new_verdict() { "  re-marked" } else { "" }
       ui.styled_text(
-        [parts.sign(graded.mark), Run { text: answer }, Run { text: note, style: muted }],
+        [parts.verdict_icon(graded.mark), Run { text: answer }, Run { text: note, style: muted }],
         wraps: false,
       )
     })

@@ -33,9 +33,9 @@ pub fn details(name: Str, content: fn()) {
 
 pub fn warning(text: Str) { ui.text(text, style: Style { color: :red, bold: true }) }
 
-pub fn sign(mark: Mark) -> Run {
+pub fn verdict_icon(mark: Mark) -> Run {
   verdict = mark.verdict()
-  Run { text: "{feedback.verdict_sign(verdict)} ", style: feedback.verdict_style(verdict) }
+  Run { text: "{feedback.icon_for(verdict)} ", style: feedback.verdict_style(verdict) }
 }
 
 pub fn tally_runs(tally: Tally) -> List<Run> {
@@ -77,5 +77,5 @@ pub fn correction_fields(correction: Correction) {
 pub fn mark_field(mark: Mark) {
   ui.label("")
   summary = Run { text: feedback.summary(mark), style: feedback.verdict_style(mark.verdict()) }
-  field("", () => ui.styled_text([sign(mark), summary]))
+  field("", () => ui.styled_text([verdict_icon(mark), summary]))
 }
