@@ -117,3 +117,10 @@ pub fn roll_sentence(edit rng: random.Rng) -> (Text, Text, Text) {
     rolled.map(piece => piece.2).join(""),
   )
 }
+
+// Every text of up to `size` of these parts.
+pub fn small_texts(parts: [Str], size: Int) -> List<Text> {
+  if size == 0 { return [""] }
+  Set.of([Text("")] + small_texts(parts, size - 1).flat_map(start => parts.map(end => start + end)))
+    .keys()
+}

@@ -2,6 +2,7 @@
 // The pattern may be a whole card's, or that of one line.
 import unicode
 import ./accents
+import ./look_alikes
 import ./pattern { Pattern }
 import ./signs { Sign }
 import ./words { Word }
@@ -119,7 +120,7 @@ pub fn OwnSigns.would_lose_accent(self, keys: [Char]) -> Bool {
 
 fn has_quotation_mark(keys: [Char]) -> Bool {
   for at, key in keys {
-    is_quote = words.plain_form(key) is '"' | '“' | '”' | '„' | '«' | '»'
+    is_quote = look_alikes.plain_form(key) is '"' | '“' | '”' | '„' | '«' | '»'
     if is_quote and signs.accent_at(keys, at) is none { return true }
   }
 

@@ -1,4 +1,5 @@
 // A repair is a list of steps that turns an answer into a reading of a pattern.
+import ./edit_distance
 import ./pattern { Token }
 import ./words { Word }
 
@@ -49,7 +50,7 @@ pub spec fn step_total(step: Step) -> Total {
     :pair(typed, model) => Total {
       changes: if typed.unaccented == model.unaccented { 0 } else { 1 },
       accents: if mends_accents(step) { 1 } else { 0 },
-      letters: words.letters_apart(typed.unaccented, model.unaccented),
+      letters: edit_distance.letters_apart(typed.unaccented, model.unaccented),
     }
     :add(:word(word)) | :remove(word) => Total {
       changes: 1,
@@ -107,7 +108,7 @@ pub fn pair_cost(typed: Word, model: Word) -> Cost {
     :accents_differ => Cost { changes: 0, accents: 1, letters: 0 }
     :different => Cost {
       changes: 1,
-      letters: words.letters_apart(typed.unaccented, model.unaccented),
+      letters: edit_distance.letters_apart(typed.unaccented, model.unaccented),
     }
   }
 }

@@ -1,7 +1,7 @@
 // On a plain keyboard, an accent is written as a sign straight after its letter. A look-alike works
 // as its plain form does, or writing one would change a mark.
 import unicode
-import ./words
+import ./look_alikes
 
 pub table Sign | key: Char | letters: Str | accent: Char {
   acute        | '\''      | "aeiou"      | '\u{301}'
@@ -12,14 +12,14 @@ pub table Sign | key: Char | letters: Str | accent: Char {
 }
 
 pub fn Sign.of(char: Char) -> Sign? {
-  key = words.plain_form(char)
+  key = look_alikes.plain_form(char)
   Sign.all.first_where(sign => sign.key == key)
 }
 
 // Returns the sign at this position, if it's one that the letter before it takes.
 pub fn accent_at(keys: [Char], at: Size) -> Sign? {
   sign = try Sign.of(keys[at])
-  letter = try words.plain_text("{try keys.get(at - 1)}").bytes.last()
+  letter = try look_alikes.plain_text("{try keys.get(at - 1)}").bytes.last()
   if sign.letters.bytes.has(letter.lower_ascii()) { sign } else { none }
 }
 
@@ -29,7 +29,7 @@ pub fn to_accents(keys: [Char], kept: Set<Size> = Set()) -> Text {
   for at, key in keys {
     if accent_at(keys, at) is some(sign) and not kept.has(at) {
       letter = written.pop() else panic("an accent follows its letter")
-      written.add(words.plain_text("{letter}{sign.accent}"))
+      written.add(look_alikes.plain_text("{letter}{sign.accent}"))
     } else {
       written.push_char(key)
     }

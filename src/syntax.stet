@@ -7,6 +7,7 @@
 // Groups may nest, and may be part of a word, as in `cansad(o|a)`.
 import scan
 import unicode
+import ./look_alikes
 import ./pattern { Pattern, Pick }
 import ./words
 
@@ -175,7 +176,7 @@ fn Ending.after(self, part: Part) -> Ending {
       char = piece.chars.first() else panic("a piece is one character")
       if unicode.is_default_ignorable(char) { return self }
       Ending {
-        has_apostrophe: words.plain_form(char) == '\'',
+        has_apostrophe: look_alikes.plain_form(char) == '\'',
         has_open_quote: if char.is_space() {
           @has_open_quote
         } else {

@@ -1,6 +1,7 @@
 // Splits text into words, and says how two words differ.
 import unicode
 import ./accents
+import ./look_alikes { plain_form, plain_text }
 
 pub type Word {
   // The word as it was written, and the punctuation on each side of it.
@@ -21,43 +22,6 @@ pub type Likeness = same | accents_differ | different
 pub fn likeness(a: Word, b: Word) -> Likeness {
   if a.letters == b.letters { return :same }
   if a.unaccented == b.unaccented { :accents_differ } else { :different }
-}
-
-// The fewest slips that turn one word into the other. A slip adds, drops or replaces a letter, or
-// swaps two neighbors.
-pub fn letters_apart(a: [Char], b: [Char]) -> Size {
-  claim never panics
-  claim (result == 0) == (a == b)
-
-  if a == b { return 0 }
-  max(1, slips(a, b))
-}
-
-// The usual table for an edit distance: `row[j]` is the slips from `a[..i + 1]` to `b[..j + 1]`.
-// Its first column isn't stored, since a proof can't assume that a list longer than `b` fits.
-fn slips(a: [Char], b: [Char]) -> Size {
-  claim never panics
-
-  var row: List<Size> = List.filled_by(b.size, j => j + 1)
-  var above = copy row, two_above = copy row
-  for i, letter in a {
-    invariant every j in 0..b.size { row[j] <= max(i, j + 1) }
-
-    swap(edit two_above, edit above)
-    swap(edit above, edit row)
-    for j, other in b {
-      (diagonal, left) = if j == 0 { (i, i + 1) } else { (above[j - 1], row[j - 1]) }
-      var fewest = if letter == other { diagonal } else { min(diagonal, min(above[j], left)) + 1 }
-      if i > 0 and j > 0 and letter == b[j - 1] and other == a[i - 1] {
-        before_swap = if j == 1 { i - 1 } else { two_above[j - 2] }
-        fewest = min(fewest, before_swap + 1)
-      }
-
-      row[j] = fewest
-    }
-  }
-
-  row.last() else a.size
 }
 
 pub fn split(text: Str) -> List<Word> {
@@ -208,30 +172,4 @@ fn is_letter_or_symbol(written: Char) -> Bool {
   if char.is_space() { return false }
   category = unicode.category(char)
   category is not :control and not category.label.starts_with("P")
-}
-
-// Returns the text with each look-alike replaced by what it's read as. It's composed again, since a
-// plain letter may join the accent after it.
-pub fn plain_text(text: Str) -> Text {
-  var plain = ""
-  for char in text.chars {
-    if char is 'ﬀ'..='ﬄ' {
-      plain.add(unicode.nfkc("{char}"))
-    } else {
-      plain.push_char(plain_form(char))
-    }
-  }
-
-  unicode.nfc(plain)
-}
-
-// Word processors, phones and keyboards have other forms of the plain characters. The full-width
-// ones are in the same order as ASCII's.
-pub fn plain_form(char: Char) -> Char {
-  match char {
-    '’' | '‘' | 'ʼ' | '´' | '`' | '\u{ff40}' => '\''
-    '\u{2010}' | '\u{2011}' | '−' | '–' => '-'
-    '！'..='～' => Char(u8(Int(char) - Int('！') + Int('!')))
-    else => char
-  }
 }

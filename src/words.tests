@@ -1,3 +1,5 @@
+import ./helpers { small_texts }
+
 fn texts(text: Str) -> List<Text> { split(text).map(word => word.text) }
 
 expect texts("  ¿Dónde está,amigo\u{a0}mío? ") == ["Dónde", "está", "amigo", "mío"]
@@ -148,27 +150,6 @@ test "every capital is the same as its small letter" {
   }
 }
 
-test "a typing slip is nearer than another word" {
-  [slip, meant, other] =
-    split("cocje coche carro").map(word => word.letters) else panic("there are three words")
-  expect 0 < letters_apart(slip, meant) < letters_apart(slip, other)
-}
-
-fn model_slips(a: [Char], b: [Char]) -> Int {
-  if a.is_empty() or b.is_empty() { return a.size + b.size }
-  paired = model_slips(a[1..], b[1..]) + (if a[0] == b[0] { 0 } else { 1 })
-  fewest = min(paired, min(model_slips(a[1..], b), model_slips(a, b[1..])) + 1)
-  is_swap = a.get(1) == b[0] and b.get(1) == a[0]
-  if is_swap { min(fewest, model_slips(a[2..], b[2..]) + 1) } else { fewest }
-}
-
-test "the table finds the fewest slips between any two short words" {
-  all = small_texts(["a", "b", "c"], 4).map(text => text.char_list())
-  for a in all {
-    for b in all { expect slips(a, b) == model_slips(a, b) }
-  }
-}
-
 test "words that are written out again are the same words" (text: Text) {
   words = split(text)
   again = split(words.map(word => "{word.opening}{word.text}{word.closing}").join(" "))
@@ -178,14 +159,6 @@ test "words that are written out again are the same words" (text: Text) {
 // Saved lists of declined answers hold spellings, so these have to stay as they are.
 expect spelling("¿Por  qué?") == "por que\u{301}"
 expect spelling("L’eau, 3,5 猫が") == "l'eau 3,5 猫 か\u{3099}"
-
-// Every text of up to `size` of these pieces.
-fn small_texts(pieces: [Str], size: Int) -> List<Text> {
-  if size == 0 { return [""] }
-  Set.of(
-    [Text("")] + small_texts(pieces, size - 1).flat_map(start => pieces.map(end => start + end))
-  ).keys()
-}
 
 test "two texts have the same spelling just if they're the same words" {
   var by_spelling = Map<Text, List<List<Char>>>(), by_words = Map<List<List<Char>>, Text>()
