@@ -2,8 +2,8 @@
 // The pattern may be a whole card's, or that of one line.
 import unicode
 import ./accents
-import ./look_alikes
 import ./pattern { Pattern }
+import ./quotes
 import ./signs { Sign }
 import ./words { Word }
 
@@ -85,9 +85,7 @@ pub fn OwnSigns.positions_in(self, keys: [Char]) -> Set<Size> {
         if @has(letters, place) { positions.add(start + at) }
       }
 
-      if end == keys.size or not words.is_opening_quote(keys[end]) { break }
-      end += 1
-      while end < keys.size and words.is_gap(keys[end]) { end += 1 }
+      end = quotes.past_opening(keys, end) else break
       while end < keys.size and is_in_run(keys[end]) { end += 1 }
     }
 
@@ -120,8 +118,7 @@ pub fn OwnSigns.would_lose_accent(self, keys: [Char]) -> Bool {
 
 fn has_quotation_mark(keys: [Char]) -> Bool {
   for at, key in keys {
-    is_quote = look_alikes.plain_form(key) is '"' | '“' | '”' | '„' | '«' | '»'
-    if is_quote and signs.accent_at(keys, at) is none { return true }
+    if quotes.is_quotation_mark(key) and signs.accent_at(keys, at) is none { return true }
   }
 
   false

@@ -7,8 +7,8 @@
 // Groups may nest, and may be part of a word, as in `cansad(o|a)`.
 import scan
 import unicode
-import ./look_alikes
 import ./pattern { Pattern, Pick }
+import ./quotes { Ending }
 import ./words
 
 pub data Error { message: Text }
@@ -141,7 +141,7 @@ fn to_pattern(parts: [Part], edit copies_left: Int) -> Pattern {
 // space of l'« eau.
 fn runs_in(parts: [Part]) -> List<[Part]> {
   var endings: List<Ending> = [Ending {}]
-  for at, part in parts { endings.push(endings[at].after(part)) }
+  for at, part in parts { endings.push(ending_after(endings[at], part)) }
 
   var runs = List<[Part]>(), end = parts.size, is_apart = true
   for at, part in reverse parts {
@@ -166,31 +166,16 @@ fn begins_apart(part: Part, is_next_apart: Bool) -> Bool {
   })
 }
 
-// Whether the parts so far may end in an apostrophe, and whether in '« and any spaces.
-data Ending { has_apostrophe: Bool = false, has_open_quote: Bool = false }
-
-fn Ending.after(self, part: Part) -> Ending {
+fn ending_after(before: Ending, part: Part) -> Ending {
   match part {
-    :space => Ending { has_open_quote: @has_open_quote }
-    :text(piece) => {
-      char = piece.chars.first() else panic("a piece is one character")
-      if unicode.is_default_ignorable(char) { return self }
-      Ending {
-        has_apostrophe: look_alikes.plain_form(char) == '\'',
-        has_open_quote: if char.is_space() {
-          @has_open_quote
-        } else {
-          @has_apostrophe and char == '«'
-        },
-      }
-    }
+    :space => before.after(' ')
+    :text(piece) => before.after(piece.chars.first() else panic("a piece is one character"))
     :choice(choice) => {
       var merged = Ending {}
       for option in choice.options {
-        var ending = self
-        for inner in option { ending = ending.after(inner) }
-        merged.has_apostrophe = merged.has_apostrophe or ending.has_apostrophe
-        merged.has_open_quote = merged.has_open_quote or ending.has_open_quote
+        var ending = before
+        for inner in option { ending = ending_after(ending, inner) }
+        merged = merged.either(ending)
       }
 
       merged

@@ -2,6 +2,7 @@
 import unicode
 import ./accents
 import ./look_alikes { plain_form, plain_text }
+import ./quotes
 
 pub type Word {
   // The word as it was written, and the punctuation on each side of it.
@@ -38,7 +39,7 @@ pub fn split(text: Str) -> List<Word> {
     start = offsets[at]
     at += 1
     loop {
-      next = past_inner_quote(chars, at)
+      next = quotes.past_inner(chars, at)
       if not continues_word(chars, next) { break }
       at = next + 1
     }
@@ -89,12 +90,11 @@ pub fn spelling(text: Str) -> Text {
 fn new_word(opening: Str, text: Str, is_attached: Bool) -> Word {
   // Turkish İ is the capital of i, so its dot isn't an accent.
   decomposed = unicode.nfd(plain_text(text).replace("İ", "i")).char_list()
-
-  // A quotation mark inside the word isn't compared, and nor are the spaces after it.
-  visible = decomposed.filter(c => not (is_gap(c) or is_opening_quote(c)))
+  compared =
+    decomposed.filter(c => not (unicode.is_default_ignorable(c) or quotes.is_passed_over(c)))
 
   // Folding would turn the mark under Greek ᾳ into the letter ι.
-  letters = visible.map(c => if accents.is_mark(c) { c } else { unicode.fold_char(c) })
+  letters = compared.map(c => if accents.is_mark(c) { c } else { unicode.fold_char(c) })
   Word { text, opening, closing: "", is_attached, letters, unaccented: accents.remove(letters) }
 }
 
@@ -107,23 +107,6 @@ fn continues_word(chars: [Char], at: Size) -> Bool {
   char = chars.get(at) else return false
   is_in_word(chars, at) and not stands_alone(char) and not stands_alone(chars[at - 1])
 }
-
-// The « of l'« eau doesn't part the word. If such a quotation mark is at this position in a word,
-// returns that of the letter after it, and otherwise `at`.
-fn past_inner_quote(chars: [Char], at: Size) -> Size {
-  quote = chars.get(at) else return at
-  if not is_opening_quote(quote) or plain_form(chars[at - 1]) != '\'' { return at }
-  if not can_join(chars.get(at - 2) else ' ') { return at }
-
-  var next = at + 1
-  while quote == '«' and chars.get(next) is some(char) and char.is_space() { next += 1 }
-  if unicode.is_letter(plain_form(chars.get(next) else ' ')) { next } else { at }
-}
-
-pub fn is_opening_quote(char: Char) -> Bool { plain_form(char) is '"' | '“' | '„' | '«' }
-
-// A space, or a character that can't be seen.
-pub fn is_gap(char: Char) -> Bool { char.is_space() or unicode.is_default_ignorable(char) }
 
 fn is_in_word(chars: [Char], at: Size) -> Bool {
   char = chars[at]
@@ -160,7 +143,7 @@ fn is_decimal_point(chars: [Char], at: Size) -> Bool {
   not unicode.is_letter(plain) and plain != '.'
 }
 
-fn can_join(char: Char) -> Bool { is_letter_or_symbol(char) and not stands_alone(char) }
+pub fn can_join(char: Char) -> Bool { is_letter_or_symbol(char) and not stands_alone(char) }
 
 fn is_letter_or_symbol(written: Char) -> Bool {
   // Some languages have this apostrophe as a letter.
