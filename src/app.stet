@@ -2,7 +2,7 @@
 import random
 import zone { Zone }
 import ./course { Course, SavedSessions }
-import ./deck { Deck }
+import ./deck { Card, Deck }
 import ./drill { Drill }
 import ./gradebook { GradedSession }
 import ./lessons
@@ -140,23 +140,40 @@ pub fn App.open_history(edit self) {
   @deck = deck
 }
 
-pub fn App.open_review(edit self) { _ = @read_review() }
+// What the teacher has just done in the review. `added` holds the card as it was without the line.
+// That's none if the card had been taken out of the file, and was put back between our reading the
+// file and adding to it. There's then nothing to count from.
+type Change = declined | taken_back | added(Card?)
+
+fn Change.verb(self) -> Str {
+  match self {
+    :declined => "Declined"
+    :taken_back => "Taken back"
+    :added(_) => "Added"
+  }
+}
+
+fn Change.news(self, sessions: [GradedSession]) -> Text? {
+  :added(some(before)) = self else return none
+  count = gradebook.attempts_now_right(sessions, before)
+  "Added. {count.with_noun("earlier attempt is", "earlier attempts are")} now right."
+}
 
 // If the review is open already, the selection stays in its row, where the next answer now is.
-// Returns the sessions that the rows came from.
-fn App.read_review(edit self) -> List<GradedSession> {
+fn App.read_review(edit self, after: Change?) {
   deck = @course.read_deck()
   sessions = @graded_sessions(deck)
   items = review.gather(sessions, @course.read_declined())
   selected = if @screen is :review(open) { open.selected } else { 0 }
-  @screen = :review(Review { items, selected })
+  @screen = :review(Review { items, selected, news: after?.news(sessions) })
   @deck = deck
-  sessions
 }
+
+pub fn App.open_review(edit self) { @read_review(after: none) }
 
 pub fn App.set_declined(edit self, id: AnswerId, is_declined: Bool) {
   @course.set_declined(id, is_declined)
-  _ = @reopen_review(if is_declined { "Declined" } else { "Taken back" })
+  @reopen_review(if is_declined { :declined } else { :taken_back })
 }
 
 pub fn App.add_pattern(edit self, prompt: Str, pattern: Str) {
@@ -164,20 +181,16 @@ pub fn App.add_pattern(edit self, prompt: Str, pattern: Str) {
   // doesn't stop the line from being added, and is reported afterwards.
   before = @course.read_deck().card_for(prompt) catch _ { @deck.card_for(prompt) }
   @course.add_pattern(prompt, pattern)
-  sessions = @reopen_review("Added")
-
-  // Someone may have written the card in the same instant.
-  card = before else return
-  count = gradebook.attempts_now_right(sessions, card)
-  :review(after) = edit @screen else panic("the review was just opened")
-  after.news = "Added. {count.with_noun("earlier attempt is", "earlier attempts are")} now right."
+  @reopen_review(:added(before))
 }
 
 // The change has been made, so a failure here mustn't look like a refusal.
-fn App.reopen_review(edit self, change: Str) -> List<GradedSession> {
-  @read_review() catch problem {
+fn App.reopen_review(edit self, change: Change) {
+  @read_review(after: change) catch problem {
     @screen = :home
-    fail course.Problem { message: "{change}, but the review can't go on: {problem.message}" }
+    fail course.Problem {
+      message: "{change.verb()}, but the review can't go on: {problem.message}",
+    }
   }
 }
 
