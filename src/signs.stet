@@ -1,6 +1,5 @@
 // On a plain keyboard, an accent is written as a sign straight after its letter. A look-alike works
 // as its plain form does, or writing one would change a mark.
-import unicode
 import ./look_alikes
 
 pub table Sign | key: Char | letters: Str | accent: Char {

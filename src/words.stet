@@ -1,4 +1,5 @@
-// Splits text into words, and says how two words differ.
+// Splits text into words, and says whether two are the same. `is_in_word` has the rules for what
+// belongs to a word, apart from the one for l'« eau, which is in quotes.stet.
 import unicode
 import ./accents
 import ./look_alikes { plain_form, plain_text }
