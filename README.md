@@ -1,7 +1,8 @@
 # Many Right Translations
 
-A translation drill for the terminal. It accepts every wording that a teacher allows, and corrects
-you toward the one that you were closest to writing.
+This is a sentence translation drill for the terminal. It accepts every wording that a teacher allows,
+and corrects a learner toward the one that they were closest to writing. The answers that it doesn't
+recognize go to the teacher, who can add the good ones and have earlier attempts marked again.
 
     Translate  I bought a new computer.
 
@@ -12,20 +13,84 @@ you toward the one that you were closest to writing.
     Words      change “un” to “una”
     Accents    compre → compré
 
-## Running it
+## Trying it
+
+As the teacher, build the program and write a course with one card. The brackets make "Yo" optional.
+Run these commands in the project's folder:
 
     stet build
-    tmp/main examples/spanish --name Ana
+    mkdir -p tmp/spanish
+    printf '%s\n' "? I'm hungry." "= [Yo] tengo hambre." > tmp/spanish/sentences.txt
+    tmp/main tmp/spanish --name Ana
 
-| Key | Screen | There |
+1. As the learner, press `d`, type `tengo mucha hambre` and press Enter. The card doesn't allow that,
+   so the screen says "✗ 1 word change" and "remove “mucha”".
+2. As the teacher, press Escape and then `r`. Ana's answer is waiting. Press `a` and then Enter to add
+   it to the card. The screen says "Added. 1 earlier attempt is now right."
+3. Press Escape, `s` and Enter to open Ana's session. Her answer is listed as "re-marked", and is now
+   "✓ Right". Press Escape twice and then `q` to quit.
+
+For a longer course, run `tmp/main examples/spanish --name Ana`.
+
+## The screens
+
+| Key | Screen | What you do there |
 |-|-|-|
-| `p` | Today's practice | Up to 20 sentences that are due or new, asked as in a drill. |
-| `d`, `m` | A drill, in order or mixed | Choose a lesson, if there are several. Type an answer and press Enter, or Tab to be shown one. After the round, `a` asks the missed ones again. |
+| `d`, `m` | A drill, in order or mixed | Type an answer and press Enter. Tab shows you one instead, and discards what you've typed. After the round, `a` asks the missed ones again. |
+| `p` | Today's practice | Answer the sentences that are due or new, as in a drill. |
 | `s` | Saved sessions | Enter opens one. Every attempt has today's mark, and says if it had another at first. |
-| `r` | Unrecognized answers, for the teacher | `a` adds one, which you can edit first, and earlier attempts are marked again. `x` declines one, or takes that back. |
+| `r` | The teacher's review of unrecognized answers | `a` adds one as a new `=` line, which you can edit first. `x` declines one, or takes that back. |
 
 Escape goes back, and `q` quits from the menu. Page Up and Page Down scroll whatever doesn't fit, and
 Tab moves between a list and the details below it.
+
+## Writing a course
+
+A course is a folder with a file `sentences.txt`. A `?` line is a sentence to translate, and each
+`=` line below it is a pattern of right answers. Together they are a card. A comment begins with `#`,
+and needs a line of its own.
+
+    * At home
+
+    ? The cat is black.
+    = {g: El|La} gat{g: o|a} es negr{g: o|a}.
+
+    * Going out
+
+    ? We're going to the cinema tomorrow.
+    = {t: Mañana|} [nosotros|nosotras] vamos [a ir] al cine {t: |mañana}.
+
+A `*` line begins a lesson, which runs to the next one. Each needs a card, and a title of its own.
+Any cards above the first are a lesson that's shown as "(untitled)". A card keeps its learners'
+answers if you move it to another lesson, but is new again if you reword its `?` line.
+
+| Write | For |
+|-|-|
+| `(coche\|carro)` | One of these. |
+| `[yo]`, `[tú\|vos]` | One of these, or nothing. |
+| `{g: el\|la} {g: gato\|gata}` | Linked choices. All those with the same name on a line take the option in the same position. An empty option lets a word move. |
+| `\(` | The character itself. |
+
+Groups can nest, and can be part of a word. Spaces in them count, apart from those after a link's
+colon, so write `cansad(o|a)` without any. Only the ordinary brackets, bar and backslash have a
+meaning in a pattern, and their full-width forms don't.
+
+## What is marked
+
+- An answer with only accent mistakes is neither right nor wrong, and is counted apart. Any mark on a
+  Latin, Greek or Cyrillic letter is an accent, even in ñ and ø.
+- Capitals and punctuation aren't marked. ‰ and § count as punctuation, but % doesn't.
+- Single quotes are apostrophes, so ‘hola’ isn't hola. Uzbek's ʻ and Hebrew's ׳ aren't apostrophes, so
+  `'` doesn't match them. A quotation mark after an apostrophe doesn't part a word, so l'« eau » is l'eau.
+- A number's point and minus are marked, so .5 isn't 5 or 0.5, and -$5 isn't $5.
+- Look-alikes are read as their plain forms, in answers and in patterns, but are shown and saved as
+  they were written. ´, \` and curly single quotes are the apostrophe. −, – and typeset hyphens are -,
+  but the longer — and the figure dash ‒ are punctuation. Full-width characters such as ３ are the
+  ordinary ones, and ﬀ, ﬁ, ﬂ, ﬃ and ﬄ are their letters.
+- ß isn't ss, œ isn't oe, and 50% isn't 50 %. To allow both, write `(Straße|Strasse)` or `50[ ]%`.
+- A course names no language, so Turkish ı doesn't match its capital I, and a correction that begins
+  with i is shown with I. Write `(I|ı)lık` to allow both.
+- Thai, Lao, Khmer and Armenian aren't supported.
 
 ## Accents from a plain keyboard
 
@@ -93,68 +158,22 @@ Sessions go by when they started, and an attempt has no time of its own. So if t
 same day are open at once, and you answer a card in both, the one that started first counts, even if
 you typed that answer second. An answer after midnight belongs to the day on which its drill started.
 
-## Writing a course
-
-A course is a folder with a file `sentences.txt`. A `?` line is a sentence to translate, each `=`
-line below it is a pattern of right answers, and a `#` line is a comment. Together, a `?` line and its
-`=` lines are a card.
-
-    * At home
-
-    ? The cat is black.
-    = {g: El|La} gat{g: o|a} es negr{g: o|a}.
-
-    * Going out
-
-    ? We're going to the cinema tomorrow.
-    = {t: Mañana|} [nosotros|nosotras] vamos [a ir] al cine {t: |mañana}.
-
-A `*` line begins a lesson, which runs to the next one. Each needs a card, and a title of its own.
-Any cards above the first are a lesson that's shown as "(untitled)". A card keeps its learners'
-answers if you move it to another lesson, but is new again if you reword its `?` line.
-
-| Write | For |
-|-|-|
-| `(coche\|carro)` | One of these. |
-| `[yo]`, `[tú\|vos]` | One of these, or nothing. |
-| `{g: el\|la} {g: gato\|gata}` | Linked choices. All those with the same name on a line take the option in the same position. An empty option lets a word move. |
-| `\(` | The character itself. |
-
-Groups can nest, and can be part of a word. Spaces in them count, apart from those after a link's
-colon, so write `cansad(o|a)` without any.
-
-Look-alikes are read as their plain forms, in answers and in a pattern's words, but are shown and
-saved as they were written, unless a sign and its letter are joined. ´, \` and curly single quotes are
-the apostrophe, and −, – and typeset hyphens are -, but the longer — is punctuation. Full-width
-characters such as ３ are the ordinary ones, and ﬀ, ﬁ, ﬂ, ﬃ and ﬄ are their letters. Only the ordinary
-brackets, bar and backslash have a meaning in a pattern.
-
-An answer that the teacher adds becomes a new `=` line.
-
-## Limits
-
-- An answer with only accent mistakes is neither right nor wrong, and is counted apart. Any mark on a
-  Latin, Greek or Cyrillic letter is an accent, even in ñ and ø.
-- Capitals and punctuation aren't marked. Single quotes are apostrophes, so ‘hola’ isn't hola.
-  A quotation mark after an apostrophe doesn't part a word, so l'« eau » is l'eau.
-- A number's point and minus are marked, so .5 isn't 5 or 0.5, and -$5 isn't $5.
-- ß isn't ss, œ isn't oe, and 50% isn't 50 %. To allow both, write `(Straße|Strasse)` or `50[ ]%`.
-- A course names no language, so Turkish ı doesn't match its capital I, and a correction that begins
-  with i is shown with I. Write `(I|ı)lık` to allow both.
-- Thai, Lao, Khmer and Armenian aren't supported.
-
-A pattern's sentences are never listed, so it can allow any number of them. But the work multiplies
-for links that all overlap at one spot, and for groups in one word. Twelve overlapping links of two
-options load in 0.1 s. Sixteen, or twenty groups in one word, take a few seconds and about 2 GB, and
-a line with more is refused. A year's 60,000 attempts are marked again in about half a second, or in
-about 5 s if each card has 30 more `=` lines. The list of lessons and the practice open at least as
-quickly.
-
 ## Sharing a course with a class
 
 Each session is a file in the course's `sessions/` folder, so a class can share the course, or send
-the teacher files to copy into it. There's no sign-in, and the program changes no permissions. So
-give each learner an account of their own, and prepare the folder as the teacher, before anyone drills:
+the teacher files to copy into it.
+
+- The program reads each file directly in `sessions/` whose name ends in `.json`, in small letters,
+  and doesn't begin with a dot. It passes over other files and subfolders with no warning.
+- A session that's copied in twice counts twice in Sessions and the review. For due dates, the copy is
+  only a repeat on the same day.
+- A session doesn't name its course, so one from another course counts wherever a `?` line is the same.
+- A `sessions/` or `sentences.txt` that links outside the course is refused, with "access is denied".
+  No answer can be added to a `sentences.txt` that is a link, even within the course.
+- Older builds can't read a session that has a learner's keys, so a class should upgrade together.
+
+There's no sign-in, and the program changes no permissions. So give each learner an account of their
+own, and prepare the folder as the teacher, before anyone drills:
 
     mkdir -p spanish/sessions
     chmod 755 spanish
@@ -169,6 +188,15 @@ answers. Everyone can read the patterns and the sessions.
   others can't change it.
 - If a learner has drilled already, `sessions/` may be theirs, and nobody else can save there. Make a
   copy that's yours with `cp -R`, prepare that, and have the class use it.
+
+## Time and memory
+
+A pattern's sentences are never listed, so it can allow any number of them. But the work multiplies
+for links that all overlap at one spot, and for groups in one word. Twelve overlapping links of two
+options load in 0.1 s. Sixteen, or twenty groups in one word, take a few seconds and about 2 GB, and
+a line with more is refused. A year's 60,000 attempts are marked again in about half a second, or in
+about 5 s if each card has 30 more `=` lines. The list of lessons and the practice open at least as
+quickly.
 
 ## What's proved
 

@@ -41,6 +41,31 @@ fn start(arguments: Str = "spanish") -> HostProcess {
   program
 }
 
+test "the example in README.md runs as it's shown" with scenarios {
+  files = [("spanish/sentences.txt", "? I'm hungry.\n= [Yo] tengo hambre.\n")]
+  scenarios.run(main, autostart: false, files: files.map(x => (x.0, x.1.bytes)), () => {
+    program = start_command("spanish --name Ana", has_terminal: true)
+    for (keys, expected) in [
+      ("", "1 sentence"),
+      ("dtengo mucha hambre\r", "✗ 1 word change"),
+      ("", "remove “mucha”"),
+      ("\x1b", "1 sentence"),
+      ("r", "1 waiting"),
+      ("a\r", "Added. 1 earlier attempt is now right."),
+      ("\x1b", "1 sentence"),
+      ("s\r", "re-marked"),
+      ("", "✓ Right"),
+      ("\x1b", "Re-marked"),
+      ("\x1b", "1 sentence"),
+    ] {
+      press(program, keys, expected)
+    }
+
+    program.type_text("q")
+    expect program.wait_for_exit(1s) == 0
+  })
+}
+
 test "q quits, and Ctrl-C isn't a success" with scenarios {
   with_course(() => {
     (keys, exit_code) = each(("q", 0), ("\x03", 130))
