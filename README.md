@@ -198,137 +198,56 @@ a line with more is refused. A year's 60,000 attempts are marked again in about 
 about 5 s if each card has 30 more `=` lines. The list of lessons and the practice open at least as
 quickly.
 
-## What's proved
+## What is proved
 
-The numbers are those of the rules in NOTES.md. The proofs start once the files have been read, and
-once a pattern and an answer have been split into words. They end before anything is drawn, and don't
-say that a key does what it should. They cover the runs that finish, and say nothing of time or memory.
+The proofs begin once the files have been read and the text has been split into words, and end before
+anything is drawn. They cover the runs that finish, and say nothing of time or memory.
 
-**Marking (1 to 4, and 8),** in src/marking.stet and src/deck.stet. These are about an answer after its
-signs have been read. What counts as a word, and which patterns are refused as mistaken or too large,
-is only tested.
-
-- A card permits just what its `=` lines do, and never an answer with no words.
-- Every sentence that it permits, with its linked choices agreeing, is marked right, and nothing
-  else is.
-- The repairs turn the answer into such a sentence, and none can be reached by adding, removing or
-  replacing fewer words. The mark gives that number.
-- No repair with so few word changes is nearer in spelling, accents aside. Counting the letters by
-  which two words differ is only tested.
-- Accent mistakes are counted apart. Of the repairs that tie in word changes and spelling, the one
-  that's chosen has the fewest. An answer that differs from a permitted sentence only in its accents
-  needs no word change.
-- Two answers that are read as the same letters and accents get the same mark, however they were
-  written. That a look-alike is read as its plain form is only tested.
-
-**Signs for accents (14, and part of 1, 3 and 4),** in src/typing.stet. It isn't proved that a permitted
-sentence is right when it's typed with signs. The table of signs is only tested, and so is keeping the
-teacher's apostrophes and quotes beside your accents.
-
-- The answer is what you typed, with none, some or all of its signs turned into accents. Its mark
-  is no worse than if they'd all been turned.
-- Turning `'`, `^` and `~` into accents never costs a word change, or spoils an answer that's right as
-  it was typed. This is only proved for an answer with no `\` or `"` in it, plain or full-width.
+- Once its signs are read, an answer is marked right just if one of its card's `=` lines permits it,
+  with its linked choices agreeing.
+- The correction is a permitted sentence, and none needs fewer word changes. Ties go to the nearest
+  spelling, and then to the fewest accent mistakes. Accent mistakes alone never cost a word change.
 - In a drill, keys that are right for one `=` line alone are right for its card.
-- When an attempt is marked again, it's right if its keys are right for a line that has their letters,
-  and otherwise it gets its answer's mark. That keys are never right for a line that lacks their letters
-  is only tested.
-- Marked again by the same card, an attempt gets the mark that it got in the drill.
+- A drill records each answer that has a word, with its mark, and never changes or drops an earlier
+  one. A session that's waiting to be saved is kept until a write succeeds or the program ends.
+- An attempt that's marked again by the same card gets the mark that today's drill gives it. If the
+  card only gains lines, no attempt gains a word change, a right one stays right, and no card comes
+  due sooner.
+- The review lists just the answers that have a word, aren't right and still have a card. Each is there
+  once, with the number of times that it was given, and is declined just if the teacher declined it.
+- Adding an answer puts at most one `=` line into the teacher's file, and keeps every other byte.
+- Given a learner's answers in order, their due dates follow the table above. Another learner's
+  sessions and repeats on the same day change none of them.
+- Practice picks at most 20 cards, in the order above, and leaves out a due one only for 20 other due
+  ones.
 
-**Keeping answers (5 and 12),** in src/drill.stet, src/app.stet and src/main.stet. That each answer is
-followed by a save, and that the right text goes into the right file, is only tested.
+## What is only tested
 
-- A drill records each answer that has a word, once its signs are read, and never changes or drops an
-  earlier attempt. It records the keys too, if the table of signs would change them.
-- The recorded mark is the one that the card gives the recorded answer. The screen is handed that
-  same answer and mark.
-- A session that needs saving is kept until a write to disk has succeeded, and until then a problem is
-  noted. Saving is tried once more when the screen closes, even if the terminal failed.
+- Tests check how the teacher's file and its patterns are read, what counts as a word, an accent or a
+  look-alike, how near two spellings are, and which answers the review lists as one.
+- They check the table of signs, that a permitted sentence is right when it's typed with signs, and that
+  saved keys become right when a line for them is added.
+- They check that an added line says what the teacher typed, goes under the right card and leaves it
+  its old lines, and the number of attempts that the screen then calls right.
+- They check whose a session is, its day and its order, and the counts in the list of lessons.
+- They check that each answer is saved and read back, even with kills, failing disks and two users at
+  once. A shared folder's permissions are tried on a simulated disk, and not with real accounts.
+- They check the screens and their keys. test/run.stet types into the built program, at large sizes too.
 
-**Marking again and gathering (5, 6, 12 and 13),** in src/gradebook.stet, src/review.stet and
-src/deck.stet.
-
-- Every attempt comes back with its text unchanged, and with the mark that its own card gives it
-  today. It keeps its first mark only if no card has its `?` line. That answers from before there were
-  signs still get their old marks (13) is only tested.
-- Each answer that has a word and isn't right, and whose card is still there, is in the review once,
-  with the number of times that it was given. Nothing else is. It's shown as declined just if the
-  teacher declined it. Which answers have a word, which count as one, and whose keys a row shows, is
-  only tested.
-- Adding `=` lines to a card gives no saved attempt more word changes, with keys or without. One that
-  needed none gains no accent mistake. This doesn't cover typing the same keys again, since a new line
-  can change how their signs are read. That the card still has its old lines when the file is read
-  again is only tested.
-- The count of attempts that are now right is of just those that are right, and weren't by the card as it
-  was. That it's given the card from just before the line was added is only tested.
-
-**Adding an answer (7),** in src/deck.stet and src/course.stet.
-
-- The teacher's file is written back as it was, or with one more `=` line. Every other byte is kept.
-  That the line is added, says what the teacher typed and is under the right card is only tested.
-- Only saving a session, adding an answer and declining one write any file.
-
-**Due dates (10 and 11),** in src/schedule.stet. Matching a name, finding a session's day, and putting a
-learner's answers in order are only tested.
-
-- Of those answers, only the first to each card on each day counts. A card is new just if it has
-  none, and otherwise is due as the table above says, by today's marks.
-- Adding `=` lines makes no card due sooner, and changes nothing about which are new.
-- A session whose name doesn't match, or whose day is after today, changes no due date. Nor does an
-  answer that comes after another to the same card on the same day.
-
-**Practice (9),** in src/practice.stet.
-
-- It picks at most 20 different cards, in the order above. Each is due, or is new in the first lesson
-  or one that you've begun. Such a card is left out only if 20 others come before it.
-- A due card is left out only when 20 other due ones were picked. The number of due cards that were
-  left out is right.
-
-## What's checked at run time
-
-The program would stop if an added line held a line break, if a pattern permitted no sentence at all,
-or if practice had neither a card to ask nor a due date to give. No input is known to cause these.
-
-## What's only tested
-
-- Reading a pattern and splitting text into words. A model lists every sentence of a generated
-  pattern, with apostrophes, quotation marks, hyphens, numbers, capitals, look-alikes and escapes at the
-  edges of its groups. The sentences, the marks and the correction as it's drawn all have to agree with
-  that list.
-- That an amount is one word, for each mix of a minus, a currency sign and a point.
-- That a look-alike gives the same words as its plain form (8). ´, \`, −, –, the typeset hyphens, the
-  ligatures and the full-width characters are each tried in every text of up to four characters from a
-  set of eight.
-- The table of signs, against a plain model, on every pair of ASCII keys and on generated text. That a
-  teacher's sentence is right as it's written, or with signs for its accents if no word is in it twice,
-  and that look-alikes of signs change no mark, on generated sentences. Older sessions (13) are tried in
-  examples. The limits in package.stet let only src/typing.stet turn signs into accents.
-- Keys on their way from a drill through a session's JSON to today's mark and the due date, on generated
-  cards that gain a line at a time (14).
-- What's an accent. Each Latin, Greek and Cyrillic letter that Unicode takes apart is tried. Those
-  with a stroke, a hook or a tail come from a list in src/accents.stet, and a sample is tried.
-- How many letters apart two words are, on every pair of up to four letters from a set of three.
-- Which answers the review lists as one, on every text of up to four characters from a set of nine.
-- Reading the teacher's file, and where an added line goes, on generated files with lessons, comments,
-  odd spaces and mixed line endings.
-- Which sessions count for a learner, on which day and in what order, and the counts in the list of
-  lessons. A generated class's due dates, list and practice are compared with a plain model's. Unsaved
-  and unreadable sessions, and the next due date, are tried in examples.
-- Writing and reading sessions, with kills, failing disks and two users at once. A learner's
-  permissions in a shared folder are tried on a simulated disk, and not with real accounts.
-- The screens, their keys and their scrolling. A generated class drills, adds and declines, and the
-  history and the review are compared with a plain list. test/run.stet types into the built program,
-  at large sizes too.
+Many of these tests compare the program with a plain model, on generated input. To check everything,
+run `stet prove --thorough` and then `stet test --thorough --scripts`.
 
 ## The code
 
 | In src/ | What it does |
 |-|-|
-| words, accents, syntax, pattern, deck | Read the teacher's file. |
-| links, nearest, repair, marking | Find and count the cheapest repair. |
-| signs, typing | Turn a learner's keys into an answer with accents, and mark an attempt again by them. |
-| drill, sessions, gradebook, review | Record attempts, mark them again and gather them. |
+| words, quotes, accents, look_alikes | Split text into words, and say which are the same. |
+| syntax, pattern, deck | Read the teacher's file. |
+| links, nearest, repair, edit_distance, marking | Find and count the cheapest repair. |
+| signs, own_signs, typing | Turn a learner's keys into an answer with accents. |
+| drill, sessions | Record attempts. |
+| remarking, bare_letters, gradebook, review | Mark attempts again, and gather the unrecognized ones. |
 | schedule, lessons, practice | Work out what's due, count it by lesson and pick a round. |
-| proofs/ | The lemmas behind the claims. |
 | course | Reads and writes the folder. |
-| app, view, screens/, feedback, main | The interface. |
+| app, view, screens/, feedback, main | Run the interface. |
+| proofs/ | Holds the lemmas behind the claims. |
