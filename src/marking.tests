@@ -174,7 +174,7 @@ fn without_inner_quotes(text: Str) -> Text {
 // Returns a reading's words as they're compared.
 fn plain_words(reading: [Token]) -> Text { without_inner_quotes(plain(bare_text(reading))) }
 
-// Returns the words with a space between each two, by the rules in NOTES.md.
+// Returns the words with a space between each two, by the rules in README.md and NOTES.md.
 fn model_words(text: Str) -> Text {
   chars = " {without_inner_quotes(plain(text))} ".char_list()
   var kept = ""
