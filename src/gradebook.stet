@@ -39,18 +39,12 @@ pub fn grade(deck: Deck, saved: [Session]) -> List<GradedSession> {
 
   var markers = deck.cards.map(card => Marker(card)), graded = List<GradedSession>()
   for done, session in saved {
-    invariant are_markers_of(deck, markers)
     invariant every other in saved {
       graded.count(one => is_grading_of(one, other)) == saved[..done].count_of(other)
     }
 
-    invariant every one in graded {
-      every attempt in one.attempts { is_current(deck, attempt) }
-    }
-
     var attempts = List<Graded>()
     for count, attempt in session.attempts {
-      invariant are_markers_of(deck, markers)
       invariant attempts.map(one => one.attempt) == session.attempts[..count]
       invariant every one in attempts { is_current(deck, one) }
 
@@ -76,11 +70,9 @@ pub fn attempts_now_right(sessions: [GradedSession], before: Card) -> Int {
 
   var marker = Marker(before), count = 0
   for done, session in sessions {
-    invariant marker.card == before
     invariant count == times_made_right(sessions[..done], before)
 
     for at, graded in session.attempts {
-      invariant marker.card == before
       invariant count
         == times_made_right(sessions[..done], before)
           + session.attempts[..at].count(one => is_made_right(one, before))
@@ -123,8 +115,4 @@ pub spec fn is_current(deck: Deck, graded: Graded) -> Bool {
   } else {
     graded.mark == attempt.mark and every card in deck.cards { card.prompt != attempt.prompt }
   }
-}
-
-spec fn are_markers_of(deck: Deck, markers: [Marker]) -> Bool {
-  markers.size == deck.cards.size and every at, marker in markers { marker.card == deck.cards[at] }
 }

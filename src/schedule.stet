@@ -100,7 +100,6 @@ fn due_date(card: Card, answers: [Answer]) -> Due {
 
   var marker = Marker(card), run = 0, was_right = false
   for at, answer in answers {
-    invariant marker.card == card
     invariant run == run_of(card, answers[..at])
     invariant if at > 0 { was_right == has_verdict(card, answers[at - 1], :right) }
 
