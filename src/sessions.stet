@@ -14,7 +14,12 @@ pub fn Attempt.new(prompt: Str, take response: Response, mark: Mark) -> Attempt 
   Attempt { prompt, answer: response.answer, mark, keys: response.keys }
 }
 
-pub fn Attempt.response(self) -> Response { Response { answer: @answer, keys: @keys } }
+pub fn Attempt.response(self) -> Response {
+  // The gradebook's claims call this too, so they wouldn't notice if it lost the keys.
+  claim result.answer == @answer and result.keys == @keys
+
+  Response { answer: @answer, keys: @keys }
+}
 
 pub fn Attempt.keys_to_show(self) -> Text? {
   if @keys == @answer { none } else { @keys }
