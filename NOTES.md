@@ -87,3 +87,4 @@ The review:
 - The commonest come first, but those with only accent mistakes follow the rest, and declined ones are
   last.
 - A declined answer is kept in `declined.json` by its words, and waits again if those change.
+- If a file can't be read after an answer was added or declined, the change stands, and the menu says so.

@@ -84,9 +84,9 @@ meaning in a pattern, and their full-width forms don't.
   `'` doesn't match them. A quotation mark after an apostrophe doesn't part a word, so l'« eau » is l'eau.
 - A number's point and minus are marked, so .5 isn't 5 or 0.5, and -$5 isn't $5.
 - Look-alikes are read as their plain forms, in answers and in patterns, but are shown and saved as
-  they were written. ´, \` and curly single quotes are the apostrophe. −, – and typeset hyphens are -,
-  but the longer — and the figure dash ‒ are punctuation. Full-width characters such as ３ are the
-  ordinary ones, and ﬀ, ﬁ, ﬂ, ﬃ and ﬄ are their letters.
+  they were written, unless they become an accent. ´, \` and curly single quotes are the apostrophe.
+  −, – and typeset hyphens are -, but the longer — and the figure dash ‒ are punctuation. Full-width
+  characters such as ３ are the ordinary ones, and ﬀ, ﬁ, ﬂ, ﬃ and ﬄ are their letters.
 - ß isn't ss, œ isn't oe, and 50% isn't 50 %. To allow both, write `(Straße|Strasse)` or `50[ ]%`.
 - A course names no language, so Turkish ı doesn't match its capital I, and a correction that begins
   with i is shown with I. Write `(I|ı)lık` to allow both.
@@ -209,13 +209,14 @@ anything is drawn. They cover the runs that finish, and say nothing of time or m
   spelling, and then to the fewest accent mistakes. Accent mistakes alone never cost a word change.
 - In a drill, keys that are right for one `=` line alone are right for its card.
 - A drill records each answer that has a word, with its mark, and never changes or drops an earlier
-  one. A session that's waiting to be saved is kept until a write succeeds or the program ends.
-- An attempt that's marked again by the same card gets the mark that today's drill gives it. If the
-  card only gains lines, no attempt gains a word change, a right one stays right, and no card comes
-  due sooner.
+  one. A session that fails to save is kept, and saving is tried once more when the screen closes.
+- Marking an attempt again, by the same card and the same build, gives the mark that it got in the
+  drill. If the card only gains lines, no attempt gains a word change, a right one stays right, and no
+  card comes due sooner.
 - The review lists just the answers that have a word, aren't right and still have a card. Each is there
   once, with the number of times that it was given, and is declined just if the teacher declined it.
 - Adding an answer puts at most one `=` line into the teacher's file, and keeps every other byte.
+  That the added text has no line break is checked each time.
 - Given a learner's answers in order, their due dates follow the table above. Another learner's
   sessions and repeats on the same day change none of them.
 - Practice picks at most 20 cards, in the order above, and leaves out a due one only for 20 other due

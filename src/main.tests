@@ -42,8 +42,8 @@ fn start(arguments: Str = "spanish") -> HostProcess {
 }
 
 test "the example in README.md runs as it's shown" with scenarios {
-  files = [("spanish/sentences.txt", "? I'm hungry.\n= [Yo] tengo hambre.\n")]
-  scenarios.run(main, autostart: false, files: files.map(x => (x.0, x.1.bytes)), () => {
+  with_course(() => {
+    write_file("spanish/sentences.txt", "? I'm hungry.\n= [Yo] tengo hambre.\n")
     program = start_command("spanish --name Ana", has_terminal: true)
     for (keys, expected) in [
       ("", "1 sentence"),
